@@ -1,0 +1,14 @@
+# Notes
+
+## Open questions
+- Does an opening coin that earlier ones can pay, as the 9 in `4 5 9`, spoil the opening? We take it that it doesn't. The coin is rejected with its payment and the rest is solved, since `4 5 9` and `4 5` have to get the same verdict.
+- Who plays a match? We take it to be a person against the computer, unless an option says otherwise.
+
+## Rules that must always hold
+1. A move that's called winning really wins, and no winning move is left out.
+2. My coin is rejected only if earlier coins can pay it, and always if they can.
+3. A rejected coin comes with a payment that uses only earlier coins, and adds up to it exactly.
+4. An opening whose coins share a factor above one is refused, and I'm told the factor.
+5. Coin lists that leave the same amounts unpayable get the same verdict.
+6. In a match we take turns, a rejected coin doesn't cost me mine, and whoever mints 1 loses.
+7. Millions of positions fit in little memory, and none is ever mistaken for another.
