@@ -15,6 +15,21 @@ pub inline fn has(words: [u64], amount: Int) -> Bool {
   index >= words.size or (words[index] >> (amount % word_bits)) & 1 == 1
 }
 
+// Calls visit with each amount that the set lacks, but has once the coin is added to it.
+pub inline fn each_last_missing(words: [u64], coin: Coin, visit: fn(Int)) {
+  whole_words = coin / word_bits
+  shift = coin % word_bits
+  for index, word in words {
+    low = words.get(index + whole_words) else full_word
+    high = words.get(index + whole_words + 1) else full_word
+    var found = ~word & ((low >> shift) | ((high <<% 1) <<% (word_bits - 1 - shift)))
+    while found != 0 {
+      visit(index * word_bits + found.trailing_zeros())
+      found &= found - 1
+    }
+  }
+}
+
 // Adds every amount that's one of the set's plus a multiple of the coin.
 //
 // One pass from the lowest word up is enough, because each word is ORed with a shift of words that

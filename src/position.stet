@@ -36,6 +36,12 @@ pub inline fn Position.mint(edit self, coin: Coin) {
 
 pub fn Position.unpayable_count(self) -> Int { @payable.sum(word => (~word).count_ones()) }
 
+pub fn Position.smallest_coin(self) -> Coin {
+  var coin = 1
+  while not @can_pay(coin) { coin += 1 }
+  coin
+}
+
 // Returns none once 1 has been minted.
 pub fn Position.largest_unpayable(self) -> Coin? {
   last = try @payable.last()
