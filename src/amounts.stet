@@ -8,11 +8,32 @@ pub type Coin = Int where it >= 1, "has to be a whole number from 1 up"
 pub const word_bits = 64
 pub const full_word = u64.max_value()
 
+pub inline fn word_at(words: [u64], index: Int) -> u64 { words.get(index) else full_word }
+
 pub inline fn has(words: [u64], amount: Int) -> Bool {
   require amount >= 0
 
-  index = amount / word_bits
-  index >= words.size or (words[index] >> (amount % word_bits)) & 1 == 1
+  (word_at(words, amount / word_bits) >> (amount % word_bits)) & 1 == 1
+}
+
+pub inline fn add(edit words: [u64], amount: Int) {
+  require 0 <= amount < words.size * word_bits
+
+  words[amount / word_bits] |= u64(1) << (amount % word_bits)
+}
+
+// Returns the smallest amount that the set lacks, of those from `start` up.
+pub inline fn first_missing(words: [u64], start: Int) -> Int? {
+  require start >= 0
+
+  var wanted = full_word <<% (start % word_bits)
+  for index in start / word_bits..words.size {
+    missing = ~words[index] & wanted
+    if missing != 0 { return index * word_bits + missing.trailing_zeros() }
+    wanted = full_word
+  }
+
+  none
 }
 
 // Calls visit with each amount that the set lacks, but has once the coin is added to it.
@@ -20,8 +41,8 @@ pub inline fn each_last_missing(words: [u64], coin: Coin, visit: fn(Int)) {
   whole_words = coin / word_bits
   shift = coin % word_bits
   for index, word in words {
-    low = words.get(index + whole_words) else full_word
-    high = words.get(index + whole_words + 1) else full_word
+    low = word_at(words, index + whole_words)
+    high = word_at(words, index + whole_words + 1)
     var found = ~word & ((low >> shift) | ((high <<% 1) <<% (word_bits - 1 - shift)))
     while found != 0 {
       visit(index * word_bits + found.trailing_zeros())

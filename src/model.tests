@@ -28,3 +28,26 @@ pub fn shared_factor(coins: [Int]) -> Int {
   while coins.any(coin => coin % factor != 0) { factor -= 1 }
   factor
 }
+
+// Returns the amounts that are still unpayable once the coin is minted.
+pub fn after(left: [Int], coin: Int) -> List<Int> {
+  var still_left = List<Int>()
+  for amount in left {
+    if amount < coin or still_left.has(amount - coin) { still_left.push(amount) }
+  }
+
+  still_left
+}
+
+pub fn winning_moves(coins: [Int]) -> List<Int> {
+  left = unpayable(coins)
+  var known = Map<List<Int>, Bool>()
+  left.filter(coin => coin != 1 and not can_win(after(left, coin), edit known))
+}
+
+fn can_win(left: List<Int>, edit known: Map<List<Int>, Bool>) -> Bool {
+  if known.get(left) is some(answer) { return answer }
+  wins = left.any(coin => coin != 1 and not can_win(after(left, coin), edit known))
+  known[left] = wins
+  wins
+}

@@ -34,6 +34,12 @@ pub inline fn Position.mint(edit self, coin: Coin) {
   while @payable.last() == full_word { _ = @payable.pop() }
 }
 
+// Unlike an assignment, this reuses the position's memory.
+pub inline fn Position.copy_from(edit self, other: Position) {
+  @payable.clear()
+  @payable.extend(other.payable)
+}
+
 pub fn Position.unpayable_count(self) -> Int { @payable.sum(word => (~word).count_ones()) }
 
 pub fn Position.smallest_coin(self) -> Coin {

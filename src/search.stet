@@ -1,0 +1,173 @@
+// Finds winning moves by a depth-first search, trying the smallest coins first.
+//
+// Most moves are never tried, because they're already refuted. Say that a move x loses to the reply
+// y, since the two leave a lost position L.
+// - Then y loses to x, which leaves the same L. The coin x can still be minted after y, for if y
+//   paid it, y would be a smaller move that wins outright, and x wouldn't have been tried.
+// - After any other coins that L can pay, x and y still leave L, so each still loses to the same
+//   reply. Those coins can't pay either one, since neither is a sum of smaller amounts of L.
+//
+// The search keeps its own stack, so it can pause, and a game of any length fits.
+import ./amounts { Coin }
+import ./memo { Memo, Verdict }
+import ./position { Position }
+
+pub type Progress =
+  | winning_move(Coin)
+  | paused_at(Coin)  // This move of the start isn't decided yet.
+  | finished
+
+// Two moves that each lose to the other. The position that they leave is lost_words[start..end].
+type Refutation { move: u32, reply: u32, start: Size, end: Size }
+
+// A position on the line of play that's being searched.
+type Frame {
+  position: Position,
+  skipped: List<u64>,  // These amounts are payable or refuted.
+  move: Coin = 1,      // This is the last one tried. Minting 1 loses, so it needs no trying.
+
+  // Where this frame's part of each of the search's stacks begins.
+  first_refutation: Size = 0,
+  first_lost_word: Size = 0,
+}
+
+pub type Search {
+  pub readonly memo: Memo,
+  pub readonly tried_count: Int = 0,
+
+  // The frame after the current one has the position that its move leads to. Any beyond that are
+  // kept only for their memory.
+  frames: List<Frame>,
+  depth: Size = 0,
+  refutations: List<Refutation> = [],
+  lost_words: List<u64> = [],
+}
+
+pub fn Search.new(start: Position) -> Search {
+  Search { memo: Memo.new(start), frames: [Frame.new(start), Frame.new(start)] }
+}
+
+// Returns the winning moves that haven't been found yet, from the smallest.
+pub fn Search.winning_moves(edit self) -> List<Coin> {
+  var moves = List<Coin>()
+  loop {
+    match @advance(Int.max_value()) {
+      :winning_move(coin) => moves.push(coin)
+      :paused_at(_) => {}
+      :finished => return moves
+    }
+  }
+}
+
+// Searches for the next winning move. It pauses once it has gone through `max_words` of bit
+// vectors.
+pub fn Search.advance(edit self, max_words: Int) -> Progress {
+  var words_left = max_words
+  loop {
+    frame = @frames[@depth]
+    next_move = amounts.first_missing(frame.skipped, frame.move + 1)
+    if next_move is some(move) {
+      if words_left <= 0 {
+        return :paused_at(if @depth == 0 { move } else { @frames[0].move })
+      }
+
+      words_left -= frame.skipped.size
+      match @try_move(move) {
+        none => {
+          @descend()
+          continue
+        }
+        some(:wins_by(reply)) => {
+          @refute(reply)
+          continue
+        }
+        some(:loses) => {}
+      }
+    } else {
+      if @depth == 0 { return :finished }
+      @ascend(:loses)
+    }
+
+    // The current frame's move leads to a lost position.
+    winner = @frames[@depth].move
+    if @depth == 0 {
+      @skip_moves_paid_by_winner()
+      return :winning_move(winner)
+    }
+
+    @ascend(:wins_by(winner))
+    @refute(winner)
+  }
+}
+
+fn Frame.new(position: Position) -> Frame { Frame { position, skipped: position.payable } }
+
+// Makes the move, and returns the verdict on where it leads, if that's known.
+inline fn Search.try_move(edit self, move: Coin) -> Verdict? {
+  @tried_count += 1
+  @frames.edit_two(@depth, @depth + 1, (frame, next) => {
+    frame.move = move
+    next.position.copy_from(frame.position)
+    next.position.mint(move)
+  })
+
+  @memo.get(@frames[@depth + 1].position)
+}
+
+// Starts on the position that the current move leads to, with the refutations that still hold
+// there.
+fn Search.descend(edit self) {
+  move = @frames[@depth].move
+  first_inherited = @frames[@depth].first_refutation
+  @depth += 1
+  if @depth + 1 == @frames.size { @frames.push(Frame.new(@frames[@depth].position)) }
+
+  edit frame = @frames[@depth]
+  frame.skipped.clear()
+  frame.skipped.extend(frame.position.payable)
+  frame.move = 1
+  frame.first_refutation = @refutations.size
+  frame.first_lost_word = @lost_words.size
+
+  for index in first_inherited..frame.first_refutation {
+    refutation = @refutations[index]
+    if amounts.has(@lost_words[refutation.start..refutation.end], move) {
+      frame.skip(refutation)
+      @refutations.push(refutation)
+    }
+  }
+}
+
+// Records the verdict on the current position, and goes back to the one before it.
+fn Search.ascend(edit self, verdict: Verdict) {
+  frame = @frames[@depth]
+  @memo.put(frame.position, verdict)
+  @refutations.truncate(frame.first_refutation)
+  @lost_words.truncate(frame.first_lost_word)
+  @depth -= 1
+}
+
+// Records that the current move loses to the reply.
+fn Search.refute(edit self, reply: Coin) {
+  edit lost = @frames[@depth + 1].position
+  lost.mint(reply)
+  start = @lost_words.size
+  @lost_words.extend(lost.payable)
+
+  edit frame = @frames[@depth]
+  refutation = Refutation { move: u32(frame.move), reply: u32(reply), start, end: @lost_words.size }
+  frame.skip(refutation)
+  @refutations.push(refutation)
+}
+
+// A winning move is the reply to each move that it would make payable.
+fn Search.skip_moves_paid_by_winner(edit self) {
+  @frames.edit_two(0, 1, (first, won) => {
+    for index, edit word in first.skipped { word |= amounts.word_at(won.position.payable, index) }
+  })
+}
+
+inline fn Frame.skip(edit self, refutation: Refutation) {
+  amounts.add(edit @skipped, refutation.move)
+  amounts.add(edit @skipped, refutation.reply)
+}

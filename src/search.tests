@@ -1,0 +1,84 @@
+import ./model
+
+fn solved(coins: [Coin]) -> List<Int> {
+  var search = Search.new(Position.of(coins))
+  search.winning_moves().map(coin => Int(coin))
+}
+
+test "it agrees with results that are well known in Sylver Coinage" {
+  expect solved([2, 3]) == []
+  expect solved([4, 5]) == [11]
+  expect solved([4, 7]) == [13]
+  expect solved([4, 9]) == [19]
+  expect solved([5, 6]) == [19]
+  expect solved([5, 7]) == [8]
+  expect solved([5, 9]) == [31]
+  expect solved([4, 5, 6, 7]) == []
+}
+
+test "it finds the model's winning moves wherever up to ten amounts remain" {
+  var level = Set<List<Int>>.of([[1]]), position_count = 0
+  for _ in 0..10 {
+    var next_level = Set<List<Int>>()
+    for left in level {
+      coins = List.filled_by(32, i => Coin(i + 1)).filter(coin => not left.has(coin))
+      expect solved(coins) == model.winning_moves(coins)
+      position_count += 1
+
+      for coin in coins {
+        is_sum = coins.any(part => part < coin and not left.has(coin - part))
+        if not is_sum { next_level.add((left + [coin]).sorted()) }
+      }
+    }
+
+    level = next_level
+  }
+
+  expect position_count == 477  // This is the number of numerical semigroups of genus 1 to 10.
+}
+
+type SmallCoin = Int where 6 <= it <= 9
+type LaterCoin = Int where 10 <= it <= 70
+
+test "it finds the model's winning moves in longer games" (
+  first: SmallCoin,
+  second: LaterCoin,
+  third: LaterCoin,
+) {
+  expect solved([first, 13, second, third]) == model.winning_moves([first, 13, second, third])
+}
+
+test "it finds the model's winning moves in positions of several words" {
+  coins: List<Coin> = each([4, 6, 131], [4, 10, 129], [6, 9, 71], [4, 47], [5, 19], [8, 12, 18, 67])
+  expect solved(coins) == model.winning_moves(coins)
+}
+
+test "pausing after every move changes nothing" {
+  var search = Search.new(Position.of([6, 7])), found = List<Int>(), undecided = 2
+  loop {
+    match search.advance(1) {
+      :winning_move(coin) => found.push(coin)
+      :paused_at(coin) => {
+        expect coin >= undecided and model.unpayable([6, 7]).has(coin)
+        undecided = coin
+      }
+      :finished => break
+    }
+  }
+
+  expect found == model.winning_moves([6, 7])
+}
+
+test "a move that's already refuted isn't tried" {
+  // 2 loses to 3, so 3 loses to 2.
+  var pairs = Search.new(Position.of([4, 5, 6, 7]))
+  expect pairs.winning_moves() == [] and pairs.tried_count == 2
+
+  // 3 wins, and is the reply to every other odd amount.
+  var odds = Search.new(Position.of([2, 1001]))
+  expect odds.winning_moves() == [3] and odds.tried_count == 1
+
+  // Once 7 is minted, 2 and 3 still refute each other.
+  var inherited = Search.new(Position.of([4, 5, 6]))
+  expect inherited.winning_moves() == [7] and inherited.tried_count == 3
+}
