@@ -1,0 +1,50 @@
+// The sentences that the command prints.
+import ./amounts { Coin }
+import ./payment { Payment }
+import ./position { Position, Refusal, max_amounts }
+import ./search { Search }
+
+// A longer list would bury the rest of the output.
+const max_listed = 200
+
+pub fn refusal(reason: Refusal) -> Text {
+  match reason {
+    :shared_factor(factor) => "every coin is a multiple of {factor}, so they pay only multiples of "
+      + "{factor}, and infinitely many amounts stay unpayable. Add a coin that shares no factor "
+      + "with {factor}."
+    :too_large => "this opening is too large to hold. Its largest unpayable amount and its "
+      + "smallest coin have to add up to less than {max_amounts.with_commas()}."
+  }
+}
+
+pub fn rejection(payment: Payment) -> Text {
+  "{payment.amount} is rejected, since earlier coins pay it: {payment}"
+}
+
+pub fn unpayable(position: Position) -> Text {
+  largest = position.largest_unpayable() else return "Every amount can be paid."
+  count = position.unpayable_count()
+  var text = "Unpayable ({count.with_noun("amount", "amounts")}):", amount = 0
+  for _ in 1..min(count, max_listed) {
+    amount = amounts.first_missing(position.payable, amount + 1) else panic("it was counted")
+    text.add(" {amount}")
+  }
+
+  if count > max_listed { text.add(" ...") }
+  "{text} {largest}"
+}
+
+pub const already_over = "The game is over: whoever minted 1 has lost."
+
+pub fn verdict(winning_moves: [Coin]) -> Text {
+  if winning_moves.is_empty() { return "The player to move loses.\nWinning moves: none" }
+  "The player to move wins.\nWinning moves: {coins(winning_moves)}"
+}
+
+pub fn statistics(search: Search) -> Text {
+  "Moves tried: {search.tried_count.with_commas()}\n"
+    + "Positions held: {search.memo.position_count().with_commas()}\n"
+    + "Bytes that hold them: {search.memo.byte_count().with_commas()}"
+}
+
+fn coins(values: [Coin]) -> Text { values.map(coin => "{coin}").join(" ") }
