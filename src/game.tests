@@ -1,0 +1,25 @@
+import ./model
+
+type SmallCoin = Int where 1 <= it <= 250
+
+test "whoever mints 1 loses" {
+  var game = Game.new(Opening.new([2, 5]))
+  game.mint(3)
+  expect game.loser is none
+  game.mint(1)
+  expect game.loser == :second
+}
+
+test "a coin is rejected exactly if the model can pay it" (offered: List<SmallCoin>) {
+  var game = Game.new(Opening.new([14, 17])), minted: List<Int> = [14, 17]
+  for coin in offered {
+    if model.payable_up_to(coin, minted)[coin] {
+      expect game.mint(coin) fails Payment(_)
+    } else {
+      game.mint(coin)
+      minted.push(coin)
+    }
+
+    if coin == 1 { break }
+  }
+}
