@@ -1,0 +1,39 @@
+import ./model
+
+test "from a winning position, it beats any opponent" (picks: [u8; 24]) {
+  coins: List<Coin> = each([4, 5], [5, 7], [7, 9], [4, 15])
+  var computer = Computer.new(1h), position = Position.of(coins), left = model.unpayable(coins)
+  for pick in picks {
+    choice = computer.choose(position)
+    expect choice.outlook == :winning and choice.coin != 1 and left.has(choice.coin)
+    position.mint(choice.coin)
+    left = model.after(left, choice.coin)
+    if left == [1] { break }
+
+    reply = left[1 + Int(pick) % (left.size - 1)]
+    position.mint(reply)
+    left = model.after(left, reply)
+  }
+
+  expect left == [1]
+}
+
+test "when it's losing it stalls, and mints 1 only if nothing else is left" {
+  var computer = Computer.new(1h)
+  expect computer.choose(Position.of([4, 5, 11])) == Choice { coin: 7, outlook: :losing }
+  expect computer.choose(Position.of([2, 3])) == Choice { coin: 1, outlook: :losing }
+}
+
+test "when its time is up, it guesses a coin that it hasn't refuted" {
+  var computer = Computer.new(0s)
+  choice = computer.choose(Position.of([100, 101]))
+  expect choice.outlook == :unknown and 3 < choice.coin < 100
+}
+
+test "once it has found a win, it doesn't guess" {
+  var computer = Computer.new(0s)
+  slow = Position.of([13, 14])
+  expect computer.choose(slow).outlook == :unknown
+  expect computer.choose(Position.of([4, 5])).outlook == :winning
+  expect computer.choose(slow) == Choice { coin: 155, outlook: :winning }
+}
