@@ -1,17 +1,23 @@
 // last-new-coin solve COIN...
+// last-new-coin play COIN...
 import cli
 import io
 import system
 import ./amounts { Coin }
+import ./game { Game }
 import ./opening { Opening }
+import ./play { Abandoned, ComputerSeats }
+import ./position { Refusal }
 import ./search { Search }
 import ./wording
 
 const exit_refused: u8 = 1
+const exit_unfinished: u8 = 3
 
 // Two players take turns minting a coin that earlier coins can't pay, and whoever mints 1 loses.
 type Command =
   | solve(coins: Coins, Solve)  // print every winning move after the opening coins
+  | play(coins: Coins, Play)    // play a match from the opening coins
 
 type Coins = List<Coin> where it.size > 0
 
@@ -19,17 +25,31 @@ data Solve {
   stats: Bool,  // also print how much work and memory the search took
 }
 
+data Play {
+  computer: ComputerSeats = :second,  // which player the computer is
+  think: Duration = 10s,              // how long it searches for a win before it guesses
+}
+
 Command is cli.Cli
+Play is cli.Cli { computer as "--computer" }
 
 fn main() -> u8 {
   command = cli.read<Command>("last-new-coin") catch e { return cli.report(e) }
-  run(command) catch refusal { return report(exit_refused, wording.refusal(refusal)) }
+  run(command) catch e {
+    return match e {
+      Refusal(refusal) => report(exit_refused, wording.refusal(refusal))
+      Abandoned(_) => report(exit_unfinished, "the match was left unfinished")
+      io.Error(error) => report(exit_unfinished, "the match can't go on: {error}")
+    }
+  }
+
   0
 }
 
 fn run(command: Command) {
   match command {
     :solve(coins, options) => solve(open(coins), options)
+    :play(coins, options) => play_match(open(coins), options)
   }
 }
 
@@ -47,6 +67,11 @@ fn solve(opening: Opening, options: Solve) {
   var search = Search.new(opening.position)
   Console.print(wording.verdict(search.winning_moves()))
   if options.stats { Console.print(wording.statistics(search)) }
+}
+
+fn play_match(opening: Opening, options: Play) {
+  if opening.position.can_pay(1) { return Console.print(wording.already_over) }
+  play.run(Game.new(opening), options.computer, options.think)
 }
 
 fn report(exit_code: u8, message: Str) -> u8 {

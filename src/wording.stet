@@ -1,5 +1,6 @@
 // The sentences that the command prints.
 import ./amounts { Coin }
+import ./computer { Choice }
 import ./payment { Payment }
 import ./position { Position, Refusal, max_amounts }
 import ./search { Search }
@@ -46,5 +47,20 @@ pub fn statistics(search: Search) -> Text {
     + "Positions held: {search.memo.position_count().with_commas()}\n"
     + "Bytes that hold them: {search.memo.byte_count().with_commas()}"
 }
+
+pub fn prompt(name: Str) -> Text { "{name}, your coin: " }
+
+pub fn not_a_coin() -> Text { "Enter a whole number from 1 to {Int.max_value()}, or quit." }
+
+pub fn computer_move(name: Str, choice: Choice) -> Text {
+  match choice.outlook {
+    :winning | :losing => "{name} mints {choice.coin}."
+    :unknown => "{name} runs out of thinking time, and mints {choice.coin} as a guess."
+  }
+}
+
+pub fn forced_move(name: Str) -> Text { "{name} has to mint 1." }
+
+pub fn winner(name: Str) -> Text { "{name} wins." }
 
 fn coins(values: [Coin]) -> Text { values.map(coin => "{coin}").join(" ") }
