@@ -11,26 +11,40 @@ pub type Outlook = winning | losing | unknown
 
 pub data Choice { coin: Coin, outlook: Outlook }
 
-pub type Computer { thinking_time: Duration, has_found_win: Bool = false }
+pub type Computer {
+  thinking_time: Duration,
+  outlook: Outlook = :unknown,  // This and the search are from its last turn.
+  search: Search? = none,
+}
 
 pub fn Computer.new(thinking_time: Duration) -> Computer { Computer { thinking_time } }
 
-// Once it has found a win, it ignores the clock, since a guess could throw the win away.
+// Each position has to follow the one before it.
 pub fn Computer.choose(edit self, position: Position) -> Choice {
+  // A search that reached a verdict has most of the answers for the rest of the match. After a
+  // guess, a new one is better, since it packs positions into fewer bytes.
+  if @outlook is :unknown { @search = none }
+  var search = @search.take() else Search.new(position)
+  search.move_to(position)  // allow(slow-guard): it reads the position once a turn.
+
+  // Once it has found a win, it ignores the clock, since a guess could throw the win away.
+  choice = think(edit search, position, if @outlook is :winning { none } else { @thinking_time })
+  @outlook = choice.outlook
+  @search = search
+  choice
+}
+
+fn think(edit search: Search, position: Position, time_limit: Duration?) -> Choice {
   largest = position.largest_unpayable() else panic("the game is over")
   started = Clock.monotonic()
-  var search = Search.new(position)
   loop {
     match search.advance(words_between_clock_checks) {
-      :winning_move(coin) => {
-        @has_found_win = true
-        return Choice { coin, outlook: :winning }
-      }
+      :winning_move(coin) => return Choice { coin, outlook: :winning }
 
       // The largest amount pays no other, so it leaves the opponent the most room to go wrong.
       :finished => return Choice { coin: largest, outlook: :losing }
 
-      :paused_at(coin) => if not @has_found_win and Clock.monotonic() - started >= @thinking_time {
+      :paused_at(coin) => if time_limit is some(limit) and Clock.monotonic() - started >= limit {
         return Choice { coin, outlook: :unknown }
       }
     }

@@ -31,9 +31,19 @@ test "when its time is up, it guesses a coin that it hasn't refuted" {
 }
 
 test "once it has found a win, it doesn't guess" {
-  var computer = Computer.new(0s)
   slow = Position.of([13, 14])
-  expect computer.choose(slow).outlook == :unknown
-  expect computer.choose(Position.of([4, 5])).outlook == :winning
-  expect computer.choose(slow) == Choice { coin: 155, outlook: :winning }
+  var unsure = Computer.new(0s), sure = Computer { thinking_time: 0s, outlook: :winning }
+  expect unsure.choose(slow).outlook == :unknown
+  expect sure.choose(slow) == Choice { coin: 155, outlook: :winning }
+
+  expect unsure.choose(Position.of([4, 5])).outlook == :winning
+  expect unsure.outlook == :winning
+}
+
+test "it keeps its verdicts from one turn to the next" {
+  var computer = Computer.new(1h)
+  expect computer.choose(Position.of([13, 14])).coin == 155
+  held = computer.search?.memo.position_count() else 0
+  expect computer.choose(Position.of([13, 14, 155, 3])).coin == 2
+  expect (computer.search?.memo.position_count() else 0) >= held > 10_000
 }

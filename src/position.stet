@@ -29,6 +29,11 @@ pub fn Position.of(coins: [Coin]) -> Position {
 
 pub fn Position.can_pay(self, amount: Coin) -> Bool { amounts.has(@payable, amount) }
 
+// Says whether this position can pay all that the other can.
+pub fn Position.follows(self, earlier: Position) -> Bool {
+  every index, word in @payable { amounts.word_at(earlier.payable, index) & ~word == 0 }
+}
+
 pub inline fn Position.mint(edit self, coin: Coin) {
   amounts.close_under(edit @payable, coin)
   while @payable.last() == full_word { _ = @payable.pop() }

@@ -47,6 +47,16 @@ pub fn Search.new(start: Position) -> Search {
   Search { memo: Memo.new(start), frames: [Frame.new(start), Frame.new(start)] }
 }
 
+// Starts again from a position that follows the start, and keeps the verdicts that it knows.
+pub fn Search.move_to(edit self, later: Position) {
+  require later.follows(@frames[0].position)
+
+  @frames = [Frame.new(later), Frame.new(later)]
+  @depth = 0
+  @refutations.clear()
+  @lost_words.clear()
+}
+
 // Returns the winning moves that haven't been found yet, from the smallest.
 pub fn Search.winning_moves(edit self) -> List<Coin> {
   var moves = List<Coin>()

@@ -69,6 +69,14 @@ test "pausing after every move changes nothing" {
   expect found == model.winning_moves([6, 7])
 }
 
+test "a search that moves on, even from a pause, finds the model's winning moves" {
+  var search = Search.new(Position.of([7, 9]))
+  _ = search.advance(each(5, 40, 10_000))
+  coin = each(5, 10, 11, 19, 24, 47)
+  search.move_to(Position.of([7, 9, coin]))
+  expect search.winning_moves().map(move => Int(move)) == model.winning_moves([7, 9, coin])
+}
+
 test "a move that's already refuted isn't tried" {
   // 2 loses to 3, so 3 loses to 2.
   var pairs = Search.new(Position.of([4, 5, 6, 7]))
