@@ -27,3 +27,8 @@ code=0
 "$PROGRAM" solve 2 4294967297 2> out || code=$?
 [ "$code" = 1 ]
 expect_text 'too large to hold'
+
+# On a real clock, the computer stops thinking about a position that it can't solve.
+echo 1 | "$PROGRAM" play 1000 1001 --computer first --think 500ms > out
+expect_text 'as a guess'
+expect_text 'Computer wins.'
