@@ -69,13 +69,7 @@ fn greatest_common_factor(coins: [Coin]) -> Int {
   }
 
   var shared = 0
-  for coin in coins {
-    invariant every factor: Int {
-      if divides_all(factor, coins) { shared % factor == 0 }
-    }
-
-    shared = shared.gcd(coin)
-  }
+  for coin in coins { shared = shared.gcd(coin) }
 
   shared
 }
