@@ -1,4 +1,5 @@
 import ./model
+import ./plain_search
 
 fn solved(coins: [Coin]) -> List<Int> {
   var search = Search.new(Position.of(coins))
@@ -51,6 +52,25 @@ test "it finds the model's winning moves in longer games" (
 test "it finds the model's winning moves in positions of several words" {
   coins: List<Coin> = each([4, 6, 131], [4, 10, 129], [6, 9, 71], [4, 47], [5, 19], [8, 12, 18, 67])
   expect solved(coins) == model.winning_moves(coins)
+}
+
+fn expect_plain_moves(coins: [Coin]) {
+  var search = Search.new(Position.of(coins))
+  expect search.winning_moves() == plain_search.winning_moves(Position.of(coins))
+}
+
+test "it finds the plain search's moves in each kind of opening that a club plays" {
+  coins: List<Coin> = each([11, 13], [12, 17, 19], [5, 51], [6, 37], [8, 10, 22, 301])
+  expect_plain_moves(coins)
+}
+
+type LargeCoin = Int where 91 <= it <= 201
+
+test "it finds the plain search's moves in generated positions of two to four words" (
+  half: SmallCoin,
+  large: LargeCoin,
+) {
+  expect_plain_moves([8, 4 * half - 14, 2 * half + 4, large | 1])
 }
 
 test "pausing after every move changes nothing" {
