@@ -75,7 +75,7 @@ pub inline fn close_under(edit words: [u64], coin: Coin) {
 
 // Returns the bits that a left shift pushes out of a word. It takes two steps, since the shift may
 // be 0.
-inline fn carry(word: u64, shift: Int) -> u64 {
+pub inline fn carry(word: u64, shift: Int) -> u64 {
   require 0 <= shift < word_bits
 
   (word >> 1) >> (word_bits - 1 - shift)
