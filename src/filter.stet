@@ -1,0 +1,36 @@
+// A Bloom filter of fingerprints. It rules out nearly all that it wasn't given, and is small enough
+// to stay in the processor's cache. Each fingerprint sets up to four bits, all in one word.
+
+// With this many, about one stranger in 50 gets through.
+const max_fingerprints_per_word = 6
+
+pub type Filter { words: List<u64> } where words.size.is_power_of_two()
+
+pub fn Filter.new(capacity: Size) -> Filter {
+  var size = 1
+  while size * max_fingerprints_per_word < capacity { size *= 2 }
+  Filter { words: List.filled(size, u64(0)) }
+}
+
+// It can take more than this, but then lets more strangers through.
+pub fn Filter.capacity(self) -> Int { @words.size * max_fingerprints_per_word }
+
+pub fn Filter.byte_count(self) -> Int { 8 * @words.size }
+
+pub inline fn Filter.add(edit self, fingerprint: u64) {
+  @words[@index_of(fingerprint)] |= pattern_of(fingerprint)
+}
+
+pub inline fn Filter.may_have(self, fingerprint: u64) -> Bool {
+  pattern_of(fingerprint) & ~@words[@index_of(fingerprint)] == 0
+}
+
+inline fn Filter.index_of(self, fingerprint: u64) -> Int {
+  Int(fingerprint >> 32) & (@words.size - 1)
+}
+
+inline fn pattern_of(fingerprint: u64) -> u64 {
+  near_pair = u64(0x201).rotate_left(Int((fingerprint >> 20) % 64))
+  far_pair = u64(0x80_0001).rotate_left(Int((fingerprint >> 26) % 64))
+  near_pair | far_pair
+}

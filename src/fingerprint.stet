@@ -1,0 +1,37 @@
+// A position's fingerprint is a weighted sum of its words' unpayable bits, scrambled.
+//
+// It's a hash, but it also stands in for the first word: that word has a weight of 1 and the
+// scrambling can be undone, so two positions with the same fingerprint and the same later words are
+// the same. The other weights are even and 0 is always payable, so every sum is even. That leaves a
+// bit to keep the fingerprint from being 0.
+import random
+import ./amounts
+import ./narrow { Narrow }
+
+// The weights of the later words repeat after this many.
+pub const weight_count = 64
+pub const weights = draw_weights()
+
+const second_weight = weights[0]
+
+pub fn of(payable: [u64]) -> u64 {
+  var sum = ~amounts.word_at(payable, 0)
+  for index in 1..payable.size {
+    sum = sum +% (~payable[index] *% weights[(index - 1) % weight_count])
+  }
+
+  of_sum(sum)
+}
+
+pub inline fn of_narrow(payable: Narrow) -> u64 {
+  of_sum(~payable.low +% (~payable.high *% second_weight))
+}
+
+// The factor is 2^64 over the golden ratio.
+pub inline fn of_sum(sum: u64) -> u64 { ((sum ^ (sum >> 32)) | 1) *% 0x9e37_79b9_7f4a_7c15 }
+
+fn draw_weights() -> [u64; weight_count] {
+  var drawn = [u64(0); weight_count], rng = random.new(1)
+  for edit weight in drawn { weight = 4 * u64(rng.below(1 << 62)) + 2 }
+  drawn
+}
