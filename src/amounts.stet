@@ -82,7 +82,7 @@ pub inline fn carry(word: u64, shift: Int) -> u64 {
 }
 
 // Shifts by 1, 2, 4 and more coins, which between them make up every multiple.
-inline fn close_word(word: u64, coin: Int) -> u64 {
+pub inline fn close_word(word: u64, coin: Int) -> u64 {
   require 1 <= coin < word_bits
 
   var closed = word, shift = coin

@@ -43,7 +43,7 @@ test "once it has found a win, it doesn't guess" {
 test "it keeps its verdicts from one turn to the next" {
   var computer = Computer.new(1h)
   expect computer.choose(Position.of([13, 14])).coin == 155
-  held = computer.search?.memo.position_count() else 0
+  held = computer.search?.memo.position_count else 0
   expect computer.choose(Position.of([13, 14, 155, 3])).coin == 2
-  expect (computer.search?.memo.position_count() else 0) >= held > 10_000
+  expect (computer.search?.memo.position_count else 0) >= held > 5000
 }

@@ -1,106 +1,98 @@
-// Remembers the verdicts on positions that follow a starting one.
+// Remembers the lost positions that follow a starting one. A won position needs no entry, since one
+// of its moves leads to a lost one, and about ten are won for each that's lost.
 //
-// It's a hash table with open addressing. A slot is a packed position, whole, with its verdict in
-// the spare bits. The slots are split among shards that grow one at a time, so that growing never
-// needs room for a second copy of them all.
-import ./amounts { Coin }
+// A position's key is its fingerprint and a tail, which between them lose nothing. A narrow
+// position's tail is the unpayable bits of its second word, in as few bytes as they need. A wider
+// one's is the whole position, packed.
+//
+// The keys are split among shards that grow one at a time, so that growing never needs room for a
+// second copy of them all.
+import ./filter { Filter }
+import ./fingerprint
+import ./narrow { Narrow }
 import ./packing { Layout }
 import ./position { Position }
+import ./shard { Shard, max_short_tail_bytes }
 
-// How a position ends for the player to move.
-pub type Verdict = loses | wins_by(Coin)
+const shards_per_tail_size = 8
 
-const shard_count = 64
-const initial_slots = 8
-
-// A verdict is stored as the coin to mint, which for a lost position is 1.
-const empty_code: u32 = 0
-const losing_code: u32 = 1
-
-type Shard { limbs: List<u32>, slot_count: Size, used: Size = 0 }
+// A packed tail is padded to this, so that its size tells it from any narrow position's.
+const min_packed_bytes = max_short_tail_bytes + 1
 
 pub type Memo {
+  pub readonly filter: Filter,  // This has the fingerprint of every position here.
+  pub readonly position_count: Size = 0,
   layout: Layout,
-  verdict_mask: u32,
   shards: List<Shard>,
-  key: List<u32>,  // This is scratch space, to save allocating in each call.
 }
 
 pub fn Memo.new(start: Position) -> Memo {
-  verdict_bits = u64(start.largest_unpayable() else 1).bit_width()
-  layout = Layout.new(start, verdict_bits)
-  Memo {
-    verdict_mask: u32((1 << verdict_bits) - 1),
-    shards: List.filled_by(shard_count, _ => Shard.new(initial_slots, layout.limb_count)),
-    key: List.filled(layout.limb_count, u32(0)),
-    layout,
-  }
+  layout = Layout.new(start)
+  shards = List.filled_by((min_packed_bytes + 1) * shards_per_tail_size, index => {
+    tail_bytes = index / shards_per_tail_size
+    Shard.new(if tail_bytes < min_packed_bytes { tail_bytes } else { packed_bytes(layout) })
+  })
+
+  Memo { filter: Filter.new(0), layout, shards }
 }
 
-pub fn Memo.position_count(self) -> Int { @shards.sum(shard => shard.used) }
-
-pub fn Memo.byte_count(self) -> Int { @shards.sum(shard => 4 * shard.limbs.size) }
-
-pub fn Memo.get(edit self, position: Position) -> Verdict? {
-  @layout.pack(position, edit @key)
-  hash = hash_of(@key, @verdict_mask)
-  shard = @shards[hash % shard_count]
-  code = shard.limbs[shard.find(@key, hash, @verdict_mask)] & @verdict_mask
-  if code == empty_code { none } else if code == losing_code { :loses } else { :wins_by(code) }
+pub fn Memo.byte_count(self) -> Int {
+  @filter.byte_count() + @shards.sum(shard => shard.byte_count())
 }
 
-pub fn Memo.put(edit self, position: Position, verdict: Verdict) {
-  require if verdict is :wins_by(coin) { 1 < coin <= @verdict_mask }
+pub fn Memo.has(self, position: Position) -> Bool {
+  hash = fingerprint.of(position.payable)
+  if not @filter.may_have(hash) { return false }
+  if position.is_narrow() { return @has_narrow(Narrow.of(position.payable), hash) }
 
-  @layout.pack(position, edit @key)
-  @key[0] |= if verdict is :wins_by(coin) { u32(coin) } else { losing_code }
-  hash = hash_of(@key, @verdict_mask)
-  edit shard = @shards[hash % shard_count]
-  shard.store(@key, hash, @verdict_mask)
-  if 4 * shard.used > 3 * shard.slot_count { shard.grow(@key.size, @verdict_mask) }
+  tail = @packed(position)
+  @shards[shard_index(hash, tail.size)].has(hash, tail)
 }
 
-// The factor is 2^64 over the golden ratio.
-inline fn hash_of(slot: [u32], verdict_mask: u32) -> u64 {
-  factor = u64(0x9e37_79b9_7f4a_7c15)
-  var hash = u64(slot[0] & ~verdict_mask) *% factor
-  for limb in slot[1..] { hash = (hash.rotate_left(32) ^ limb) *% factor }
-  hash ^ (hash >> 32)
+// The hash is the position's fingerprint. This doesn't ask the filter, which a caller does first.
+pub inline fn Memo.has_narrow(self, position: Narrow, hash: u64) -> Bool {
+  @shards[shard_index(hash, tail_bytes_of(position))].has_short(hash, ~position.high)
 }
 
-fn Shard.new(slot_count: Size, limb_count: Size) -> Shard {
-  Shard { limbs: List.filled(slot_count * limb_count, empty_code), slot_count }
+// Starts to fetch what `has_narrow` will read.
+pub inline fn Memo.prefetch(self, position: Narrow, hash: u64) {
+  @shards[shard_index(hash, tail_bytes_of(position))].prefetch(hash)
 }
 
-// Returns where the key's slot starts, or else the empty one where it belongs.
-inline fn Shard.find(self, key: [u32], hash: u64, verdict_mask: u32) -> Int {
-  var at = Int(hash.mul_high(u64(@slot_count))) * key.size
-  while @limbs[at] != empty_code {
-    var difference = (@limbs[at] ^ key[0]) & ~verdict_mask
-    for i in 1..key.size { difference |= @limbs[at + i] ^ key[i] }
-    if difference == 0 { break }
-
-    at += key.size
-    if at == @limbs.size { at = 0 }
-  }
-
-  at
+pub fn Memo.add(edit self, position: Position) {
+  if position.is_narrow() { return @add_narrow(Narrow.of(position.payable)) }
+  @add_key(fingerprint.of(position.payable), @packed(position))
 }
 
-inline fn Shard.store(edit self, slot: [u32], hash: u64, verdict_mask: u32) {
-  at = @find(slot, hash, verdict_mask)
-  if @limbs[at] == empty_code { @used += 1 }
-  @limbs[at..at + slot.size].copy_from(slot)
+pub fn Memo.add_narrow(edit self, position: Narrow) {
+  tail = (~position.high).le_bytes()
+  @add_key(fingerprint.of_narrow(position), tail[..tail_bytes_of(position)])
 }
 
-// Growing by half, rather than doubling, keeps at least half of the slots in use.
-fn Shard.grow(edit self, limb_count: Size, verdict_mask: u32) {
-  var larger = Shard.new(@slot_count + @slot_count / 2, limb_count)
-  for slot in @limbs.chunks(limb_count) {
-    if slot[0] != empty_code {
-      larger.store(slot, hash_of(slot, verdict_mask), verdict_mask)
-    }
-  }
+fn Memo.add_key(edit self, hash: u64, tail: [u8]) {
+  if not @shards[shard_index(hash, tail.size)].add(hash, tail) { return }
+  @position_count += 1
+  @filter.add(hash)
+  if @position_count > @filter.capacity() { @grow_filter() }
+}
 
-  self = larger
+fn Memo.grow_filter(edit self) {
+  @filter = Filter.new(@position_count)
+  for shard in @shards { shard.each_key((hash, _) => @filter.add(hash)) }
+}
+
+fn Memo.packed(self, position: Position) -> List<u8> {
+  var tail = List.filled(packed_bytes(@layout), u8(0))
+  @layout.pack(position, edit tail)
+  tail
+}
+
+fn packed_bytes(layout: Layout) -> Size { max(layout.byte_count, min_packed_bytes) }
+
+inline fn tail_bytes_of(position: Narrow) -> Size { ((~position.high).bit_width() + 7) / 8 }
+
+// These bits of the hash aren't used by the filter, or to choose a slot.
+inline fn shard_index(hash: u64, tail_bytes: Size) -> Int {
+  min(tail_bytes, min_packed_bytes) * shards_per_tail_size
+    + Int((hash >> 16) % shards_per_tail_size)
 }

@@ -1,29 +1,34 @@
 import random
+import ./amounts { Coin }
 
-test "it remembers what a Map does, as it grows" (seed: u8) {
+test "it remembers what a Set does, as it grows" (seed: u8) {
   (first, second) = each((5, 7), (20, 21), (41, 43))
   start = Position.of([first, second])
-  var memo = Memo.new(start), model = Map<List<u64>, Verdict>(), rng = random.new(seed)
+  var memo = Memo.new(start), model = Set<List<u64>>(), rng = random.new(seed)
   for _ in 0..1500 {
     var position = copy start
     for _ in 0..2 { position.mint(1 + rng.below(100)) }
-    expect memo.get(position) == model.get(position.payable)
+    expect memo.has(position) == model.has(position.payable)
 
-    // The largest unpayable amount needs every bit that a verdict has.
-    verdicts: List<Verdict> = [:loses, :wins_by(2), :wins_by(first * second - first - second)]
-    verdict = verdicts[rng.below(3)]
-    memo.put(position, verdict)
-    model[position.payable] = verdict
+    // A stranger that gets through the filter is still a stranger.
+    memo.filter.add(fingerprint.of(position.payable))
+    expect memo.has(position) == model.has(position.payable)
+
+    memo.add(position)
+    model.add(position.payable)
   }
 
-  expect memo.position_count() == model.size
+  expect memo.position_count == model.size
 }
 
-test "keys with one hash are kept apart by any limb, and wrap around the last slot" {
-  var shard = Shard.new(4, 2)
-  for slot in [[u32(0x11), 5], [u32(0x21), 5], [u32(0x11), 6], [u32(0x12), 5]] {
-    shard.store(slot, u64.max_value(), 0xf)
-  }
+test "positions with the same fingerprint are kept apart" {
+  // An even weight loses the top bit of its word, which for these is the largest unpayable amount.
+  (coins, largest) = each(([5, 33], 127), ([5, 49], 191))
+  start = Position.of(coins.map(coin => Coin(coin)))
+  var twin = copy start, memo = Memo.new(start)
+  twin.mint(largest)
+  expect fingerprint.of(twin.payable) == fingerprint.of(start.payable)
 
-  expect shard.limbs == [0x21, 5, 0x11, 6, 0, 0, 0x12, 5]
+  memo.add(start)
+  expect memo.has(start) and not memo.has(twin)
 }

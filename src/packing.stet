@@ -14,20 +14,18 @@
 import ./amounts
 import ./position { Position }
 
-const limb_bits = 32
+const limb_bytes = 4
+const limb_bits = 8 * limb_bytes
 
 // Where a column's height goes. It never crosses from one limb to the next.
 type Field { limb: u32, shift: Shift }
 type Shift = u32 where it < limb_bits
 
-pub type Layout { columns: List<Field>, pub readonly limb_count: Size }
+pub type Layout { columns: List<Field>, pub readonly byte_count: Size }
 
-// The lowest `spare_bits` of the first limb are left clear for the caller.
-pub fn Layout.new(start: Position, spare_bits: Int) -> Layout {
-  require 0 <= spare_bits <= limb_bits
-
+pub fn Layout.new(start: Position) -> Layout {
   var columns = List.filled(start.smallest_coin(), Field { limb: 0, shift: 0 })
-  var limb = 0, used_bits = spare_bits
+  var limb = 0, used_bits = 0
   each_height(start, u32(columns.size), (column, height) => {
     width = height.bit_width()
     if used_bits + width > limb_bits { (limb, used_bits) = (limb + 1, 0) }
@@ -35,15 +33,15 @@ pub fn Layout.new(start: Position, spare_bits: Int) -> Layout {
     used_bits += width
   })
 
-  Layout { columns, limb_count: limb + 1 }
+  Layout { columns, byte_count: (limb + 1) * limb_bytes }
 }
 
-// The position has to be the start, or one that follows it.
-pub inline fn Layout.pack(self, position: Position, edit limbs: [u32]) {
-  limbs.fill(0)
+// The position has to be the start, or one that follows it, and the bytes have to be clear.
+pub inline fn Layout.pack(self, position: Position, edit bytes: [u8]) {
   each_height(position, u32(@columns.size), (column, height) => {
     field = @columns[column]
-    limbs[field.limb] |= height << field.shift
+    at = Int(field.limb) * limb_bytes
+    bytes.store_le32(at, bytes.load_le32(at) | (height << field.shift))
   })
 }
 

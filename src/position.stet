@@ -1,6 +1,7 @@
 // A position is the set of amounts that can be paid. It doesn't remember which coins made it, so
 // nothing that's worked out from it can depend on them.
 import ./amounts { Coin, full_word, word_bits }
+import ./narrow
 
 // This keeps every move within 32 bits. One position of this size takes 512 MB.
 pub const max_amounts = 1 << 32
@@ -28,6 +29,8 @@ pub fn Position.of(coins: [Coin]) -> Position {
 }
 
 pub fn Position.can_pay(self, amount: Coin) -> Bool { amounts.has(@payable, amount) }
+
+pub fn Position.is_narrow(self) -> Bool { @payable.size <= narrow.word_count }
 
 // Says whether this position can pay all that the other can.
 pub fn Position.follows(self, earlier: Position) -> Bool {

@@ -7,9 +7,14 @@
 // - After any other coins that L can pay, x and y still leave L, so each still loses to the same
 //   reply. Those coins can't pay either one, since neither is a sum of smaller amounts of L.
 //
+// The memo has only lost positions, so before any move of a position is tried, all are scouted for
+// one that leads to those.
+//
 // The search keeps its own stack, so it can pause, and a game of any length fits.
+import cpu/simd512
 import ./amounts { Coin }
-import ./memo { Memo, Verdict }
+import ./lookahead { Lookahead }
+import ./memo { Memo }
 import ./position { Position }
 
 pub type Progress =
@@ -23,8 +28,9 @@ type Refutation { move: u32, reply: u32, start: Size, end: Size }
 // A position on the line of play that's being searched.
 type Frame {
   position: Position,
-  skipped: List<u64>,  // These amounts are payable or refuted.
-  move: Coin = 1,      // This is the last one tried. Minting 1 loses, so it needs no trying.
+  skipped: List<u64>,     // These amounts are payable or refuted.
+  move: Coin = 1,         // This is the last one tried. Minting 1 loses, so it needs no trying.
+  scouted: Coin? = none,  // This is the last move that's been scouted, until they all have.
 
   // Where this frame's part of each of the search's stacks begins.
   first_refutation: Size = 0,
@@ -41,6 +47,7 @@ pub type Search {
   depth: Size = 0,
   refutations: List<Refutation> = [],
   lost_words: List<u64> = [],
+  lookahead: Lookahead = Lookahead.new(),
 }
 
 pub fn Search.new(start: Position) -> Search {
@@ -82,20 +89,16 @@ pub fn Search.advance(edit self, max_words: Int) -> Progress {
       }
 
       words_left -= frame.skipped.size
-      match @try_move(move) {
-        none => {
-          @descend()
-          continue
-        }
-        some(:wins_by(reply)) => {
-          @refute(reply)
-          continue
-        }
-        some(:loses) => {}
+      if frame.scouted is some(scouted) {
+        if not @scout(scouted, edit words_left) { continue }
+      } else if not @try_move(move) {
+        @descend()
+        continue
       }
     } else {
       if @depth == 0 { return :finished }
-      @ascend(:loses)
+      @memo.add(frame.position)
+      @ascend()
     }
 
     // The current frame's move leads to a lost position.
@@ -105,23 +108,52 @@ pub fn Search.advance(edit self, max_words: Int) -> Progress {
       return :winning_move(winner)
     }
 
-    @ascend(:wins_by(winner))
+    @ascend()
     @refute(winner)
   }
 }
 
 fn Frame.new(position: Position) -> Frame { Frame { position, skipped: position.payable } }
 
-// Makes the move, and returns the verdict on where it leads, if that's known.
-inline fn Search.try_move(edit self, move: Coin) -> Verdict? {
+// Makes the move, and says whether it's known to win.
+fn Search.try_move(edit self, move: Coin) -> Bool {
   @tried_count += 1
+  @frames[@depth].move = move
+  @is_known_to_win(move)
+}
+
+// Leaves the position that the move leads to in the next frame.
+fn Search.is_known_to_win(edit self, move: Coin) -> Bool {
   @frames.edit_two(@depth, @depth + 1, (frame, next) => {
-    frame.move = move
     next.position.copy_from(frame.position)
     next.position.mint(move)
   })
 
-  @memo.get(@frames[@depth + 1].position)
+  @memo.has(@frames[@depth + 1].position)
+}
+
+// Looks through the moves after `scouted` until the words run out. If one is known to win, makes it
+// and returns true.
+simd fn Search.scout(edit self, scouted: Coin, edit words_left: Int) -> Bool {
+  simd512.enable()
+  @lookahead.load(@frames[@depth].position)
+  var last = scouted
+  while amounts.first_missing(@frames[@depth].skipped, last + 1) is some(move) {
+    if @memo.filter.may_have(@lookahead.fingerprint_after(move)) and @is_known_to_win(move) {
+      @frames[@depth].move = move
+      return true
+    }
+
+    last = move
+    words_left -= @frames[@depth].skipped.size
+    if words_left <= 0 {
+      @frames[@depth].scouted = last
+      return false
+    }
+  }
+
+  @frames[@depth].scouted = none
+  false
 }
 
 // Starts on the position that the current move leads to, with the refutations that still hold
@@ -136,6 +168,7 @@ fn Search.descend(edit self) {
   frame.skipped.clear()
   frame.skipped.extend(frame.position.payable)
   frame.move = 1
+  frame.scouted = 1
   frame.first_refutation = @refutations.size
   frame.first_lost_word = @lost_words.size
 
@@ -148,10 +181,9 @@ fn Search.descend(edit self) {
   }
 }
 
-// Records the verdict on the current position, and goes back to the one before it.
-fn Search.ascend(edit self, verdict: Verdict) {
+// Goes back to the position before the current one.
+fn Search.ascend(edit self) {
   frame = @frames[@depth]
-  @memo.put(frame.position, verdict)
   @refutations.truncate(frame.first_refutation)
   @lost_words.truncate(frame.first_lost_word)
   @depth -= 1

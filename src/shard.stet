@@ -47,7 +47,7 @@ pub fn Shard.add(edit self, fingerprint: u64, tail: [u8]) -> Bool {
   require fingerprint != empty, fingerprint_bytes + tail.size == @slot_bytes
 
   if @has(fingerprint, tail) { return false }
-  if 5 * @size >= 4 * @home_count { @grow() }
+  if 7 * @size >= 6 * @home_count { @grow() }
 
   at = @place(fingerprint)
   var free = at
@@ -97,9 +97,9 @@ inline fn Shard.store(edit self, at: Int, fingerprint: u64, tail: [u8]) {
   @size += 1
 }
 
-// Growing by half, rather than doubling, keeps at least half of the slots in use.
+// Growing by a quarter, rather than doubling, keeps two thirds of the slots in use.
 fn Shard.grow(edit self) {
-  var larger = Shard.new(@slot_bytes - fingerprint_bytes, @home_count + @home_count / 2 + 8)
+  var larger = Shard.new(@slot_bytes - fingerprint_bytes, @home_count + @home_count / 4 + 8)
   var free = 0
   @each_key((fingerprint, tail) => {
     at = max(free, larger.home(fingerprint))

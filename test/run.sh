@@ -7,7 +7,7 @@ expect_text() {
 }
 
 # Millions of positions are held, in no more than 16 bytes each.
-"$PROGRAM" solve 16 19 --stats > out
+"$PROGRAM" solve 28 29 31 37 --stats > out
 positions=$(sed -n 's/^Positions held: //p' out | tr -d ,)
 bytes=$(sed -n 's/^Bytes that hold them: //p' out | tr -d ,)
 echo "$positions positions in $bytes bytes"
