@@ -25,6 +25,17 @@ pub inline fn Filter.may_have(self, fingerprint: u64) -> Bool {
   pattern_of(fingerprint) & ~@words[@index_of(fingerprint)] == 0
 }
 
+// Returns a bit for each fingerprint. In vector code, this is one gather.
+pub inline fn Filter.may_have_each(self, fingerprints: [u64; 8]) -> u8 {
+  var words = [u64(0); 8], passed: u8 = 0
+  for lane in 0..8 { words[lane] = @words[@index_of(fingerprints[lane])] }
+  for lane in 0..8 {
+    passed |= if pattern_of(fingerprints[lane]) & ~words[lane] == 0 { u8(1) << lane } else { 0 }
+  }
+
+  passed
+}
+
 inline fn Filter.index_of(self, fingerprint: u64) -> Int {
   Int(fingerprint >> 32) & (@words.size - 1)
 }

@@ -46,6 +46,11 @@ pub inline fn Narrow.first_missing(self) -> Amount? {
   )
 }
 
+// Returns -1 if none is missing.
+pub inline fn Narrow.largest_missing(self) -> Int {
+  if ~@high != 0 { word_bits + (~@high).bit_width() - 1 } else { (~@low).bit_width() - 1 }
+}
+
 // Adds each amount that's one of the set's plus the distance. It only chooses between values, so
 // that it can run in each lane of a vector.
 pub inline fn Narrow.or_shifted(self, distance: u64) -> Narrow {

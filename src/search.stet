@@ -13,8 +13,10 @@
 // The search keeps its own stack, so it can pause, and a game of any length fits.
 import cpu/simd512
 import ./amounts { Coin }
+import ./endgame { Endgame, Verdict }
 import ./lookahead { Lookahead }
 import ./memo { Memo }
+import ./narrow { Narrow }
 import ./position { Position }
 
 pub type Progress =
@@ -47,6 +49,7 @@ pub type Search {
   depth: Size = 0,
   refutations: List<Refutation> = [],
   lost_words: List<u64> = [],
+  endgame: Endgame = Endgame.new(),
   lookahead: Lookahead = Lookahead.new(),
 }
 
@@ -89,7 +92,13 @@ pub fn Search.advance(edit self, max_words: Int) -> Progress {
       }
 
       words_left -= frame.skipped.size
-      if frame.scouted is some(scouted) {
+      if @depth > 0 and frame.position.is_narrow() {
+        match @solve_endgame(edit words_left) {
+          :undecided => continue
+          :wins_by(winner) => @frames[@depth].move = winner
+          :loses => @ascend()
+        }
+      } else if frame.scouted is some(scouted) {
         if not @scout(scouted, edit words_left) { continue }
       } else if not @try_move(move) {
         @descend()
@@ -130,6 +139,20 @@ fn Search.is_known_to_win(edit self, move: Coin) -> Bool {
   })
 
   @memo.has(@frames[@depth + 1].position)
+}
+
+// Hands the current position and its refutations to the search of narrow positions.
+fn Search.solve_endgame(edit self, edit words_left: Int) -> Verdict {
+  frame = @frames[@depth]
+  for refutation in @refutations[frame.first_refutation..] {
+    lost = Narrow.of(@lost_words[refutation.start..refutation.end])
+    @endgame.give(refutation.move, refutation.reply, lost)
+  }
+
+  tried_before = @endgame.tried_count
+  verdict = @endgame.solve(Narrow.of(frame.position.payable), edit @memo, edit words_left)
+  @tried_count += @endgame.tried_count - tried_before
+  verdict
 }
 
 // Looks through the moves after `scouted` until the words run out. If one is known to win, makes it

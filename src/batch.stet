@@ -1,0 +1,107 @@
+// Narrow positions that are looked up in the memo together. The filter is asked about eight at a
+// time, and the few that pass are all fetched before any is read, so the waits for memory overlap.
+import ./amounts { full_word, word_bits }
+import ./fingerprint
+import ./memo { Memo }
+import ./moves { MoveCount, Moves, lane_count }
+import ./narrow { Narrow }
+
+// This is enough for every two moves of a position.
+const max_size = narrow.width * narrow.width / 2
+const room = max_size + word_bits
+
+type BatchSize = Int where 0 <= it <= max_size
+
+// A tag is the indexes of two moves, as `first * tag_base + second`.
+const tag_base = narrow.width
+
+pub type Batch {
+  lows: [u64; room] = [0; room],
+  highs: [u64; room] = [0; room],
+  hashes: [u64; room] = [0; room],
+  tags: [u16; room] = [0; room],
+  suspects: [u16; room] = [0; room],  // These are the indexes of those that passed the filter.
+  passed: [u8; room / lane_count] = [0; room / lane_count],  // This says the same in bits.
+  size: BatchSize = 0,
+}
+
+pub fn Batch.new() -> Box<Batch> { Box.of(Batch {}) }
+
+// Calls visit with the indexes of each two moves that leave a known lost position, and with that
+// position. The second move is the larger.
+pub inline fn Batch.each_lost_pair(
+  edit self,
+  position: Narrow,
+  moves: Moves,
+  memo: Memo,
+  visit: fn(Int, Int, Narrow),
+) {
+  @size = 0
+  for second in 1..moves.size { @add_pairs(position, moves, second - 1) }
+  @sift(memo)
+  suspect_count = @fetch_suspects(memo)
+  for index in @suspects[..suspect_count] {
+    if memo.has_narrow(@position(index), @hashes[index]) {
+      visit(@tags[index] / tag_base, @tags[index] % tag_base, @position(index))
+    }
+  }
+}
+
+inline fn Batch.position(self, index: Int) -> Narrow {
+  Narrow { low: @lows[index], high: @highs[index] }
+}
+
+// Adds what's left by the move at `first` together with each later one.
+inline fn Batch.add_pairs(edit self, position: Narrow, moves: Moves, first: MoveCount) {
+  coin = moves.coin(first)
+  start = @size
+  @size = start + moves.size - first - 1
+  for second in first + 1..moves.size by lane_count {
+    var lows = [u64(0); lane_count], highs = [u64(0); lane_count], distance: Size = coin
+    for lane in 0..lane_count {
+      (lows[lane], highs[lane]) = (moves.lows[second + lane], moves.highs[second + lane])
+    }
+
+    loop {
+      for lane in 0..lane_count {
+        shifted = Narrow { low: lows[lane], high: highs[lane] }.or_shifted(u64(distance))
+        (lows[lane], highs[lane]) = (shifted.low, shifted.high)
+      }
+
+      distance *= 2
+      if distance >= narrow.width or position.has(distance) { break }
+    }
+
+    at = BatchSize(start + second - first - 1)
+    tag = u16(first * tag_base + second)
+    for lane in 0..lane_count { @lows[at + lane] = lows[lane] }
+    for lane in 0..lane_count { @highs[at + lane] = highs[lane] }
+    for lane in 0..lane_count { @tags[at + lane] = tag + u16(lane) }
+  }
+}
+
+inline fn Batch.sift(edit self, memo: Memo) {
+  for at in 0..@size by lane_count {
+    var hashes = [u64(0); lane_count]
+    for lane in 0..lane_count { hashes[lane] = fingerprint.of_narrow(@position(at + lane)) }
+    for lane in 0..lane_count { @hashes[at + lane] = hashes[lane] }
+    @passed[at / lane_count] = memo.filter.may_have_each(hashes)
+  }
+}
+
+// Lists those that passed the filter, and returns how many did.
+inline fn Batch.fetch_suspects(edit self, memo: Memo) -> Int {
+  var count = 0
+  for at in 0..@size by word_bits {
+    var passed = @passed.load_le64(at / 8) & (full_word >> max(at + word_bits - @size, 0))
+    while passed != 0 {
+      index = at + passed.trailing_zeros()
+      memo.prefetch(@position(index), @hashes[index])
+      @suspects[count] = u16(index)
+      count += 1
+      passed &= passed - 1
+    }
+  }
+
+  count
+}

@@ -1,0 +1,61 @@
+// Some moves of a narrow position, and where each leads. They're laid out for vector code, which
+// closes eight positions at once, one in each lane.
+import ./amounts { word_bits }
+import ./narrow { Amount, Narrow }
+
+pub const lane_count = 8
+
+// The last vector may reach past the last move.
+const room = narrow.width + lane_count
+
+pub type MoveCount = Int where 0 <= it <= narrow.width
+
+pub type Moves {
+  pub readonly coins: [u64; room] = [0; room],
+  pub readonly lows: [u64; room] = [0; room],
+  pub readonly highs: [u64; room] = [0; room],
+  pub readonly size: MoveCount = 0,
+}
+
+pub fn Moves.new() -> Moves { Moves {} }
+
+pub inline fn Moves.coin(self, index: Int) -> Amount { Amount(Int(@coins[index])) }
+
+pub inline fn Moves.outcome(self, index: Int) -> Narrow {
+  Narrow { low: @lows[index], high: @highs[index] }
+}
+
+// Lists the amounts that aren't skipped, from the smallest. All that are payable have to be.
+pub inline fn Moves.list(edit self, position: Narrow, skipped: Narrow) {
+  var size: MoveCount = 0
+  for index, word in [skipped.low, skipped.high] {
+    var open = ~word
+    while open != 0 {
+      @coins[size] = u64(index * word_bits + open.trailing_zeros())
+      size += 1
+      open &= open - 1
+    }
+  }
+
+  @size = size
+  largest = position.largest_missing()
+  for first in 0..size by lane_count { @close_lanes(first, position, largest) }
+}
+
+inline fn Moves.close_lanes(edit self, first: MoveCount, position: Narrow, largest_missing: Int) {
+  var lows = [position.low; lane_count], highs = [position.high; lane_count]
+  var distances = [u64(0); lane_count], shortest: Int = @coin(first)
+  for lane in 0..lane_count { distances[lane] = @coins[first + lane] }
+  while shortest <= largest_missing {
+    for lane in 0..lane_count {
+      shifted = Narrow { low: lows[lane], high: highs[lane] }.or_shifted(distances[lane])
+      (lows[lane], highs[lane]) = (shifted.low, shifted.high)
+      distances[lane] = distances[lane] <<% 1
+    }
+
+    shortest *= 2
+  }
+
+  for lane in 0..lane_count { @lows[first + lane] = lows[lane] }
+  for lane in 0..lane_count { @highs[first + lane] = highs[lane] }
+}
