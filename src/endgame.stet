@@ -1,11 +1,12 @@
 // The search of narrow positions, which is where nearly all the time goes. It skips refuted moves
-// by the same rules as the wider search does.
+// by the same rules as a Line does.
 //
 // It recurses, since at most 128 moves are left. To pause, it drops the line that it's on. The memo
 // keeps what it has found, so getting back there is quick.
 import hint
 import cpu/simd
 import cpu/simd512
+import ./amounts { Coin }
 import ./batch { Batch }
 import ./fingerprint
 import ./memo { Memo }
@@ -13,7 +14,7 @@ import ./moves { Moves, lane_count }
 import ./narrow { Amount, Narrow }
 
 // How a position ends for the player to move.
-pub type Verdict = loses | wins_by(Amount) | undecided
+pub type Verdict = loses | wins_by(Coin) | undecided
 
 // Two moves that each lose to the other, and the lost position that they leave.
 type Refutation { moves: Narrow, lost: Narrow }

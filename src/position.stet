@@ -42,6 +42,11 @@ pub inline fn Position.mint(edit self, coin: Coin) {
   while @payable.last() == full_word { _ = @payable.pop() }
 }
 
+pub fn Position.after(take self, coin: Coin) -> Position {
+  @mint(coin)
+  self
+}
+
 // Unlike an assignment, this reuses the position's memory.
 pub inline fn Position.copy_from(edit self, other: Position) {
   @payable.clear()
@@ -60,6 +65,16 @@ pub fn Position.smallest_coin(self) -> Coin {
 pub fn Position.largest_unpayable(self) -> Coin? {
   last = try @payable.last()
   @payable.size * word_bits - 1 - (~last).leading_zeros()
+}
+
+// Says whether every other move would pay the largest amount left, and that amount isn't 1. The
+// player to move then wins: either minting it wins, or the reply that beats it can be minted now,
+// to leave the same position.
+//
+// Of two amounts that add up to the largest, at least one is unpayable. If it's never both, unless
+// they're the same, then each move is one payable amount short of the largest, or is half of it.
+pub fn Position.is_ender(self) -> Bool {
+  @largest_unpayable() is some(largest) and largest > 1 and @unpayable_count() == largest / 2 + 1
 }
 
 spec fn divides_all(factor: Int, coins: [Coin]) -> Bool {

@@ -26,6 +26,11 @@ test "it finds the model's winning moves wherever up to ten amounts remain" {
       expect solved(coins) == model.winning_moves(coins)
       position_count += 1
 
+      largest = left[left.size - 1]
+      is_ender = largest > 1 and left.all(coin => not model.after(left, coin).has(largest))
+      expect Position.of(coins).is_ender() == is_ender
+      if is_ender { expect solved(coins) != [] }
+
       for coin in coins {
         is_sum = coins.any(part => part < coin and not left.has(coin - part))
         if not is_sum { next_level.add((left + [coin]).sorted()) }
@@ -100,13 +105,13 @@ test "a search that moves on, even from a pause, finds the model's winning moves
 test "a move that's already refuted isn't tried" {
   // 2 loses to 3, so 3 loses to 2.
   var pairs = Search.new(Position.of([4, 5, 6, 7]))
-  expect pairs.winning_moves() == [] and pairs.tried_count == 2
+  expect pairs.winning_moves() == [] and pairs.tried_count() == 2
 
   // 3 wins, and is the reply to every other odd amount.
   var odds = Search.new(Position.of([2, 1001]))
-  expect odds.winning_moves() == [3] and odds.tried_count == 1
+  expect odds.winning_moves() == [3] and odds.tried_count() == 1
 
   // Once 7 is minted, 2 and 3 still refute each other.
   var inherited = Search.new(Position.of([4, 5, 6]))
-  expect inherited.winning_moves() == [7] and inherited.tried_count == 3
+  expect inherited.winning_moves() == [7] and inherited.tried_count() == 3
 }

@@ -43,7 +43,7 @@ pub fn verdict(winning_moves: [Coin]) -> Text {
 }
 
 pub fn statistics(search: Search) -> Text {
-  "Moves tried: {search.tried_count.with_commas()}\n"
+  "Moves tried: {search.tried_count().with_commas()}\n"
     + "Positions held: {search.memo.position_count.with_commas()}\n"
     + "Bytes that hold them: {search.memo.byte_count().with_commas()}"
 }
