@@ -2,7 +2,7 @@
 // time, and the few that pass are all fetched before any is read, so the waits for memory overlap.
 import ./amounts { full_word, word_bits }
 import ./fingerprint
-import ./memo { Memo }
+import ./memo { Memos }
 import ./moves { MoveCount, Moves, lane_count }
 import ./narrow { Narrow }
 
@@ -33,15 +33,15 @@ pub inline fn Batch.each_lost_pair(
   edit self,
   position: Narrow,
   moves: Moves,
-  memo: Memo,
+  memos: Memos,
   visit: fn(Int, Int, Narrow),
 ) {
   @size = 0
   for second in 1..moves.size { @add_pairs(position, moves, second - 1) }
-  @sift(memo)
-  suspect_count = @fetch_suspects(memo)
+  @sift(memos)
+  suspect_count = @fetch_suspects(memos)
   for index in @suspects[..suspect_count] {
-    if memo.has_narrow(@position(index), @hashes[index]) {
+    if memos.has_narrow(@position(index), @hashes[index]) {
       visit(@tags[index] / tag_base, @tags[index] % tag_base, @position(index))
     }
   }
@@ -80,23 +80,23 @@ inline fn Batch.add_pairs(edit self, position: Narrow, moves: Moves, first: Move
   }
 }
 
-inline fn Batch.sift(edit self, memo: Memo) {
+inline fn Batch.sift(edit self, memos: Memos) {
   for at in 0..@size by lane_count {
     var hashes = [u64(0); lane_count]
     for lane in 0..lane_count { hashes[lane] = fingerprint.of_narrow(@position(at + lane)) }
     for lane in 0..lane_count { @hashes[at + lane] = hashes[lane] }
-    @passed[at / lane_count] = memo.filter.may_have_each(hashes)
+    @passed[at / lane_count] = memos.may_have_each(hashes)
   }
 }
 
 // Lists those that passed the filter, and returns how many did.
-inline fn Batch.fetch_suspects(edit self, memo: Memo) -> Int {
+inline fn Batch.fetch_suspects(edit self, memos: Memos) -> Int {
   var count = 0
   for at in 0..@size by word_bits {
     var passed = @passed.load_le64(at / 8) & (full_word >> max(at + word_bits - @size, 0))
     while passed != 0 {
       index = at + passed.trailing_zeros()
-      memo.prefetch(@position(index), @hashes[index])
+      memos.settled.prefetch(@position(index), @hashes[index])
       @suspects[count] = u16(index)
       count += 1
       passed &= passed - 1

@@ -1,3 +1,4 @@
+import ./memo { Memo }
 import ./position { Position }
 
 test "it finds just the pairs of moves that leave a position in the memo" (picks: [u8; 12]) {
@@ -6,13 +7,14 @@ test "it finds just the pairs of moves that leave a position in the memo" (picks
   coin_count = if smallest == 128 { 128 } else { smallest / 2 }
   start = Position.of(List.filled_by(coin_count, i => amounts.Coin(smallest + i)))
   position = Narrow.of(start.payable)
-  var moves = Moves.new(), memo = Memo.new(start), lost = List<Narrow>()
+  var moves = Moves.new(), settled = Memo.new(start), fresh = Memo.new(start), lost = List<Narrow>()
   moves.list(position, position)
   for pick in picks.chunks(2) {
     lost.push(moves.outcome(pick[0] % moves.size).closed_under(moves.coin(pick[1] % moves.size)))
   }
 
-  for known in lost { memo.add_narrow(known) }
+  for known in lost[..3] { settled.add_narrow(known) }
+  for known in lost[3..] { fresh.add_narrow(known) }
 
   var expected = List<(Int, Int, Narrow)>(), found = List<(Int, Int, Narrow)>()
   for first in 0..moves.size {
@@ -24,7 +26,7 @@ test "it finds just the pairs of moves that leave a position in the memo" (picks
   }
 
   var batch = Batch.new()
-  batch.each_lost_pair(position, moves, memo, (first, second, left) => {
+  batch.each_lost_pair(position, moves, Memos { settled, fresh }, (first, second, left) => {
     found.push((first, second, left))
   })
 

@@ -1,4 +1,5 @@
 // The computer as a player in one match.
+import cores
 import ./amounts { Coin }
 import ./position { Position }
 import ./search { Search }
@@ -24,7 +25,7 @@ pub fn Computer.choose(edit self, position: Position) -> Choice {
   // A search that reached a verdict has most of the answers for the rest of the match. After a
   // guess, a new one is better, since it packs positions into fewer bytes.
   if @outlook is :unknown { @search = none }
-  var search = @search.take() else Search.new(position)
+  var search = @search.take() else Search.new(position, cores.count())
   search.move_to(position)  // allow(slow-guard): it reads the position once a turn.
 
   // Once it has found a win, it ignores the clock, since a guess could throw the win away.

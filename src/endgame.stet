@@ -9,7 +9,7 @@ import cpu/simd512
 import ./amounts { Coin }
 import ./batch { Batch }
 import ./fingerprint
-import ./memo { Memo }
+import ./memo { Memo, Memos }
 import ./moves { Moves, lane_count }
 import ./narrow { Amount, Narrow }
 
@@ -50,16 +50,19 @@ pub inline fn Endgame.give(edit self, move: Amount, reply: Amount, lost: Narrow)
 pub simd fn Endgame.solve(
   edit self,
   position: Narrow,
-  edit memo: Memo,
+  settled: Memo,
+  edit fresh: Memo,
   edit words_left: Int,
 ) -> Verdict {
   simd512.enable()
   simd.enable_gathers()
   given = Frame { position, skipped: position, start: 0, end: replace(edit @given_count, 0) }
-  if @known_reply(given, 0, position, Narrow.only(1), memo) is some(move) { return :wins_by(move) }
+  if @known_reply(given, 0, position, Narrow.only(1), Memos { settled, fresh }) is some(move) {
+    return :wins_by(move)
+  }
 
   @words_left = words_left
-  verdict = @search(given, 0, position, edit memo)
+  verdict = @search(given, 0, position, settled, edit fresh)
   words_left = @words_left
   verdict
 }
@@ -70,25 +73,27 @@ simd fn Endgame.search(
   parent: Frame,
   minted: Amount,
   position: Narrow,
-  edit memo: Memo,
+  settled: Memo,
+  edit fresh: Memo,
 ) -> Verdict {
   simd512.enable()
   simd.enable_gathers()
   @words_left -= words_per_position
   var frame = @inherit(parent, minted, position)
   var paired = frame.skipped.complement().union(Narrow.only(1))
-  if @refute_pairs(edit frame, memo) is some(winner) { return :wins_by(winner) }
+  if @refute_pairs(edit frame, Memos { settled, fresh }) is some(winner) { return :wins_by(winner) }
 
   while frame.skipped.first_missing() is some(move) {
     next = position.closed_under(move)
-    if @known_reply(frame, move, next, paired, memo) is some(reply) {
+    memos = Memos { settled, fresh }
+    if @known_reply(frame, move, next, paired, memos) is some(reply) {
       @refute(edit frame, move, reply, next.closed_under(reply))
       continue
     }
 
     hash = fingerprint.of_narrow(next)
-    if memo.filter.may_have(hash) and memo.has_narrow(next, hash) { return :wins_by(move) }
-    match @search(frame, move, next, edit memo) {
+    if memos.may_have(hash) and memos.has_narrow(next, hash) { return :wins_by(move) }
+    match @search(frame, move, next, settled, edit fresh) {
       :loses => return :wins_by(move)
       :wins_by(reply) => @refute(edit frame, move, reply, next.closed_under(reply))
       :undecided => return :undecided
@@ -98,7 +103,7 @@ simd fn Endgame.search(
     paired = Narrow.only(1)  // The memo has grown since the pairs were looked up.
   }
 
-  memo.add_narrow(position)
+  fresh.add_narrow(position)
   :loses
 }
 
@@ -122,13 +127,13 @@ inline fn Endgame.inherit(edit self, parent: Frame, minted: Amount, position: Na
 
 // Looks up every two open moves at once, which refutes most of them. If the smaller of two pays the
 // larger, it leaves their lost position by itself, and is returned as a winner.
-inline fn Endgame.refute_pairs(edit self, edit frame: Frame, memo: Memo) -> Amount? {
+inline fn Endgame.refute_pairs(edit self, edit frame: Frame, memos: Memos) -> Amount? {
   @moves.list(frame.position, frame.skipped)
   @tried_count += @moves.size
   @make_room(frame.end + @moves.size * @moves.size)
   var winner: Amount? = none
   position = frame.position
-  @batch.each_lost_pair(position, @moves, memo, (first, second, lost) => {
+  @batch.each_lost_pair(position, @moves, memos, (first, second, lost) => {
     (move, reply) = (@moves.coin(first), @moves.coin(second))
     if @moves.outcome(first).has(reply) { winner = move }
     frame.push(edit @refutations, Refutation.new(move, reply, lost))
@@ -144,7 +149,7 @@ inline fn Endgame.known_reply(
   move: Amount,
   next: Narrow,
   ruled_out: Narrow,
-  memo: Memo,
+  memos: Memos,
 ) -> Amount? {
   var skipped = next.union(ruled_out)
   coin = Narrow.only(move)
@@ -159,12 +164,12 @@ inline fn Endgame.known_reply(
       hashes[lane] = fingerprint.of_narrow(@moves.outcome(at + lane))
     }
 
-    var passed = memo.filter.may_have_each(hashes)
+    var passed = memos.may_have_each(hashes)
     while passed != 0 {
       index = at + passed.trailing_zeros()
       if index >= @moves.size { break }
       outcome = @moves.outcome(index)
-      if memo.has_narrow(outcome, fingerprint.of_narrow(outcome)) { return @moves.coin(index) }
+      if memos.has_narrow(outcome, fingerprint.of_narrow(outcome)) { return @moves.coin(index) }
       passed &= passed - 1
     }
   }

@@ -10,7 +10,7 @@ test "it agrees with the plain search, however often it pauses" (third: LaterCoi
   while verdict is :undecided {
     var words_left = words
     held = memo.position_count
-    verdict = endgame.solve(Narrow.of(start.payable), edit memo, edit words_left)
+    verdict = endgame.solve(Narrow.of(start.payable), Memo.new(start), edit memo, edit words_left)
     expect verdict is not :undecided or memo.position_count > held
   }
 

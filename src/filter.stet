@@ -17,6 +17,8 @@ pub fn Filter.capacity(self) -> Int { @words.size * max_fingerprints_per_word }
 
 pub fn Filter.byte_count(self) -> Int { 8 * @words.size }
 
+pub fn Filter.clear(edit self) { @words.fill(0) }
+
 pub inline fn Filter.add(edit self, fingerprint: u64) {
   @words[@index_of(fingerprint)] |= pattern_of(fingerprint)
 }

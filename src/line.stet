@@ -16,7 +16,7 @@ import cpu/simd512
 import ./amounts { Coin }
 import ./endgame { Endgame, Verdict }
 import ./lookahead { Lookahead }
-import ./memo { Memo }
+import ./memo { Memo, Memos }
 import ./narrow { Narrow }
 import ./position { Position }
 import ./root { Refutation, Root }
@@ -69,13 +69,14 @@ pub fn Line.position(self) -> read Position { @frames[0].position }
 pub fn Line.advance(
   edit self,
   root: Root,
-  edit memo: Memo,
+  settled: Memo,
+  edit fresh: Memo,
   edit work: Workspace,
   max_words: Int,
 ) -> Verdict {
   work.words_left = max_words
   while work.words_left > 0 {
-    var verdict = @step(root, edit memo, edit work)
+    var verdict = @step(root, settled, edit fresh, edit work)
     while verdict is not :undecided {
       if @depth == 0 { return verdict }
       verdict = @ascend(verdict)
@@ -86,54 +87,66 @@ pub fn Line.advance(
 }
 
 // Does the next piece of work on the current position, and returns its verdict if that settles it.
-inline fn Line.step(edit self, root: Root, edit memo: Memo, edit work: Workspace) -> Verdict {
+inline fn Line.step(
+  edit self,
+  root: Root,
+  settled: Memo,
+  edit fresh: Memo,
+  edit work: Workspace,
+) -> Verdict {
   frame = @frames[@depth]
   work.words_left -= frame.skipped.size
-  if frame.position.is_narrow() { return @solve_endgame(root, edit memo, edit work) }
-  if frame.scouted is some(scouted) { return @scout(scouted, memo, edit work) }
+  if frame.position.is_narrow() { return @solve_endgame(root, settled, edit fresh, edit work) }
+  if frame.scouted is some(scouted) { return @scout(scouted, Memos { settled, fresh }, edit work) }
 
   move = amounts.first_missing(frame.skipped, frame.move + 1) else {
-    memo.add(frame.position)
+    fresh.add(frame.position)
     return :loses
   }
 
   work.tried_count += 1
   @frames[@depth].move = move
-  if @is_known_to_win(move, memo) { return :wins_by(move) }
+  if @is_known_to_win(move, Memos { settled, fresh }) { return :wins_by(move) }
   @descend(root)
   :undecided
 }
 
 // Leaves the position that the move leads to in the next frame.
-fn Line.is_known_to_win(edit self, move: Coin, memo: Memo) -> Bool {
+fn Line.is_known_to_win(edit self, move: Coin, memos: Memos) -> Bool {
   @frames.edit_two(@depth, @depth + 1, (frame, next) => {
     next.position.copy_from(frame.position)
     next.position.mint(move)
   })
 
-  memo.has(@frames[@depth + 1].position)
+  memos.has(@frames[@depth + 1].position)
 }
 
-fn Line.solve_endgame(self, root: Root, edit memo: Memo, edit work: Workspace) -> Verdict {
+fn Line.solve_endgame(
+  self,
+  root: Root,
+  settled: Memo,
+  edit fresh: Memo,
+  edit work: Workspace,
+) -> Verdict {
   frame = @frames[@depth]
   for refutation in @refutations[frame.first_refutation..] {
     work.endgame.give(refutation.move, refutation.reply, Narrow.of(@lost(root, refutation)))
   }
 
   tried_before = work.endgame.tried_count
-  verdict = work.endgame.solve(Narrow.of(frame.position.payable), edit memo, edit work.words_left)
+  verdict =
+    work.endgame.solve(Narrow.of(frame.position.payable), settled, edit fresh, edit work.words_left)
   work.tried_count += work.endgame.tried_count - tried_before
   verdict
 }
 
 // Looks through the moves after `scouted` for one that's known to win, until the words run out.
-simd fn Line.scout(edit self, scouted: Coin, memo: Memo, edit work: Workspace) -> Verdict {
+simd fn Line.scout(edit self, scouted: Coin, memos: Memos, edit work: Workspace) -> Verdict {
   simd512.enable()
   work.lookahead.load(@frames[@depth].position)
   var last = scouted
   while amounts.first_missing(@frames[@depth].skipped, last + 1) is some(move) {
-    if memo.filter.may_have(work.lookahead.fingerprint_after(move))
-        and @is_known_to_win(move, memo) {
+    if memos.may_have(work.lookahead.fingerprint_after(move)) and @is_known_to_win(move, memos) {
       return :wins_by(move)
     }
 

@@ -1,6 +1,7 @@
 // last-new-coin solve COIN...
 // last-new-coin play COIN...
 import cli
+import cores
 import io
 import system
 import ./amounts { Coin }
@@ -64,7 +65,7 @@ fn solve(opening: Opening, options: Solve) {
   if opening.position.can_pay(1) { return Console.print(wording.already_over) }
   _ = Stdout.flush()  // The search may take a long time.
 
-  var search = Search.new(opening.position)
+  var search = Search.new(opening.position, cores.count())
   Console.print(wording.verdict(search.winning_moves()))
   if options.stats { Console.print(wording.statistics(search)) }
 }

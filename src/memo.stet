@@ -14,33 +14,42 @@ import ./packing { Layout }
 import ./position { Position }
 import ./shard { Shard, max_short_tail_bytes }
 
+const initial_capacity = 3000
 const shards_per_tail_size = 8
 
 // A packed tail is padded to this, so that its size tells it from any narrow position's.
 const min_packed_bytes = max_short_tail_bytes + 1
 
 pub type Memo {
-  pub readonly filter: Filter,  // This has the fingerprint of every position here.
+  filter: Filter,  // This has the fingerprint of every position here.
   pub readonly position_count: Size = 0,
   layout: Layout,
   shards: List<Shard>,
 }
 
-pub fn Memo.new(start: Position) -> Memo {
-  layout = Layout.new(start)
+// What one worker knows: the memo that all share, and what it has found since that was last added
+// to.
+pub data Memos { settled: read Memo, fresh: read Memo }
+
+pub fn Memo.new(start: Position) -> Memo { Memo.with_layout(Layout.new(start)) }
+
+// Returns a memo with the same start, and no positions.
+pub fn Memo.empty_copy(self) -> Memo { Memo.with_layout(@layout) }
+
+fn Memo.with_layout(take layout: Layout) -> Memo {
   shards = List.filled_by((min_packed_bytes + 1) * shards_per_tail_size, index => {
     tail_bytes = index / shards_per_tail_size
     Shard.new(if tail_bytes < min_packed_bytes { tail_bytes } else { packed_bytes(layout) })
   })
 
-  Memo { filter: Filter.new(0), layout, shards }
+  Memo { filter: Filter.new(initial_capacity), layout, shards }
 }
 
 pub fn Memo.byte_count(self) -> Int {
   @filter.byte_count() + @shards.sum(shard => shard.byte_count())
 }
 
-pub fn Memo.has(self, position: Position) -> Bool {
+fn Memo.has(self, position: Position) -> Bool {
   hash = fingerprint.of(position.payable)
   if not @filter.may_have(hash) { return false }
   if position.is_narrow() { return @has_narrow(Narrow.of(position.payable), hash) }
@@ -50,7 +59,7 @@ pub fn Memo.has(self, position: Position) -> Bool {
 }
 
 // The hash is the position's fingerprint. This doesn't ask the filter, which a caller does first.
-pub inline fn Memo.has_narrow(self, position: Narrow, hash: u64) -> Bool {
+inline fn Memo.has_narrow(self, position: Narrow, hash: u64) -> Bool {
   @shards[shard_index(hash, tail_bytes_of(position))].has_short(hash, ~position.high)
 }
 
@@ -69,6 +78,41 @@ pub fn Memo.add_narrow(edit self, position: Narrow) {
   @add_key(fingerprint.of_narrow(position), tail[..tail_bytes_of(position)])
 }
 
+// Adds the positions of other memos that have the same start, on all cores.
+pub fn Memo.add_all(edit self, others: [Memo]) {
+  @shards.parallel_each((index, edit shard) => {
+    for other in others { shard.add_all(other.shards[index]) }
+  })
+
+  @position_count = @shards.sum(shard => shard.size)
+  if @position_count > @filter.capacity() { return @grow_filter() }
+  for other in others { add_fingerprints(edit @filter, other.shards) }
+}
+
+pub fn Memo.clear(edit self) {
+  for edit shard in @shards { shard.clear() }
+  @filter.clear()
+  @position_count = 0
+}
+
+pub inline fn Memos.may_have(self, hash: u64) -> Bool {
+  @settled.filter.may_have(hash) | @fresh.filter.may_have(hash)
+}
+
+// Returns a bit for each hash.
+pub inline fn Memos.may_have_each(self, hashes: [u64; 8]) -> u8 {
+  @settled.filter.may_have_each(hashes) | @fresh.filter.may_have_each(hashes)
+}
+
+pub fn Memos.has(self, position: Position) -> Bool {
+  @fresh.has(position) or @settled.has(position)
+}
+
+pub inline fn Memos.has_narrow(self, position: Narrow, hash: u64) -> Bool {
+  (@fresh.filter.may_have(hash) and @fresh.has_narrow(position, hash))
+    or @settled.has_narrow(position, hash)
+}
+
 fn Memo.add_key(edit self, hash: u64, tail: [u8]) {
   if not @shards[shard_index(hash, tail.size)].add(hash, tail) { return }
   @position_count += 1
@@ -78,7 +122,13 @@ fn Memo.add_key(edit self, hash: u64, tail: [u8]) {
 
 fn Memo.grow_filter(edit self) {
   @filter = Filter.new(@position_count)
-  for shard in @shards { shard.each_key((hash, _) => @filter.add(hash)) }
+  add_fingerprints(edit @filter, @shards)
+}
+
+fn add_fingerprints(edit filter: Filter, shards: [Shard]) {
+  for shard in shards {
+    if shard.size > 0 { shard.each_key((hash, _) => filter.add(hash)) }
+  }
 }
 
 fn Memo.packed(self, position: Position) -> List<u8> {

@@ -32,7 +32,7 @@ pub fn Root.refute(edit self, move: Coin, reply: Coin, lost: Position) {
   @record_loss(move)
 
   // A reply that pays the move wins by itself, as its own line of play will find.
-  if reply < move and not @is_decided(reply) and @position.after(reply).can_pay(move) { return }
+  if reply < move and @position.after(reply).can_pay(move) { return }
 
   @record_loss(reply)
   start = @lost_words.size

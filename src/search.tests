@@ -2,7 +2,7 @@ import ./model
 import ./plain_search
 
 fn solved(coins: [Coin]) -> List<Int> {
-  var search = Search.new(Position.of(coins))
+  var search = Search.new(Position.of(coins), 4)
   search.winning_moves().map(coin => Int(coin))
 }
 
@@ -60,7 +60,7 @@ test "it finds the model's winning moves in positions of several words" {
 }
 
 fn expect_plain_moves(coins: [Coin]) {
-  var search = Search.new(Position.of(coins))
+  var search = Search.new(Position.of(coins), 4)
   expect search.winning_moves() == plain_search.winning_moves(Position.of(coins))
 }
 
@@ -78,8 +78,27 @@ test "it finds the plain search's moves in generated positions of two to four wo
   expect_plain_moves([8, 4 * half - 14, 2 * half + 4, large | 1])
 }
 
+test "lines that run side by side find the plain search's moves, in order" (
+  second: LaterCoin,
+  third: LaterCoin,
+  words: u8,
+) {
+  // Such short rounds have moves decided out of order, and before the winners that pay them.
+  start = Position.of([6, 41, second, third])
+  var search = Search.new(start, each(1, 3, 16)), found = List<Coin>()
+  loop {
+    match search.advance(1 + Int(words)) {
+      :winning_move(coin) => found.push(coin)
+      :paused_at(_) => {}
+      :finished => break
+    }
+  }
+
+  expect found == plain_search.winning_moves(start)
+}
+
 test "pausing after every move changes nothing" {
-  var search = Search.new(Position.of([6, 7])), found = List<Int>(), undecided = 2
+  var search = Search.new(Position.of([6, 7]), 4), found = List<Int>(), undecided = 2
   loop {
     match search.advance(1) {
       :winning_move(coin) => found.push(coin)
@@ -95,7 +114,7 @@ test "pausing after every move changes nothing" {
 }
 
 test "a search that moves on, even from a pause, finds the model's winning moves" {
-  var search = Search.new(Position.of([7, 9]))
+  var search = Search.new(Position.of([7, 9]), 4)
   _ = search.advance(each(5, 40, 10_000))
   coin = each(5, 10, 11, 19, 24, 47)
   search.move_to(Position.of([7, 9, coin]))
@@ -104,14 +123,14 @@ test "a search that moves on, even from a pause, finds the model's winning moves
 
 test "a move that's already refuted isn't tried" {
   // 2 loses to 3, so 3 loses to 2.
-  var pairs = Search.new(Position.of([4, 5, 6, 7]))
+  var pairs = Search.new(Position.of([4, 5, 6, 7]), 4)
   expect pairs.winning_moves() == [] and pairs.tried_count() == 2
 
   // 3 wins, and is the reply to every other odd amount.
-  var odds = Search.new(Position.of([2, 1001]))
+  var odds = Search.new(Position.of([2, 1001]), 4)
   expect odds.winning_moves() == [3] and odds.tried_count() == 1
 
   // Once 7 is minted, 2 and 3 still refute each other.
-  var inherited = Search.new(Position.of([4, 5, 6]))
+  var inherited = Search.new(Position.of([4, 5, 6]), 4)
   expect inherited.winning_moves() == [7] and inherited.tried_count() == 3
 }

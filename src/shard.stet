@@ -58,6 +58,18 @@ pub fn Shard.add(edit self, fingerprint: u64, tail: [u8]) -> Bool {
   true
 }
 
+pub fn Shard.add_all(edit self, other: Shard) {
+  if other.size == 0 { return }
+  other.each_key((fingerprint, _) => @prefetch(fingerprint))
+  other.each_key((fingerprint, tail) => { _ = @add(fingerprint, tail) })
+}
+
+// Keeps its memory.
+pub fn Shard.clear(edit self) {
+  if @size > 0 { @slots.fill(0) }
+  @size = 0
+}
+
 pub inline fn Shard.each_key(self, visit: fn(u64, [u8])) {
   for at in 0..@slots.size by @slot_bytes {
     fingerprint = @slots.load_le64(at)
