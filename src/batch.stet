@@ -27,23 +27,21 @@ pub type Batch {
 
 pub fn Batch.new() -> Box<Batch> { Box.of(Batch {}) }
 
-// Calls visit with the indexes of each two moves that leave a known lost position, and with that
-// position. The second move is the larger.
-pub inline fn Batch.each_lost_pair(
+// Calls visit for each two moves that leave a position which passes the filters. It gets their
+// indexes, smaller first, and that position and its fingerprint.
+pub inline fn Batch.each_suspect(
   edit self,
   position: Narrow,
   moves: Moves,
   memos: Memos,
-  visit: fn(Int, Int, Narrow),
+  visit: fn(Int, Int, Narrow, u64),
 ) {
   @size = 0
   for second in 1..moves.size { @add_pairs(position, moves, second - 1) }
   @sift(memos)
   suspect_count = @fetch_suspects(memos)
   for index in @suspects[..suspect_count] {
-    if memos.has_narrow(@position(index), @hashes[index]) {
-      visit(@tags[index] / tag_base, @tags[index] % tag_base, @position(index))
-    }
+    visit(@tags[index] / tag_base, @tags[index] % tag_base, @position(index), @hashes[index])
   }
 }
 

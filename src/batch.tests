@@ -25,9 +25,10 @@ test "it finds just the pairs of moves that leave a position in the memo" (picks
     }
   }
 
+  memos = Memos { settled, fresh }
   var batch = Batch.new()
-  batch.each_lost_pair(position, moves, Memos { settled, fresh }, (first, second, left) => {
-    found.push((first, second, left))
+  batch.each_suspect(position, moves, memos, (first, second, left, hash) => {
+    if memos.has_narrow(left, hash) { found.push((first, second, left)) }
   })
 
   expect moves.size == start.unpayable_count() and found == expected

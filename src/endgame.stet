@@ -133,10 +133,13 @@ inline fn Endgame.refute_pairs(edit self, edit frame: Frame, memos: Memos) -> Am
   @make_room(frame.end + @moves.size * @moves.size)
   var winner: Amount? = none
   position = frame.position
-  @batch.each_lost_pair(position, @moves, memos, (first, second, lost) => {
+  @batch.each_suspect(position, @moves, memos, (first, second, left, hash) => {
     (move, reply) = (@moves.coin(first), @moves.coin(second))
-    if @moves.outcome(first).has(reply) { winner = move }
-    frame.push(edit @refutations, Refutation.new(move, reply, lost))
+    refutation = Refutation.new(move, reply, left)
+    if refutation.moves.meets(frame.skipped.complement()) and memos.has_narrow(left, hash) {
+      if @moves.outcome(first).has(reply) { winner = move }
+      frame.push(edit @refutations, refutation)
+    }
   })
 
   winner
@@ -169,7 +172,9 @@ inline fn Endgame.known_reply(
       index = at + passed.trailing_zeros()
       if index >= @moves.size { break }
       outcome = @moves.outcome(index)
-      if memos.has_narrow(outcome, fingerprint.of_narrow(outcome)) { return @moves.coin(index) }
+      hash = fingerprint.of_narrow(outcome)
+      memos.settled.prefetch(outcome, hash)
+      if memos.has_narrow(outcome, hash) { return @moves.coin(index) }
       passed &= passed - 1
     }
   }

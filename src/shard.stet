@@ -12,6 +12,7 @@ pub const max_short_tail_bytes = 8
 
 pub type Shard {
   slot_bytes: Int where fingerprint_bytes <= it <= 1 << 40,
+  tail_mask: u64,  // This has the bits of a word that a short tail takes.
 
   // Probes start in the first `home_count` slots, and may run on past them. The last two slots are
   // always empty, so that a probe ends, and can read a whole word of any tail.
@@ -22,24 +23,31 @@ pub type Shard {
 
 pub fn Shard.new(tail_bytes: Size, home_count: Size = 0) -> Shard {
   slot_bytes = fingerprint_bytes + tail_bytes
-  Shard { slot_bytes, slots: List.filled((home_count + 2) * slot_bytes, u8(0)), home_count }
+  tail_mask = if tail_bytes < 8 { (u64(1) << (8 * tail_bytes)) - 1 } else { u64.max_value() }
+  Shard {
+    slot_bytes,
+    tail_mask,
+    slots: List.filled((home_count + 2) * slot_bytes, u8(0)),
+    home_count,
+  }
 }
 
 pub fn Shard.byte_count(self) -> Int { @slots.size }
 
-pub inline fn Shard.prefetch(self, fingerprint: u64) { @slots.prefetch(@home(fingerprint)) }
+// A probe often runs into the next cache line.
+pub inline fn Shard.prefetch(self, fingerprint: u64) {
+  home = @home(fingerprint)
+  @slots.prefetch(home)
+  @slots.prefetch(home + 56)
+}
 
 pub fn Shard.has(self, fingerprint: u64, tail: [u8]) -> Bool {
   @has_where(fingerprint, at => @slots[at..at + tail.size] == tail)
 }
 
-// The tail is little-endian, and has to fill its bytes, so that its last one isn't 0.
+// The tail is little-endian.
 pub inline fn Shard.has_short(self, fingerprint: u64, tail: u64) -> Bool {
-  unused_bits = tail.leading_zeros() / 8 * 8
-  @has_where(
-    fingerprint,
-    at => (tail == 0) | ((@slots.load_le64(at) ^ tail) <<% (unused_bits % 64) == 0),
-  )
+  @has_where(fingerprint, at => @slots.load_le64(at) & @tail_mask == tail)
 }
 
 // Returns false if it already has the key.
