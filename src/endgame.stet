@@ -3,7 +3,6 @@
 //
 // It recurses, since at most 128 moves are left. To pause, it drops the line that it's on. The memo
 // keeps what it has found, so getting back there is quick.
-import hint
 import cpu/simd
 import cpu/simd512
 import ./amounts { Coin }
@@ -12,15 +11,10 @@ import ./fingerprint
 import ./memo { Memo, Memos }
 import ./moves { Moves, lane_count }
 import ./narrow { Amount, Narrow }
+import ./refutations { Refutations }
 
 // How a position ends for the player to move.
 pub type Verdict = loses | wins_by(Coin) | undecided
-
-// Two moves that each lose to the other, and the lost position that they leave.
-type Refutation { moves: Narrow, lost: Narrow }
-
-// A position's refutations are the stack's from `start` up to `end`.
-type Frame { position: Narrow, skipped: Narrow, start: Size, end: Size }
 
 // Searching a position takes about as long as going through this many words of a wider one.
 const words_per_position = 200
@@ -28,10 +22,7 @@ const words_per_position = 200
 pub type Endgame {
   pub readonly tried_count: Int = 0,
   words_left: Int = 0,
-
-  // This stack never shrinks. Its first `given_count` are from the wider search.
-  refutations: List<Refutation> = [],
-  given_count: Size = 0,
+  refutations: Refutations = Refutations.new(),
   moves: Moves = Moves.new(),
   batch: Box<Batch> = Batch.new(),
 }
@@ -41,12 +32,10 @@ pub fn Endgame.new() -> Endgame { Endgame {} }
 // Tells the next `solve` that two of its position's moves leave a lost position, and that neither
 // pays the other.
 pub inline fn Endgame.give(edit self, move: Amount, reply: Amount, lost: Narrow) {
-  @make_room(@given_count + 1)
-  @refutations[@given_count] = Refutation.new(move, reply, lost)
-  @given_count += 1
+  @refutations.push(Narrow.pair(move, reply), lost)
 }
 
-// The verdict is undecided only if the words have run out, and then the memo has grown.
+// The verdict is undecided only if the words have run out, and then the fresh memo has grown.
 pub simd fn Endgame.solve(
   edit self,
   position: Narrow,
@@ -56,111 +45,95 @@ pub simd fn Endgame.solve(
 ) -> Verdict {
   simd512.enable()
   simd.enable_gathers()
-  given = Frame { position, skipped: position, start: 0, end: replace(edit @given_count, 0) }
-  if @known_reply(given, 0, position, Narrow.only(1), Memos { settled, fresh }) is some(move) {
-    return :wins_by(move)
-  }
-
   @words_left = words_left
-  verdict = @search(given, 0, position, settled, edit fresh)
+  verdict = @decide(position, Narrow.only(1), settled, edit fresh)
   words_left = @words_left
+  @refutations.truncate(0)
   verdict
 }
 
-// Searches the position that a move of the parent leads to.
+// The moves in `scouted` are already known not to lead to a position in the memos.
+inline fn Endgame.decide(
+  edit self,
+  position: Narrow,
+  scouted: Narrow,
+  settled: Memo,
+  edit fresh: Memo,
+) -> Verdict {
+  memos = Memos { settled, fresh }
+  skipped = position.union(Narrow.only(1)).union(@refutations.refuted_in(position))
+  if @scout(position, skipped.union(scouted), memos) is some(move) { return :wins_by(move) }
+
+  hash = fingerprint.of_narrow(position)
+  if memos.may_have(hash) and memos.has_narrow(position, hash) { return :loses }
+
+  size = @refutations.size
+  verdict = @search(position, skipped, settled, edit fresh)
+  @refutations.truncate(size)
+  verdict
+}
+
+// The inherited amounts are payable or already refuted.
 simd fn Endgame.search(
   edit self,
-  parent: Frame,
-  minted: Amount,
   position: Narrow,
+  inherited: Narrow,
   settled: Memo,
   edit fresh: Memo,
 ) -> Verdict {
   simd512.enable()
   simd.enable_gathers()
   @words_left -= words_per_position
-  var frame = @inherit(parent, minted, position)
-  var paired = frame.skipped.complement().union(Narrow.only(1))
-  if @refute_pairs(edit frame, Memos { settled, fresh }) is some(winner) { return :wins_by(winner) }
+  var skipped = inherited
+  paired = inherited.complement()
+  if @refute_pairs(position, edit skipped, Memos { settled, fresh }) is some(winner) {
+    return :wins_by(winner)
+  }
 
-  while frame.skipped.first_missing() is some(move) {
+  held = fresh.position_count
+  while skipped.first_missing() is some(move) {
+    has_grown = fresh.position_count > held
+    if has_grown and @words_left <= 0 { return :undecided }
+
     next = position.closed_under(move)
-    memos = Memos { settled, fresh }
-    if @known_reply(frame, move, next, paired, memos) is some(reply) {
-      @refute(edit frame, move, reply, next.closed_under(reply))
-      continue
-    }
-
-    hash = fingerprint.of_narrow(next)
-    if memos.may_have(hash) and memos.has_narrow(next, hash) { return :wins_by(move) }
-    match @search(frame, move, next, settled, edit fresh) {
+    match @decide(next, if has_grown { Narrow.only(1) } else { paired }, settled, edit fresh) {
       :loses => return :wins_by(move)
-      :wins_by(reply) => @refute(edit frame, move, reply, next.closed_under(reply))
       :undecided => return :undecided
+      :wins_by(reply) => @refute(edit skipped, Narrow.pair(move, reply), next.closed_under(reply))
     }
-
-    if @words_left <= 0 { return :undecided }
-    paired = Narrow.only(1)  // The memo has grown since the pairs were looked up.
   }
 
   fresh.add_narrow(position)
   :loses
 }
 
-// Returns a frame with the parent's refutations that still hold once the coin is minted.
-inline fn Endgame.inherit(edit self, parent: Frame, minted: Amount, position: Narrow) -> Frame {
-  count = parent.end - parent.start
-  @make_room(parent.end + count)
-  edit stack = @refutations[parent.start..parent.end + count]
-  var skipped = position.union(Narrow.only(1)), end = count
-  coin = Narrow.only(minted)
-  for index in 0..count {
-    refutation = stack[index]
-    holds = refutation.lost.meets(coin)
-    skipped = skipped.union_if(holds, refutation.moves)
-    stack[end] = refutation
-    end += Int(holds)
-  }
-
-  Frame { position, skipped, start: parent.end, end: parent.start + end }
-}
-
 // Looks up every two open moves at once, which refutes most of them. If the smaller of two pays the
 // larger, it leaves their lost position by itself, and is returned as a winner.
-inline fn Endgame.refute_pairs(edit self, edit frame: Frame, memos: Memos) -> Amount? {
-  @moves.list(frame.position, frame.skipped)
+inline fn Endgame.refute_pairs(
+  edit self,
+  position: Narrow,
+  edit skipped: Narrow,
+  memos: Memos,
+) -> Amount? {
+  @moves.list(position, skipped)
   @tried_count += @moves.size
-  @make_room(frame.end + @moves.size * @moves.size)
   var winner: Amount? = none
-  position = frame.position
   @batch.each_suspect(position, @moves, memos, (first, second, left, hash) => {
     (move, reply) = (@moves.coin(first), @moves.coin(second))
-    refutation = Refutation.new(move, reply, left)
-    if refutation.moves.meets(frame.skipped.complement()) and memos.has_narrow(left, hash) {
+    pair = Narrow.pair(move, reply)
+    if pair.meets(skipped.complement()) and memos.has_narrow(left, hash) {
       if @moves.outcome(first).has(reply) { winner = move }
-      frame.push(edit @refutations, refutation)
+      @refutations.push(pair, left)
+      skipped = skipped.union(pair)
     }
   })
 
   winner
 }
 
-// Returns a reply to the frame's move that's known to win, other than those that are ruled out.
-inline fn Endgame.known_reply(
-  edit self,
-  frame: Frame,
-  move: Amount,
-  next: Narrow,
-  ruled_out: Narrow,
-  memos: Memos,
-) -> Amount? {
-  var skipped = next.union(ruled_out)
-  coin = Narrow.only(move)
-  for refutation in @refutations[frame.start..frame.end] {
-    skipped = skipped.union_if(refutation.lost.meets(coin), refutation.moves)
-  }
-
-  @moves.list(next, skipped)
+// Returns a move that's known to win, of those that aren't skipped.
+inline fn Endgame.scout(edit self, position: Narrow, skipped: Narrow, memos: Memos) -> Amount? {
+  @moves.list(position, skipped)
   for at in 0..@moves.size by lane_count {
     var hashes = [u64(0); lane_count]
     for lane in 0..lane_count {
@@ -182,24 +155,7 @@ inline fn Endgame.known_reply(
   none
 }
 
-inline fn Endgame.refute(edit self, edit frame: Frame, move: Amount, reply: Amount, lost: Narrow) {
-  @make_room(frame.end + 1)
-  frame.push(edit @refutations, Refutation.new(move, reply, lost))
-}
-
-inline fn Endgame.make_room(edit self, size: Int) {
-  if size > @refutations.size {
-    hint.cold_path()
-    @refutations.grow_to(size, Refutation.new(0, 0, Narrow.only(0)))
-  }
-}
-
-inline fn Refutation.new(move: Amount, reply: Amount, lost: Narrow) -> Refutation {
-  Refutation { moves: Narrow.only(move).union(Narrow.only(reply)), lost }
-}
-
-inline fn Frame.push(edit self, edit stack: [Refutation], refutation: Refutation) {
-  stack[@end] = refutation
-  @end += 1
-  @skipped = @skipped.union(refutation.moves)
+inline fn Endgame.refute(edit self, edit skipped: Narrow, pair: Narrow, lost: Narrow) {
+  @refutations.push(pair, lost)
+  skipped = skipped.union(pair)
 }

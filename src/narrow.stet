@@ -22,14 +22,12 @@ pub inline fn Narrow.of(words: [u64]) -> Narrow {
 
 pub inline fn Narrow.only(amount: Amount) -> Narrow { singletons[amount] }
 
-pub inline fn Narrow.union(self, other: Narrow) -> Narrow {
-  Narrow { low: @low | other.low, high: @high | other.high }
+pub inline fn Narrow.pair(first: Amount, second: Amount) -> Narrow {
+  Narrow.only(first).union(Narrow.only(second))
 }
 
-// This takes no branch, for a condition that's hard to predict.
-pub inline fn Narrow.union_if(self, condition: Bool, other: Narrow) -> Narrow {
-  mask = u64(0) -% u64(Int(condition))
-  @union(Narrow { low: other.low & mask, high: other.high & mask })
+pub inline fn Narrow.union(self, other: Narrow) -> Narrow {
+  Narrow { low: @low | other.low, high: @high | other.high }
 }
 
 pub inline fn Narrow.complement(self) -> Narrow { Narrow { low: ~@low, high: ~@high } }
