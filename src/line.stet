@@ -12,6 +12,7 @@
 //
 // A line keeps its own stack, so it can pause, and a game of any length fits. It hands each narrow
 // position to an Endgame.
+import cpu/simd
 import cpu/simd512
 import ./amounts { Coin }
 import ./endgame { Endgame, Verdict }
@@ -20,6 +21,7 @@ import ./memo { Memo, Memos }
 import ./narrow { Narrow }
 import ./position { Position }
 import ./root { Refutation, Root }
+import ./wide_batch { WideBatch }
 
 // A position on the line of play that's being searched.
 type Frame {
@@ -27,6 +29,7 @@ type Frame {
   skipped: List<u64> = [],  // These amounts are payable or refuted.
   move: Coin = 1,           // This is the last one tried. Minting 1 loses, so it needs no trying.
   scouted: Coin? = none,    // This is the last move that's been scouted, until they all have.
+  paired: Coin = 1,         // This is the last move that's been in a batch.
 
   // Where this frame's part of each of the line's stacks begins.
   first_refutation: Size = 0,
@@ -49,6 +52,8 @@ pub type Workspace {
   pub readonly tried_count: Int = 0,
   pub readonly words_left: Int = 0,
   endgame: Endgame = Endgame.new(),
+  batch: WideBatch = WideBatch.new(),
+  suspects: List<(Coin, Coin)> = [],
   lookahead: Lookahead = Lookahead.new(),
 }
 
@@ -104,7 +109,10 @@ inline fn Line.step(
     return :loses
   }
 
-  work.tried_count += 1
+  if move > frame.paired {
+    return @refute_pairs(move, Memos { settled, fresh }, edit work)
+  }
+
   @frames[@depth].move = move
   if @is_known_to_win(move, Memos { settled, fresh }) { return :wins_by(move) }
   @descend(root)
@@ -112,12 +120,15 @@ inline fn Line.step(
 }
 
 // Leaves the position that the move leads to in the next frame.
-fn Line.is_known_to_win(edit self, move: Coin, memos: Memos) -> Bool {
+inline fn Line.make_move(edit self, move: Coin) {
   @frames.edit_two(@depth, @depth + 1, (frame, next) => {
     next.position.copy_from(frame.position)
     next.position.mint(move)
   })
+}
 
+fn Line.is_known_to_win(edit self, move: Coin, memos: Memos) -> Bool {
+  @make_move(move)
   memos.has(@frames[@depth + 1].position)
 }
 
@@ -162,6 +173,34 @@ simd fn Line.scout(edit self, scouted: Coin, memos: Memos, edit work: Workspace)
   :undecided
 }
 
+// Looks up every two of the next open moves at once, which refutes most of them.
+simd fn Line.refute_pairs(edit self, first: Coin, memos: Memos, edit work: Workspace) -> Verdict {
+  simd512.enable()
+  simd.enable_gathers()
+  edit frame = @frames[@depth]
+  work.batch.list(frame.position, frame.skipped, first)
+  frame.paired = work.batch.moves[work.batch.moves.size - 1]
+  work.tried_count += work.batch.moves.size
+  work.words_left -= work.batch.moves.size * frame.skipped.size
+
+  work.suspects.clear()
+  work.batch.each_suspect(frame.position, memos, (move, reply) => work.suspects.push((move, reply)))
+  for (move, reply) in work.suspects {
+    skipped = @frames[@depth].skipped
+    if amounts.has(skipped, move) and amounts.has(skipped, reply) { continue }
+
+    @make_move(move)
+    edit left = @frames[@depth + 1].position
+    needs_no_reply = left.can_pay(reply)
+    left.mint(reply)
+    if not memos.has(left) { continue }
+    if needs_no_reply { return :wins_by(move) }
+    @refute(move, reply)
+  }
+
+  :undecided
+}
+
 // Starts on the position that the current move leads to, with the refutations that still hold
 // there.
 fn Line.descend(edit self, root: Root) {
@@ -187,18 +226,17 @@ fn Line.ascend(edit self, verdict: Verdict) -> Verdict {
   @depth -= 1
 
   :wins_by(reply) = verdict else return :wins_by(@frames[@depth].move)
-  @refute(reply)
+  @frames[@depth + 1].position.mint(reply)
+  @refute(@frames[@depth].move, reply)
   :undecided
 }
 
-// Records that the current move loses to the reply.
-fn Line.refute(edit self, reply: Coin) {
-  edit lost = @frames[@depth + 1].position
-  lost.mint(reply)
+// Records that two moves lose to each other. The next frame has the position that they leave.
+fn Line.refute(edit self, move: Coin, reply: Coin) {
   start = @lost_words.size
-  @lost_words.extend(lost.payable)
-  move = u32(@frames[@depth].move)
-  @skip(Refutation { move, reply: u32(reply), start, end: @lost_words.size, is_from_root: false })
+  @lost_words.extend(@frames[@depth + 1].position.payable)
+  end = @lost_words.size
+  @skip(Refutation { move: u32(move), reply: u32(reply), start, end, is_from_root: false })
 }
 
 inline fn Line.skip(edit self, refutation: Refutation) {
@@ -218,6 +256,7 @@ fn Frame.start(edit self, first_refutation: Size, first_lost_word: Size) {
   @skipped.extend(@position.payable)
   @move = 1
   @scouted = 1
+  @paired = 1
   @first_refutation = first_refutation
   @first_lost_word = first_lost_word
 }
