@@ -5,21 +5,21 @@
 // the same. The other weights are even and 0 is always payable, so every sum is even. That leaves a
 // bit to keep the fingerprint from being 0.
 import random
-import ./amounts
 import ./narrow { Narrow }
 
 // The weights of the later words repeat after this many.
-pub const weight_count = 64
-pub const weights = draw_weights()
+const weight_count = 64
+const weights = draw_weights()
 
-const second_weight = weights[0]
+const second_weight = weights[1]
+
+pub inline fn weight(word_index: Size) -> u64 {
+  if word_index == 0 { 1 } else { weights[word_index % weight_count] }
+}
 
 pub fn of(payable: [u64]) -> u64 {
-  var sum = ~amounts.word_at(payable, 0)
-  for index in 1..payable.size {
-    sum = sum +% (~payable[index] *% weights[(index - 1) % weight_count])
-  }
-
+  var sum: u64 = 0
+  for index, word in payable { sum = sum +% (~word *% weight(index)) }
   of_sum(sum)
 }
 

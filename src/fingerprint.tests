@@ -10,7 +10,7 @@ test "the first word can be recovered from the fingerprint and the rest" (
 ) {
   folded = of([first | 1] + rest) *% 0xf1de_83e1_9937_733d  // This is the factor's inverse.
   var sum = (folded ^ (folded >> 32)) & ~u64(1)
-  for index, word in rest { sum = sum -% (~word *% weights[index % weight_count]) }
+  for index, word in rest { sum = sum -% (~word *% weight(index + 1)) }
   expect ~sum == first | 1
 }
 

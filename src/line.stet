@@ -14,14 +14,14 @@
 // position to an Endgame.
 import cpu/simd
 import cpu/simd512
-import ./amounts { Coin }
+import ./amounts { Coin, word_bits }
 import ./endgame { Endgame, Verdict }
-import ./lookahead { Lookahead }
+import ./fingerprint
 import ./memo { Memo, Memos }
 import ./narrow { Narrow }
 import ./position { Position }
 import ./root { Refutation, Root }
-import ./wide_batch { WideBatch }
+import ./wide_batch { Suspect, WideBatch }
 
 // A position on the line of play that's being searched.
 type Frame {
@@ -31,9 +31,8 @@ type Frame {
   scouted: Coin? = none,    // This is the last move that's been scouted, until they all have.
   paired: Coin = 1,         // This is the last move that's been in a batch.
 
-  // Where this frame's part of each of the line's stacks begins.
-  first_refutation: Size = 0,
-  first_lost_word: Size = 0,
+  refutations: List<Refutation> = [],
+  first_lost_word: Size = 0,  // This is where the frame's part of the line's lost words begins.
 }
 
 pub type Line {
@@ -43,7 +42,6 @@ pub type Line {
   // kept only for their memory.
   frames: List<Frame>,
   depth: Size = 0,
-  refutations: List<Refutation> = [],
   lost_words: List<u64> = [],
 }
 
@@ -53,8 +51,6 @@ pub type Workspace {
   pub readonly words_left: Int = 0,
   endgame: Endgame = Endgame.new(),
   batch: WideBatch = WideBatch.new(),
-  suspects: List<(Coin, Coin)> = [],
-  lookahead: Lookahead = Lookahead.new(),
 }
 
 pub fn Workspace.new() -> Workspace { Workspace {} }
@@ -62,8 +58,7 @@ pub fn Workspace.new() -> Workspace { Workspace {} }
 pub fn Line.new(root: Root, move: Coin) -> Line {
   position = root.position.after(move)
   var line = Line { move, frames: [Frame { position }, Frame { position }] }
-  line.frames[0].start(0, 0)
-  for refutation in root.refutations { line.inherit(root, refutation, move) }
+  line.frames[0].start(move, root.refutations, root.lost_words, [])
   line
 }
 
@@ -129,7 +124,9 @@ inline fn Line.make_move(edit self, move: Coin) {
 
 fn Line.is_known_to_win(edit self, move: Coin, memos: Memos) -> Bool {
   @make_move(move)
-  memos.has(@frames[@depth + 1].position)
+  next = @frames[@depth + 1].position
+  hash = fingerprint.of(next.payable)
+  memos.may_have(hash) and memos.has(next, hash)
 }
 
 fn Line.solve_endgame(
@@ -140,8 +137,10 @@ fn Line.solve_endgame(
   edit work: Workspace,
 ) -> Verdict {
   frame = @frames[@depth]
-  for refutation in @refutations[frame.first_refutation..] {
-    work.endgame.give(refutation.move, refutation.reply, Narrow.of(@lost(root, refutation)))
+  for refutation in frame.refutations {
+    words = if refutation.is_from_root { root.lost_words[..] } else { @lost_words[..] }
+    lost = Narrow.of(words[refutation.start..refutation.end])
+    work.endgame.give(refutation.move, refutation.reply, lost)
   }
 
   tried_before = work.endgame.tried_count
@@ -154,22 +153,20 @@ fn Line.solve_endgame(
 // Looks through the moves after `scouted` for one that's known to win, until the words run out.
 simd fn Line.scout(edit self, scouted: Coin, memos: Memos, edit work: Workspace) -> Verdict {
   simd512.enable()
-  work.lookahead.load(@frames[@depth].position)
-  var last = scouted
-  while amounts.first_missing(@frames[@depth].skipped, last + 1) is some(move) {
-    if memos.may_have(work.lookahead.fingerprint_after(move)) and @is_known_to_win(move, memos) {
-      return :wins_by(move)
-    }
+  simd.enable_gathers()
+  var last: Coin = scouted
+  winner = @frames.edit_two(@depth, @depth + 1, (frame, next) => {
+    work.batch.find_move(frame.position, frame.skipped, edit last, memos, (move, hash) => {
+      next.position.copy_from(frame.position)
+      next.position.mint(move)
+      memos.has(next.position, hash)
+    })
+  })
 
-    last = move
-    work.words_left -= @frames[@depth].skipped.size
-    if work.words_left <= 0 {
-      @frames[@depth].scouted = last
-      return :undecided
-    }
-  }
-
-  @frames[@depth].scouted = none
+  edit frame = @frames[@depth]
+  work.words_left -= 60 + 4 * frame.skipped.size
+  if winner is some(move) { return :wins_by(move) }
+  frame.scouted = if amounts.first_missing(frame.skipped, last + 1) is none { none } else { last }
   :undecided
 }
 
@@ -178,14 +175,13 @@ simd fn Line.refute_pairs(edit self, first: Coin, memos: Memos, edit work: Works
   simd512.enable()
   simd.enable_gathers()
   edit frame = @frames[@depth]
-  work.batch.list(frame.position, frame.skipped, first)
+  work.batch.list_pairs(frame.position, frame.skipped, first - 1, memos)
   frame.paired = work.batch.moves[work.batch.moves.size - 1]
   work.tried_count += work.batch.moves.size
-  work.words_left -= work.batch.moves.size * frame.skipped.size
+  work.words_left -= work.batch.moves.size * (20 + frame.skipped.size)
 
-  work.suspects.clear()
-  work.batch.each_suspect(frame.position, memos, (move, reply) => work.suspects.push((move, reply)))
-  for (move, reply) in work.suspects {
+  for suspect in work.batch.suspects {
+    Suspect { move, reply, hash } = suspect
     skipped = @frames[@depth].skipped
     if amounts.has(skipped, move) and amounts.has(skipped, reply) { continue }
 
@@ -193,7 +189,7 @@ simd fn Line.refute_pairs(edit self, first: Coin, memos: Memos, edit work: Works
     edit left = @frames[@depth + 1].position
     needs_no_reply = left.can_pay(reply)
     left.mint(reply)
-    if not memos.has(left) { continue }
+    if not memos.has(left, hash) { continue }
     if needs_no_reply { return :wins_by(move) }
     @refute(move, reply)
   }
@@ -201,28 +197,19 @@ simd fn Line.refute_pairs(edit self, first: Coin, memos: Memos, edit work: Works
   :undecided
 }
 
-// Starts on the position that the current move leads to, with the refutations that still hold
-// there.
+// Starts on the position that the current move leads to.
 fn Line.descend(edit self, root: Root) {
-  move = @frames[@depth].move
-  first_inherited = @frames[@depth].first_refutation
+  @frames.edit_two(@depth, @depth + 1, (frame, next) => {
+    next.start(frame.move, frame.refutations, root.lost_words, @lost_words)
+  })
+
   @depth += 1
   if @depth + 1 == @frames.size { @frames.push(Frame { position: @frames[@depth].position }) }
-
-  end = @refutations.size
-  @frames[@depth].start(end, @lost_words.size)
-  for index in first_inherited..end { @inherit(root, @refutations[index], move) }
-}
-
-inline fn Line.inherit(edit self, root: Root, refutation: Refutation, minted: Coin) {
-  if amounts.has(@lost(root, refutation), minted) { @skip(refutation) }
 }
 
 // Goes back from a position with this verdict, and returns the verdict on the one before it.
 fn Line.ascend(edit self, verdict: Verdict) -> Verdict {
-  frame = @frames[@depth]
-  @refutations.truncate(frame.first_refutation)
-  @lost_words.truncate(frame.first_lost_word)
+  @lost_words.truncate(@frames[@depth].first_lost_word)
   @depth -= 1
 
   :wins_by(reply) = verdict else return :wins_by(@frames[@depth].move)
@@ -236,27 +223,44 @@ fn Line.refute(edit self, move: Coin, reply: Coin) {
   start = @lost_words.size
   @lost_words.extend(@frames[@depth + 1].position.payable)
   end = @lost_words.size
-  @skip(Refutation { move: u32(move), reply: u32(reply), start, end, is_from_root: false })
+  refutation = Refutation { move: u32(move), reply: u32(reply), start, end, is_from_root: false }
+  edit frame = @frames[@depth]
+  frame.refutations.push(refutation)
+  skip(edit frame.skipped, refutation)
 }
 
-inline fn Line.skip(edit self, refutation: Refutation) {
-  edit skipped = @frames[@depth].skipped
-  amounts.add(edit skipped, refutation.move)
-  amounts.add(edit skipped, refutation.reply)
-  @refutations.push(refutation)
-}
+// Gets ready to search a position that a coin led to, with the refutations that still hold there.
+// Which ones do is hard to predict, so choosing them takes no branch.
+fn Frame.start(
+  edit self,
+  minted: Coin,
+  earlier: [Refutation],
+  root_words: [u64],
+  line_words: [u64],
+) {
+  (@move, @scouted, @paired) = (1, 1, 1)
+  @first_lost_word = line_words.size
 
-inline fn Line.lost(self, root: Root, refutation: Refutation) -> [u64] {
-  words = if refutation.is_from_root { root.lost_words[..] } else { @lost_words[..] }
-  words[refutation.start..refutation.end]
-}
+  @refutations.clear()
+  @refutations.extend(earlier)
+  edit kept = @refutations[..]
+  var kept_count = 0
+  for index, refutation in earlier {
+    words = if refutation.is_from_root { root_words } else { line_words }
+    at = refutation.start + minted / word_bits
+    word = words[min(at, refutation.end - 1)]
+    kept[kept_count] = earlier[index]
+    kept_count += Int((at >= refutation.end) | ((word >> (minted % word_bits)) & 1 == 1))
+  }
 
-fn Frame.start(edit self, first_refutation: Size, first_lost_word: Size) {
+  @refutations.truncate(kept_count)
   @skipped.clear()
   @skipped.extend(@position.payable)
-  @move = 1
-  @scouted = 1
-  @paired = 1
-  @first_refutation = first_refutation
-  @first_lost_word = first_lost_word
+  edit skipped = @skipped[..]
+  for refutation in @refutations { skip(edit skipped, refutation) }
+}
+
+inline fn skip(edit skipped: [u64], refutation: Refutation) {
+  amounts.add(edit skipped, refutation.move)
+  amounts.add(edit skipped, refutation.reply)
 }

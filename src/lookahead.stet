@@ -1,57 +1,92 @@
-// Works out the fingerprints of the positions that one position's moves lead to, eight words at a
-// time, without storing those positions.
-import ./amounts { Coin, full_word, word_bits }
-import ./fingerprint { weight_count, weights }
+// Closes eight positions of any width at once, and returns their fingerprints. Each lane of a
+// vector holds the same word of a different position.
+//
+// All eight follow one position by coins from the same word or later, so they share its earlier
+// words, which are only worked on once.
+import ./amounts { word_bits }
+import ./fingerprint
+import ./moves { lane_count }
 import ./position { Position }
 
-const lane_count = 8
+pub type Lanes = [u64; lane_count]
 
 pub type Lookahead {
-  // The position's words come after as many empty ones and before a vector of full ones, so that
-  // any shift of them is a plain load.
-  padded: List<u64> = [],
-  word_count: Size = 0,
+  pub readonly closed: List<Lanes> = [],
+  shared_count: Size = 0,
+  shared_sum: u64 = 0,  // This is the shared words' part of each fingerprint.
 }
 
 pub fn Lookahead.new() -> Lookahead { Lookahead {} }
 
-pub inline fn Lookahead.load(edit self, position: Position) {
-  @word_count = position.payable.size
-  @padded.clear()
-  @padded.grow_by(@word_count, 0)
-  @padded.extend(position.payable)
-  @padded.grow_by(lane_count, full_word)
+pub inline fn Lookahead.start(edit self, position: Position) {
+  @closed.grow_to(position.payable.size, [0; lane_count])
+  @closed.truncate(position.payable.size)
+  @shared_count = 0
+  @shared_sum = 0
 }
 
-// Returns the fingerprint of the position once the move is minted.
-pub inline fn Lookahead.fingerprint_after(self, move: Coin) -> u64 {
-  words = @padded[@word_count..2 * @word_count]
-  var sums = [u64(0); lane_count]
-  for index in 1..@word_count by lane_count {
-    at = @word_count + index
-    var closed = [u64(0); lane_count], multiple = move
-    own = @padded[at..at + lane_count]
-    for lane in 0..lane_count { closed[lane] = own[lane] }
+// Gets ready for coins that are in this word of the position. It can't go back to an earlier word.
+pub inline fn Lookahead.go_to_word(edit self, position: Position, word_index: Size) {
+  require word_index >= @shared_count
 
-    // From the first multiple that's already payable, more of them pay nothing new.
-    while not amounts.has(words, multiple) {
-      from = at - multiple / word_bits - 1
-      shift = multiple % word_bits
-      source = @padded[from..from + lane_count + 1]
-      for lane in 0..lane_count {
-        closed[lane] |= (source[lane + 1] <<% shift) | amounts.carry(source[lane], shift)
-      }
-
-      multiple += move
-    }
-
-    first_weight = (index - 1) / lane_count % (weight_count / lane_count) * lane_count
-    for lane in 0..lane_count {
-      sums[lane] = sums[lane] +% (~closed[lane] *% weights[first_weight + lane])
-    }
+  for index in @shared_count..word_index {
+    word = position.payable[index]
+    @closed[index] = [word; lane_count]
+    @shared_sum = @shared_sum +% (~word *% fingerprint.weight(index))
   }
 
-  var sum = ~(if move < word_bits { amounts.close_word(words[0], move) } else { words[0] })
-  for lane in 0..lane_count { sum = sum +% sums[lane] }
-  fingerprint.of_sum(sum)
+  @shared_count = word_index
 }
+
+// Does in each lane what `amounts.close_under` does. `shifts` has each coin's place in its word,
+// and the first is the smallest. `words_at` gives the words of the positions to close.
+pub inline fn Lookahead.fingerprints(
+  edit self,
+  shifts: Lanes,
+  words_at: fn(Int) -> Lanes,
+) -> Lanes {
+  var sums = [@shared_sum; lane_count], below = [u64(0); lane_count]
+  whole_words = @shared_count
+  edit closed = @closed[..]
+  for index in whole_words..closed.size {
+    var words = words_at(index)
+    for lane in 0..lane_count {
+      words[lane] |= amounts.carry(below[lane], as_shift(shifts[lane]))
+    }
+
+    if whole_words == 0 {
+      close_words(edit words, shifts)
+      below = words
+    } else {
+      below = closed[index - whole_words]
+      for lane in 0..lane_count { words[lane] |= below[lane] <<% as_shift(shifts[lane]) }
+    }
+
+    closed[index] = words
+    weight = fingerprint.weight(index)
+    for lane in 0..lane_count { sums[lane] = sums[lane] +% (~words[lane] *% weight) }
+  }
+
+  for lane in 0..lane_count { sums[lane] = fingerprint.of_sum(sums[lane]) }
+  sums
+}
+
+// Shifts by 1, 2, 4 and more coins, which between them make up every multiple.
+inline fn close_words(edit words: Lanes, coins: Lanes) {
+  var distances = coins, shortest = coins[0]
+  while shortest < word_bits {
+    for lane in 0..lane_count {
+      words[lane] |= if distances[lane] < word_bits {
+        words[lane] <<% as_shift(distances[lane])
+      } else {
+        0
+      }
+
+      distances[lane] = distances[lane] <<% 1
+    }
+
+    shortest *= 2
+  }
+}
+
+inline fn as_shift(distance: u64) -> Int { Int(distance % word_bits) }

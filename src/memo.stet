@@ -49,16 +49,6 @@ pub fn Memo.byte_count(self) -> Int {
   @filter.byte_count() + @shards.sum(shard => shard.byte_count())
 }
 
-fn Memo.has(self, position: Position) -> Bool {
-  hash = fingerprint.of(position.payable)
-  if not @filter.may_have(hash) { return false }
-  if position.is_narrow() { return @has_narrow(Narrow.of(position.payable), hash) }
-
-  tail = @packed(position)
-  @shards[shard_index(hash, tail.size)].has(hash, tail)
-}
-
-// The hash is the position's fingerprint. This doesn't ask the filter, which a caller does first.
 inline fn Memo.has_narrow(self, position: Narrow, hash: u64) -> Bool {
   @shards[shard_index(hash, tail_bytes_of(position))].has_short(hash, ~position.high)
 }
@@ -104,8 +94,15 @@ pub inline fn Memos.may_have_each(self, hashes: [u64; 8]) -> u8 {
   @settled.filter.may_have_each(hashes) | @fresh.filter.may_have_each(hashes)
 }
 
-pub fn Memos.has(self, position: Position) -> Bool {
-  @fresh.has(position) or @settled.has(position)
+// The hash is the position's fingerprint. It's quicker to ask `may_have` first.
+pub fn Memos.has(self, position: Position, hash: u64) -> Bool {
+  if position.is_narrow() { return @has_narrow(Narrow.of(position.payable), hash) }
+
+  index = shard_index(hash, min_packed_bytes)
+  @settled.shards[index].prefetch(hash)
+  tail = @settled.packed(position)
+  (@fresh.filter.may_have(hash) and @fresh.shards[index].has(hash, tail))
+    or @settled.shards[index].has(hash, tail)
 }
 
 pub inline fn Memos.has_narrow(self, position: Narrow, hash: u64) -> Bool {

@@ -1,6 +1,12 @@
 import random
 import ./amounts { Coin }
 
+fn Memo.has(self, position: Position) -> Bool {
+  memos = Memos { settled: self, fresh: self }
+  hash = fingerprint.of(position.payable)
+  memos.may_have(hash) and memos.has(position, hash)
+}
+
 test "it remembers what a Set does, as it grows" (seed: u8) {
   (first, second) = each((5, 7), (20, 21), (41, 43))
   start = Position.of([first, second])

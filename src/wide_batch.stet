@@ -1,7 +1,7 @@
-// Looks up pairs of moves of a position of any width, as a Batch does for a narrow one. Each lane
-// of a vector holds the same word of a different position.
-import ./amounts { Coin, word_bits }
-import ./fingerprint
+// Asks the filters about the moves of a position of any width, or about pairs of them, eight at a
+// time. Those that pass are suspects, which the caller looks up.
+import ./amounts { Coin, full_word, word_bits }
+import ./lookahead { Lanes, Lookahead }
 import ./memo { Memos }
 import ./moves { lane_count }
 import ./position { Position }
@@ -12,95 +12,124 @@ const stride = max_moves + lane_count
 // A very wide position has fewer of its moves listed, so that one batch never takes long.
 const max_words = 16_384
 
-type Lanes = [u64; lane_count]
+// Up to eight moves from one word, and their places in it.
+type Group { word_index: Size, shifts: Lanes, size: Size }
+
+// Two moves, with the smaller first, and the fingerprint of what they leave.
+pub data Suspect { move: Coin, reply: Coin, hash: u64 }
 
 pub type WideBatch {
   pub readonly moves: List<Coin> = [],
+  pub readonly suspects: List<Suspect> = [],
   outcomes: List<u64> = [],  // Word w of where move m leads is at `w * stride + m`.
-  closed: List<Lanes> = [],  // These are the words of what eight pairs leave.
-  scratch: List<u64> = [],
+  lookahead: Lookahead = Lookahead.new(),
 }
 
 pub fn WideBatch.new() -> WideBatch { WideBatch {} }
 
-// Lists a move, and some of the next ones that aren't skipped.
-pub inline fn WideBatch.list(edit self, position: Position, skipped: [u64], first: Coin) {
-  @moves.clear()
-  @moves.push(first)
-  count = min(max_moves, max_words / position.payable.size)
-  while @moves.size < count {
-    @moves.push(amounts.first_missing(skipped, @moves[@moves.size - 1] + 1) else break)
-  }
-}
-
-// Calls visit for each two listed moves that leave a position which passes the filters, with the
-// smaller first.
-pub inline fn WideBatch.each_suspect(
+// Goes through the moves after `last` that aren't skipped, and returns the first suspect that's
+// accepted, given its fingerprint. It may stop early, and leaves `last` at the last move that it
+// tried.
+pub inline fn WideBatch.find_move(
   edit self,
   position: Position,
+  skipped: [u64],
+  edit last: Coin,
   memos: Memos,
-  visit: fn(Coin, Coin),
+  accepts: fn(Coin, u64) -> Bool,
+) -> Coin? {
+  @lookahead.start(position)
+  for _ in 0..=max_words / position.payable.size {
+    group = try Group.after(skipped, last)
+    hashes = @look_ahead(position, group)
+    var passed = memos.may_have_each(hashes)
+    while passed.trailing_zeros() < group.size {
+      lane = passed.trailing_zeros()
+      if accepts(group.move(lane), hashes[lane]) { return group.move(lane) }
+      passed &= passed - 1
+    }
+
+    last = group.move(group.size - 1)
+  }
+
+  none
+}
+
+// Lists some of the next moves after `last` that aren't skipped, and the pairs of them that are
+// suspects.
+pub inline fn WideBatch.list_pairs(
+  edit self,
+  position: Position,
+  skipped: [u64],
+  last: Coin,
+  memos: Memos,
 ) {
-  if @moves.size < 2 { return }
-  @find_outcomes(position)
+  @list_moves(position, skipped, last)
+  @suspects.clear()
+  @lookahead.start(position)
   for first, move in @moves {
+    @lookahead.go_to_word(position, move / word_bits)
     for second in first + 1..@moves.size by lane_count {
-      close_lanes(@outcomes[second..], move, edit @closed)
-      var passed = memos.may_have_each(fingerprints(@closed))
+      hashes = @lookahead.fingerprints(
+        [u64(move % word_bits); lane_count],
+        index => lanes_at(@outcomes, index * stride + second),
+      )
+      var passed = memos.may_have_each(hashes)
       while passed != 0 {
-        visit(move, @moves.get(second + passed.trailing_zeros()) else break)
+        lane = passed.trailing_zeros()
+        reply = @moves.get(second + lane) else break
+        @suspects.push(Suspect { move, reply, hash: hashes[lane] })
         passed &= passed - 1
       }
     }
   }
 }
 
-inline fn WideBatch.find_outcomes(edit self, position: Position) {
+inline fn WideBatch.list_moves(edit self, position: Position, skipped: [u64], last: Coin) {
+  @moves.clear()
+  @lookahead.start(position)
   @outcomes.grow_to(position.payable.size * stride, 0)
-  @closed.grow_to(position.payable.size, [0; lane_count])
-  @closed.truncate(position.payable.size)
-  for lane, move in @moves {
-    @scratch.clear()
-    @scratch.extend(position.payable)
-    amounts.close_under(edit @scratch, move)
-    for index, word in @scratch { @outcomes[index * stride + lane] = word }
-  }
-}
-
-// This is `amounts.close_under`, for the first eight outcomes at once.
-inline fn close_lanes(outcomes: [u64], coin: Coin, edit closed: [Lanes]) {
-  whole_words = coin / word_bits
-  shift = coin % word_bits
-  var below = [u64(0); lane_count]
-  for index in 0..closed.size {
-    own = outcomes[index * stride..][..lane_count]
-    var words = [u64(0); lane_count]
-    for lane in 0..lane_count { words[lane] = own[lane] | amounts.carry(below[lane], shift) }
-    if whole_words == 0 {
-      var distance: Coin = coin
-      while distance < word_bits {
-        for lane in 0..lane_count { words[lane] |= words[lane] <<% distance }
-        distance *= 2
-      }
-
-      below = words
-    } else if index >= whole_words {
-      below = closed[index - whole_words]
-      for lane in 0..lane_count { words[lane] |= below[lane] <<% shift }
+  while Group.after(skipped, @moves.last() else last) is some(group) {
+    _ = @look_ahead(position, group)
+    for index, words in @lookahead.closed {
+      at = index * stride + @moves.size
+      @outcomes[at..at + lane_count].copy_from(words)
     }
 
-    closed[index] = words
+    for lane in 0..group.size { @moves.push(group.move(lane)) }
+    if @moves.size > max_moves - lane_count or @moves.size * position.payable.size > max_words {
+      break
+    }
   }
 }
 
-inline fn fingerprints(closed: [Lanes]) -> Lanes {
-  var sums = [u64(0); lane_count]
-  for lane in 0..lane_count { sums[lane] = ~closed[0][lane] }
-  for index, words in closed[1..] {
-    weight = fingerprint.weights[index % fingerprint.weight_count]
-    for lane in 0..lane_count { sums[lane] = sums[lane] +% (~words[lane] *% weight) }
+inline fn WideBatch.look_ahead(edit self, position: Position, group: Group) -> Lanes {
+  @lookahead.go_to_word(position, group.word_index)
+  @lookahead.fingerprints(group.shifts, index => [position.payable[index]; lane_count])
+}
+
+inline fn lanes_at(words: [u64], at: Int) -> Lanes {
+  source = words[at..at + lane_count]
+  var lanes = [u64(0); lane_count]
+  for lane in 0..lane_count { lanes[lane] = source[lane] }
+  lanes
+}
+
+// Returns the next moves after `last` that aren't skipped.
+inline fn Group.after(skipped: [u64], last: Coin) -> Group? {
+  first = try amounts.first_missing(skipped, last + 1)
+  var open = ~skipped[first / word_bits] & (full_word <<% (first % word_bits))
+  size = min(open.count_ones(), lane_count)
+
+  // The places go through the bytes of one word, which is quicker to spread over a vector.
+  var places: u64 = 0, shifts = [u64(0); lane_count]
+  for lane in 0..lane_count {
+    places |= u64(open.trailing_zeros()) <<% (8 * lane)
+    open &= open -% 1
   }
 
-  for lane in 0..lane_count { sums[lane] = fingerprint.of_sum(sums[lane]) }
-  sums
+  for lane in 0..lane_count { shifts[lane] = (places >> (8 * lane)) % word_bits }
+  Group { word_index: first / word_bits, shifts, size }
 }
+
+inline fn Group.move(self, lane: Int) -> Coin { @word_index * word_bits + Int(@shifts[lane]) }

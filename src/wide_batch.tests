@@ -1,3 +1,4 @@
+import ./fingerprint
 import ./memo { Memo }
 
 test "it finds just the pairs of moves that leave a position which passes the filters" {
@@ -6,8 +7,8 @@ test "it finds just the pairs of moves that leave a position which passes the fi
   var batch = WideBatch.new()
   for coins in openings {
     start = Position.of(coins)
-    batch.list(start, start.payable, first)
-    var memo = Memo.new(start), pairs = List<(Coin, Coin)>(), found = List<(Coin, Coin)>()
+    var memo = Memo.new(start), pairs = List<(Coin, Coin)>()
+    batch.list_pairs(start, start.payable, first - 1, Memos { settled: memo, fresh: memo })
     for index, move in batch.moves {
       for reply in batch.moves[index + 1..] {
         pairs.push((move, reply))
@@ -16,9 +17,22 @@ test "it finds just the pairs of moves that leave a position which passes the fi
     }
 
     memos = Memos { settled: memo, fresh: memo }
-    batch.each_suspect(start, memos, (move, reply) => found.push((move, reply)))
+    batch.list_pairs(start, start.payable, first - 1, memos)
+    found = batch.suspects.map(suspect => (suspect.move, suspect.reply))
     expect found == pairs.filter(((move, reply)) => {
       memos.may_have(fingerprint.of(start.after(move).after(reply).payable))
     })
+  }
+}
+
+test "it finds a suspect move, even in a position that takes several calls to go through" {
+  start = Position.of([3, 20_000])
+  wanted = each(2, 62, 64, 19_997, 39_997)
+  var batch = WideBatch.new(), memo = Memo.new(start), last: Coin = max(wanted - 1000, 1)
+  memo.add(start.after(wanted))
+  memos = Memos { settled: memo, fresh: memo }
+  while batch.find_move(start, start.payable, edit last, memos, (move, _) => move == wanted)
+      is none {
+    expect last < wanted
   }
 }
