@@ -21,6 +21,7 @@ const words_per_position = 200
 
 pub type Endgame {
   pub readonly tried_count: Int = 0,
+  pub readonly unfinished: List<u64> = [],  // These are the fingerprints of the line it paused on.
   words_left: Int = 0,
   refutations: Refutations = Refutations.new(),
   moves: Moves = Moves.new(),
@@ -46,6 +47,7 @@ pub simd fn Endgame.solve(
   simd512.enable()
   simd.enable_gathers()
   @words_left = words_left
+  @unfinished.clear()
   verdict = @decide(position, Narrow.only(1), settled, edit fresh)
   words_left = @words_left
   @refutations.truncate(0)
@@ -70,6 +72,7 @@ inline fn Endgame.decide(
   size = @refutations.size
   verdict = @search(position, skipped, settled, edit fresh)
   @refutations.truncate(size)
+  if verdict is :undecided { @unfinished.push(hash) }
   verdict
 }
 

@@ -37,6 +37,7 @@ type Frame {
 
 pub type Line {
   pub readonly move: Coin,
+  unfinished: List<u64> = [],  // These are the fingerprints of the positions that it paused in.
 
   // The frame after the current one has the position that its move leads to. Any beyond that are
   // kept only for their memory.
@@ -83,7 +84,14 @@ pub fn Line.advance(
     }
   }
 
+  @unfinished = @frames[..=@depth].map(frame => fingerprint.of(frame.position.payable))
+  if @frames[@depth].position.is_narrow() { @unfinished.extend(work.endgame.unfinished) }
   :undecided
+}
+
+// Says whether both lines paused inside the same position.
+pub fn Line.overlaps(self, other: Line) -> Bool {
+  @unfinished.any(hash => other.unfinished.has(hash))
 }
 
 // Does the next piece of work on the current position, and returns its verdict if that settles it.

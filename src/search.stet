@@ -12,13 +12,16 @@ import ./memo { Memo }
 import ./position { Position }
 import ./root { Root }
 
-// A line runs for this many words at a time, which takes about a millisecond.
-const words_per_round = 60_000
+// A line runs for this many words at a time, which takes about two milliseconds.
+const words_per_round = 120_000
 
 pub type Progress =
   | winning_move(Coin)
   | paused_at(Coin)  // This move of the start isn't decided yet.
   | finished
+
+// Some lines wait for others, so more are kept than can run.
+const max_lines_per_core = 4
 
 type Worker {
   line: Line? = none,
@@ -32,6 +35,8 @@ pub type Search {
   root: Root,
   last_started: Coin = 1,  // Minting 1 loses, so it needs no line.
   started_count: Int = 0,
+  round_count: Int = 0,
+  lines: List<Line> = [],    // These are in order of their moves.
   winners: List<Coin> = [],  // These haven't been returned yet.
   workers: List<Worker> = [],
   fresh: List<Memo> = [],  // Each worker puts a round's finds in one of these.
@@ -54,7 +59,7 @@ pub fn Search.move_to(edit self, later: Position) {
   @root = Root.new(later)
   @last_started = 1
   @winners.clear()
-  for edit worker in @workers { worker.line = none }
+  @lines.clear()
 }
 
 // Returns the winning moves that haven't been found yet, from the smallest.
@@ -74,7 +79,7 @@ pub fn Search.winning_moves(edit self) -> List<Coin> {
 pub fn Search.advance(edit self, max_words: Int) -> Progress {
   var words_left = max_words
   loop {
-    undecided = @first_undecided()
+    undecided = @lines.first()?.move else @root.undecided_after(@last_started)
 
     // A winning move waits until every smaller move is decided.
     if @winners.min() is some(winner) and not (undecided is some(move) and move < winner) {
@@ -84,48 +89,55 @@ pub fn Search.advance(edit self, max_words: Int) -> Progress {
 
     first = undecided else return :finished
     if words_left <= 0 { return :paused_at(first) }
-    @start_line()
     words_left -= @run_round(min(words_left, words_per_round))
   }
 }
 
-fn Search.first_undecided(self) -> Coin? {
-  @workers.filter_map(worker => worker.line?.move).min() else @root.undecided_after(@last_started)
+// Returns the most words that any line went through.
+fn Search.run_round(edit self, max_words: Int) -> Int {
+  @round_count += 1
+  count = @assign_lines()
+  run_workers(edit @workers[..count], edit @fresh[..count], @root, @memo, max_words)
+  @memo.add_all(@fresh[..count])
+
+  var most_words = 0
+  for index in 0..count {
+    line = @workers[index].line.take() else panic("a worker that ran has no line")
+    most_words = max(most_words, max_words - @workers[index].workspace.words_left)
+    @record(line, @workers[index].verdict)
+    @lines.push(line)
+  }
+
+  @lines.retain(line => not @root.is_decided(line.move))
+  @lines.sort_by(line => line.move)
+  most_words
 }
 
-// Only one line starts in each round, since a move that's quickly decided may settle the next.
-fn Search.start_line(edit self) {
-  if @workers.count(worker => worker.line is not none) == @core_count { return }
-  move = @root.undecided_after(@last_started) else return
-  index = @workers.find_where(worker => worker.line is none) else @workers.size
-  if index == @workers.size {
+// Gives a line to as many workers as it can, and returns how many. A line waits while an earlier
+// one is inside the same position, since it would only repeat that work.
+fn Search.assign_lines(edit self) -> Size {
+  // Cores join one round at a time, so an easy opening is solved before any is woken.
+  wanted = min(@core_count, @round_count)
+  var ready = List<Int>()
+  for index, line in @lines {
+    if ready.size == wanted { break }
+    if not @lines[..index].any(earlier => earlier.overlaps(line)) { ready.push(index) }
+  }
+
+  while ready.size < wanted and @lines.size < wanted * max_lines_per_core {
+    @last_started = @root.undecided_after(@last_started) else break
+    @started_count += 1
+    ready.push(@lines.size)
+    @lines.push(Line.new(@root, @last_started))
+  }
+
+  while @workers.size < ready.size {
     @workers.push(Worker {})
     @fresh.push(@memo.empty_copy())
   }
 
-  @workers[index].line = Line.new(@root, move)
-  @last_started = move
-  @started_count += 1
-}
-
-// Returns the most words that any line went through.
-fn Search.run_round(edit self, max_words: Int) -> Int {
-  run_workers(edit @workers, edit @fresh, @root, @memo, max_words)
-  @memo.add_all(@fresh)
-
-  var most_words = 0
-  for index in 0..@workers.size {
-    line = @workers[index].line.take() else continue
-    most_words = max(most_words, max_words - @workers[index].workspace.words_left)
-    @record(line, @workers[index].verdict)
-    @workers[index].line = line
-  }
-
-  for edit worker in @workers {
-    if worker.line is some(line) and @root.is_decided(line.move) { worker.line = none }
-  }
-
-  most_words
+  for taken, index in ready { @workers[taken].line = @lines.remove(index - taken) }
+  ready.size
 }
 
 fn run_workers(
