@@ -37,6 +37,7 @@ type Frame {
 
 pub type Line {
   pub readonly move: Coin,
+  pub readonly pause_count: Int = 0,
   unfinished: List<u64> = [],  // These are the fingerprints of the positions that it paused in.
 
   // The frame after the current one has the position that its move leads to. Any beyond that are
@@ -84,6 +85,7 @@ pub fn Line.advance(
     }
   }
 
+  @pause_count += 1
   @unfinished = @frames[..=@depth].map(frame => fingerprint.of(frame.position.payable))
   if @frames[@depth].position.is_narrow() { @unfinished.extend(work.endgame.unfinished) }
   :undecided
@@ -118,6 +120,7 @@ inline fn Line.step(
 
   @frames[@depth].move = move
   if @is_known_to_win(move, Memos { settled, fresh }) { return :wins_by(move) }
+  work.words_left -= @frames[@depth].refutations.size / 2
   @descend(root)
   :undecided
 }

@@ -35,7 +35,6 @@ pub type Search {
   root: Root,
   last_started: Coin = 1,  // Minting 1 loses, so it needs no line.
   started_count: Int = 0,
-  round_count: Int = 0,
   lines: List<Line> = [],    // These are in order of their moves.
   winners: List<Coin> = [],  // These haven't been returned yet.
   workers: List<Worker> = [],
@@ -95,7 +94,6 @@ pub fn Search.advance(edit self, max_words: Int) -> Progress {
 
 // Returns the most words that any line went through.
 fn Search.run_round(edit self, max_words: Int) -> Int {
-  @round_count += 1
   count = @assign_lines()
   run_workers(edit @workers[..count], edit @fresh[..count], @root, @memo, max_words)
   @memo.add_all(@fresh[..count])
@@ -116,8 +114,9 @@ fn Search.run_round(edit self, max_words: Int) -> Int {
 // Gives a line to as many workers as it can, and returns how many. A line waits while an earlier
 // one is inside the same position, since it would only repeat that work.
 fn Search.assign_lines(edit self) -> Size {
-  // Cores join one round at a time, so an easy opening is solved before any is woken.
-  wanted = min(@core_count, @round_count)
+  // A line gains from the refutations of those before it, so more cores join only as the first
+  // proves to be long.
+  wanted = min(@core_count, 1 + (@lines.first()?.pause_count else 0))
   var ready = List<Int>()
   for index, line in @lines {
     if ready.size == wanted { break }
@@ -161,13 +160,20 @@ fn Worker.run(edit self, root: Root, settled: Memo, edit fresh: Memo, max_words:
 
 fn Search.record(edit self, line: Line, verdict: Verdict) {
   match verdict {
-    // A move that leaves an ender loses. Its reply would refute other moves, but isn't worth more
-    // than a round.
-    :undecided => if line.position().is_ender() { @root.record_loss(line.move) }
+    :undecided => if can_give_up(line) { @root.record_loss(line.move) }
     :wins_by(reply) => @root.refute(line.move, reply, line.position().after(reply))
     :loses => {
       @root.record_win(line.position())
       @winners.push(line.move)
     }
   }
+}
+
+// A move that leaves an ender loses, so its reply isn't needed. But without one, each later line
+// may have to look up every move again. So the search for it goes on until it has cost as much as
+// that.
+fn can_give_up(line: Line) -> Bool {
+  position = line.position()
+  position.is_ender()
+    and (line.pause_count * words_per_round).isqrt() >= 2 * position.unpayable_count()
 }
