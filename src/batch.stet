@@ -6,8 +6,8 @@ import ./memo { Memos }
 import ./moves { MoveCount, Moves, lane_count }
 import ./narrow { Narrow }
 
-// This is enough for every two moves of a position.
-const max_size = narrow.width * narrow.width / 2
+// Most positions need about a tenth of this, and the rest can take several batches.
+const max_size = 1024
 const room = max_size + word_bits
 
 type BatchSize = Int where 0 <= it <= max_size
@@ -36,12 +36,19 @@ pub inline fn Batch.each_suspect(
   memos: Memos,
   visit: fn(Int, Int, Narrow, u64),
 ) {
-  @size = 0
-  for second in 1..moves.size { @add_pairs(position, moves, second - 1) }
-  @sift(memos)
-  suspect_count = @fetch_suspects(memos)
-  for index in @suspects[..suspect_count] {
-    visit(@tags[index] / tag_base, @tags[index] % tag_base, @position(index), @hashes[index])
+  var first = 0
+  while first + 1 < moves.size {
+    @size = 0
+    while first + 1 < moves.size and @size + moves.size <= max_size {
+      @add_pairs(position, moves, first)
+      first += 1
+    }
+
+    @sift(memos)
+    suspect_count = @fetch_suspects(memos)
+    for index in @suspects[..suspect_count] {
+      visit(@tags[index] / tag_base, @tags[index] % tag_base, @position(index), @hashes[index])
+    }
   }
 }
 

@@ -252,8 +252,7 @@ fn Frame.start(
   (@move, @scouted, @paired) = (1, 1, 1)
   @first_lost_word = line_words.size
 
-  @refutations.clear()
-  @refutations.extend(earlier)
+  @refutations.extend(earlier[min(@refutations.size, earlier.size)..])  // This only makes room.
   edit kept = @refutations[..]
   var kept_count = 0
   for index, refutation in earlier {

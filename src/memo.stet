@@ -15,7 +15,7 @@ import ./position { Position }
 import ./shard { Shard, max_short_tail_bytes }
 
 const initial_capacity = 3000
-const shards_per_tail_size = 8
+const shards_per_tail_size = 4
 
 // A packed tail is padded to this, so that its size tells it from any narrow position's.
 const min_packed_bytes = max_short_tail_bytes + 1

@@ -6,7 +6,7 @@ import ./memo { Memos }
 import ./moves { lane_count }
 import ./position { Position }
 
-const max_moves = 64
+const max_moves = 32
 const stride = max_moves + lane_count
 
 // A very wide position has fewer of its moves listed, so that one batch never takes long.
