@@ -76,7 +76,12 @@ pub fn Memo.add_all(edit self, others: [Memo]) {
 
   @position_count = @shards.sum(shard => shard.size)
   if @position_count > @filter.capacity() { return @grow_filter() }
-  for other in others { add_fingerprints(edit @filter, other.shards) }
+
+  // Other cores have the filter in their caches. Writing it in a loop of its own overlaps the
+  // waits.
+  var hashes = List<u64>()
+  for other in others { each_hash(other.shards, hash => hashes.push(hash)) }
+  for hash in hashes { @filter.add(hash) }
 }
 
 pub fn Memo.clear(edit self) {
@@ -119,12 +124,12 @@ fn Memo.add_key(edit self, hash: u64, tail: [u8]) {
 
 fn Memo.grow_filter(edit self) {
   @filter = Filter.new(@position_count)
-  add_fingerprints(edit @filter, @shards)
+  each_hash(@shards, hash => @filter.add(hash))
 }
 
-fn add_fingerprints(edit filter: Filter, shards: [Shard]) {
+inline fn each_hash(shards: [Shard], visit: fn(u64)) {
   for shard in shards {
-    if shard.size > 0 { shard.each_key((hash, _) => filter.add(hash)) }
+    if shard.size > 0 { shard.each_key((hash, _) => visit(hash)) }
   }
 }
 
