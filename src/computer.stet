@@ -4,7 +4,7 @@ import ./amounts { Coin }
 import ./position { Position }
 import ./search { Search }
 
-// This much searching takes a few hundredths of a second.
+// This much searching takes a few milliseconds.
 const words_between_clock_checks = 200_000
 
 // What the computer knows about the coin that it chose.

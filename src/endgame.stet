@@ -1,4 +1,4 @@
-// The search of narrow positions, which is where nearly all the time goes. It skips refuted moves
+// The search of narrow positions, which is where most of the time goes. It skips refuted moves
 // by the same rules as a Line does.
 //
 // It recurses, since at most 128 moves are left. To pause, it drops the line that it's on. The memo

@@ -23,14 +23,17 @@ import ./position { Position }
 import ./root { Refutation, Root }
 import ./wide_batch { Suspect, WideBatch }
 
+// Work is counted in words of bit vectors. Besides those, a step takes about as long as this many.
+const words_per_scouting = 60
+const words_per_paired_move = 20
+
 // A position on the line of play that's being searched.
 type Frame {
   position: Position,
   skipped: List<u64> = [],  // These amounts are payable or refuted.
-  move: Coin = 1,           // This is the last one tried. Minting 1 loses, so it needs no trying.
-  scouted: Coin? = none,    // This is the last move that's been scouted, until they all have.
-  paired: Coin = 1,         // This is the last move that's been in a batch.
-
+  move: Coin = 1,  // This is the last one tried. Minting 1 loses, so it needs no trying.
+  scouted: Coin? = none,  // This is the last move that's been scouted, until they all have.
+  paired: Coin? = none,  // This is the last that's been in a batch, unless it's too wide for one.
   refutations: List<Refutation> = [],
   first_lost_word: Size = 0,  // This is where the frame's part of the line's lost words begins.
 }
@@ -58,8 +61,9 @@ pub type Workspace {
 pub fn Workspace.new() -> Workspace { Workspace {} }
 
 pub fn Line.new(root: Root, move: Coin) -> Line {
+  // The frames get copies, since this has room for all of the root's words.
   position = root.position.after(move)
-  var line = Line { move, frames: [Frame { position }, Frame { position }] }
+  var line = Line { move, frames: List.filled_by(2, _ => Frame { position }) }
   line.frames[0].start(move, root.refutations, root.lost_words, [])
   line
 }
@@ -114,10 +118,11 @@ inline fn Line.step(
     return :loses
   }
 
-  if move > frame.paired {
+  if frame.paired is some(paired) and move > paired {
     return @refute_pairs(move, Memos { settled, fresh }, edit work)
   }
 
+  if frame.paired is none { work.tried_count += 1 }
   @frames[@depth].move = move
   if @is_known_to_win(move, Memos { settled, fresh }) { return :wins_by(move) }
   work.words_left -= @frames[@depth].refutations.size / 2
@@ -161,7 +166,7 @@ fn Line.solve_endgame(
   verdict
 }
 
-// Looks through the moves after `scouted` for one that's known to win, until the words run out.
+// Looks through the next moves after `scouted` for one that's known to win.
 simd fn Line.scout(edit self, scouted: Coin, memos: Memos, edit work: Workspace) -> Verdict {
   simd512.enable()
   simd.enable_gathers()
@@ -175,7 +180,7 @@ simd fn Line.scout(edit self, scouted: Coin, memos: Memos, edit work: Workspace)
   })
 
   edit frame = @frames[@depth]
-  work.words_left -= 60 + 4 * frame.skipped.size
+  work.words_left -= words_per_scouting + 4 * frame.skipped.size
   if winner is some(move) { return :wins_by(move) }
   frame.scouted = if amounts.first_missing(frame.skipped, last + 1) is none { none } else { last }
   :undecided
@@ -189,7 +194,7 @@ simd fn Line.refute_pairs(edit self, first: Coin, memos: Memos, edit work: Works
   work.batch.list_pairs(frame.position, frame.skipped, first - 1, memos)
   frame.paired = work.batch.moves[work.batch.moves.size - 1]
   work.tried_count += work.batch.moves.size
-  work.words_left -= work.batch.moves.size * (20 + frame.skipped.size)
+  work.words_left -= work.batch.moves.size * (words_per_paired_move + frame.skipped.size)
 
   for suspect in work.batch.suspects {
     Suspect { move, reply, hash } = suspect
@@ -249,7 +254,13 @@ fn Frame.start(
   root_words: [u64],
   line_words: [u64],
 ) {
-  (@move, @scouted, @paired) = (1, 1, 1)
+  @move = 1
+  (@scouted, @paired) = if @position.payable.size <= wide_batch.max_words {
+    (1, 1)
+  } else {
+    (none, none)
+  }
+
   @first_lost_word = line_words.size
 
   @refutations.extend(earlier[min(@refutations.size, earlier.size)..])  // This only makes room.

@@ -38,3 +38,25 @@ test "positions with the same fingerprint are kept apart" {
   memo.add(start)
   expect memo.has(start) and not memo.has(twin)
 }
+
+test "it takes in what several workers found, and counts each position once" {
+  start = Position.of([41, 43])
+  var settled = Memo.new(start), model = Set<List<u64>>(), added = List<Position>()
+  var fresh = List.filled(3, settled.empty_copy())
+  for first in 30..80 {
+    for worker, edit memo in fresh {
+      memo.clear()
+      for second in 30 * worker + 1..30 * worker + 60 {
+        position = start.after(first).after(second)
+        memo.add(position)
+        model.add(position.payable)
+        added.push(position)
+      }
+    }
+
+    settled.add_all(fresh)
+    expect settled.position_count == model.size
+  }
+
+  expect model.size > initial_capacity and added.all(position => settled.has(position))
+}

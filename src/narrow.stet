@@ -1,5 +1,5 @@
 // A set of amounts that fits in two registers. Like any other, it has all that lie past its end.
-// Nearly every position that a search meets is this narrow.
+// Most of the positions that a search meets are this narrow.
 import ./amounts { word_bits }
 
 pub const word_count = 2

@@ -11,6 +11,7 @@ import ./line { Line, Workspace }
 import ./memo { Memo }
 import ./position { Position }
 import ./root { Root }
+import ./wide_batch
 
 // A line runs for this many words at a time, which takes about two milliseconds.
 const words_per_round = 120_000
@@ -98,7 +99,7 @@ fn Search.run_round(edit self, max_words: Int) -> Int {
   run_workers(edit @workers[..count], edit @fresh[..count], @root, @memo, max_words)
   @memo.add_all(@fresh[..count])
 
-  var most_words = 0
+  var most_words: Int = @root.position.payable.size  // Starting a line takes this many.
   for index in 0..count {
     line = @workers[index].line.take() else panic("a worker that ran has no line")
     most_words = max(most_words, max_words - @workers[index].workspace.words_left)
@@ -114,9 +115,7 @@ fn Search.run_round(edit self, max_words: Int) -> Int {
 // Gives a line to as many workers as it can, and returns how many. A line waits while an earlier
 // one is inside the same position, since it would only repeat that work.
 fn Search.assign_lines(edit self) -> Size {
-  // A line gains from the refutations of those before it, so more cores join only as the first
-  // proves to be long.
-  wanted = min(@core_count, 1 + (@lines.first()?.pause_count else 0))
+  wanted = @wanted_cores()
   var ready = List<Int>()
   for index, line in @lines {
     if ready.size == wanted { break }
@@ -137,6 +136,13 @@ fn Search.assign_lines(edit self) -> Size {
 
   for taken, index in ready { @workers[taken].line = @lines.remove(index - taken) }
   ready.size
+}
+
+// A line gains from the refutations of those before it, so more cores join only as the first proves
+// to be long. The widest positions get just one, since each line has its own copies of them.
+fn Search.wanted_cores(self) -> Int {
+  if @root.position.payable.size > wide_batch.max_words { return 1 }
+  min(@core_count, 1 + (@lines.first()?.pause_count else 0))
 }
 
 fn run_workers(

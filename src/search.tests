@@ -134,3 +134,8 @@ test "a move that's already refuted isn't tried" {
   var inherited = Search.new(Position.of([4, 5, 6]), 4)
   expect inherited.winning_moves() == [7] and inherited.tried_count() == 3
 }
+
+test "a position that's too wide for batches is searched a move at a time" {
+  var search = Search.new(Position.of([4, 6, 1_100_001]), 1)
+  expect search.advance(300_000) is :paused_at(move) and move > 3
+}

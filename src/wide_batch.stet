@@ -1,4 +1,4 @@
-// Asks the filters about the moves of a position of any width, or about pairs of them, eight at a
+// Asks the filters about the moves of a wide position, or about pairs of them, eight at a
 // time. Those that pass are suspects, which the caller looks up.
 import ./amounts { Coin, full_word, word_bits }
 import ./lookahead { Lanes, Lookahead }
@@ -9,8 +9,8 @@ import ./position { Position }
 const max_moves = 32
 const stride = max_moves + lane_count
 
-// A very wide position has fewer of its moves listed, so that one batch never takes long.
-const max_words = 16_384
+// A batch takes some 50 times a position's memory, so it's not for those with more words than this.
+pub const max_words = 16_384
 
 // Up to eight moves from one word, and their places in it.
 type Group { word_index: Size, shifts: Lanes, size: Size }
@@ -28,8 +28,8 @@ pub type WideBatch {
 pub fn WideBatch.new() -> WideBatch { WideBatch {} }
 
 // Goes through the moves after `last` that aren't skipped, and returns the first suspect that's
-// accepted, given its fingerprint. It may stop early, and leaves `last` at the last move that it
-// tried.
+// accepted, given its fingerprint. It stops after about `max_words`, so that no call takes long,
+// and leaves `last` at the last move that it tried.
 pub inline fn WideBatch.find_move(
   edit self,
   position: Position,
@@ -97,9 +97,7 @@ inline fn WideBatch.list_moves(edit self, position: Position, skipped: [u64], la
     }
 
     for lane in 0..group.size { @moves.push(group.move(lane)) }
-    if @moves.size > max_moves - lane_count or @moves.size * position.payable.size > max_words {
-      break
-    }
+    if @moves.size > max_moves - lane_count { break }
   }
 }
 
