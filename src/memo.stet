@@ -68,11 +68,17 @@ pub fn Memo.add_narrow(edit self, position: Narrow) {
   @add_key(fingerprint.of_narrow(position), tail[..tail_bytes_of(position)])
 }
 
-// Adds the positions of other memos that have the same start, on all cores.
+// Adds the positions of other memos that have the same start.
 pub fn Memo.add_all(edit self, others: [Memo]) {
-  @shards.parallel_each((index, edit shard) => {
-    for other in others { shard.add_all(other.shards[index]) }
-  })
+  // One worker's finds aren't worth waking the other cores for.
+  if others is [only] {
+    if only.position_count == 0 { return }
+    for index, edit shard in @shards { shard.add_all(only.shards[index]) }
+  } else {
+    @shards.parallel_each((index, edit shard) => {
+      for other in others { shard.add_all(other.shards[index]) }
+    })
+  }
 
   @position_count = @shards.sum(shard => shard.size)
   if @position_count > @filter.capacity() { return @grow_filter() }
@@ -85,6 +91,7 @@ pub fn Memo.add_all(edit self, others: [Memo]) {
 }
 
 pub fn Memo.clear(edit self) {
+  if @position_count == 0 { return }
   for edit shard in @shards { shard.clear() }
   @filter.clear()
   @position_count = 0
