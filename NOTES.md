@@ -18,6 +18,7 @@
 - "First" means first to move after the opening, however many coins the opening has.
 - An opening with a 1 in it is a finished game. Both commands say so, and exit with 0.
 - Up to 200 unpayable amounts are listed. Beyond that, the list has the first 199 and the largest.
+- In `--stats`, a move counts as tried once it's looked up in a batch, and the bytes are those of the memo that the cores share.
 - When only 1 is left, it's minted without asking.
 - An answer that isn't a coin gets the question again. The end of the input counts as quitting.
 - The computer mints its smallest winning coin. If it has none, it mints the largest amount left. If its time runs out, it mints the smallest coin that it hasn't refuted.

@@ -31,12 +31,17 @@ The exit code is 1 for a refused opening, 2 for a wrong command line, and 3 for 
 
 ## How far it goes
 
-| Opening | Winning move | Positions held | Time, on one core | Peak memory |
+| Opening | Winning moves | Positions held | Time, on four cores | Peak memory |
 |-|-|-|-|-|
-| 15 19 | 198 | 1.5 million | 2 s | 22 MB |
-| 16 19 | 53 | 3.9 million | 6 s | 45 MB |
-| 17 19 | 65 | 6.2 million | 10 s | 101 MB |
-| 18 19 | 83 | 14.4 million | 30 s | 333 MB |
+| 6 101 | 61 | 16,000 | 0.1 s | 4 MB |
+| 5 201 | 202 | 33,000 | 0.5 s | 6 MB |
+| 8 30 34 2001 | 2007 2029 | 31,000 | 0.8 s | 12 MB |
+| 16 19 | 53 | 0.3 million | 0.8 s | 11 MB |
+| 18 19 | 83 | 1.0 million | 3.5 s | 30 MB |
+| 24 29 31 37 | none | 1.3 million | 3.1 s | 26 MB |
+| 28 29 31 37 | 17 49 | 3.8 million | 11 s | 77 MB |
+
+Only lost positions are held, since a won one is known by its move to one of those. The times are with AVX-512, and are about a quarter longer with AVX2. The search uses every core, unless `STET_CORES` gives it fewer. That changes the counts in `--stats`, but never the winning moves.
 
 The work grows exponentially, and `solve` never guesses: on an opening such as `100 101`, it runs until you stop it or memory runs out.
 
@@ -44,9 +49,12 @@ The work grows exponentially, and `solve` never guesses: on an opening such as `
 
 | In src/ | What it has |
 |-|-|
-| amounts.stet, position.stet | A position as a bit vector, closed under each new coin by shifts and ORs |
-| packing.stet, memo.stet | A position and its verdict packed without loss, into 8 or 12 bytes for the openings above, and the hash table that holds them |
-| search.stet | The search, which skips a move for as long as the same reply still refutes it |
+| amounts.stet, position.stet, narrow.stet | A position as a bit vector, closed under each new coin by shifts and ORs. A narrow one fits in 128 bits |
+| memo.stet, shard.stet, filter.stet | The lost positions, in hash tables behind a Bloom filter, at 14 to 25 bytes each |
+| fingerprint.stet, packing.stet | A position's key, which loses nothing |
+| search.stet, root.stet | The opening's moves, shared out among the cores in rounds |
+| line.stet, wide_batch.stet, lookahead.stet | The search of one such move. It skips a later move for as long as the same reply still refutes it, and looks up the others eight at a time |
+| endgame.stet, batch.stet, moves.stet, refutations.stet | The same search for narrow positions, where most of the time goes |
 | payment.stet, opening.stet | Exact payments, and the rejection of opening coins |
 | game.stet, computer.stet, play.stet | The rules of a match, the computer's choices, and the turns at the terminal |
 | main.stet, wording.stet | The command line, and what's printed |
@@ -60,8 +68,8 @@ The work grows exponentially, and `solve` never guesses: on an opening such as `
 ## What's only tested
 
 - Which amounts are payable, which coins are rejected, and that a payment is found whenever there is one. These are compared with a plain model of the game, in src/model.tests.
-- The winning moves. They're compared with the model in all 477 positions that have one to ten unpayable amounts, and in generated larger ones.
+- The winning moves. They're compared with the model in all 477 positions that have one to ten unpayable amounts, and in generated larger ones. Longer games are compared with the plain search in src/plain_search.tests, on one worker and on several.
 - That coin lists which leave the same amounts get the same verdict. The search is never told the coins.
 - That an opening's coin is paid only from the coins before it.
-- That no two positions pack alike, that the hash table loses none, and that millions fit compactly.
+- That no two positions have the same key, that the memo loses none, and that millions fit compactly.
 - The computer's play, the command line, and all that's printed, including the winner's name.
