@@ -121,6 +121,42 @@ test "a search that moves on, even from a pause, finds the model's winning moves
   expect search.winning_moves().map(move => Int(move)) == model.winning_moves([7, 9, coin])
 }
 
+// Returns none if the player to move loses.
+fn first_winner(edit search: Search, words_per_call: Int) -> Coin? {
+  loop {
+    match search.advance(words_per_call) {
+      :winning_move(coin) => return coin
+      :paused_at(_) => {}
+      :finished => return none
+    }
+  }
+}
+
+test "a winner that's waiting its turn is forgotten when the search moves on" {
+  // Both 62 and 66 win here, but 66 no longer does after 62 and 125.
+  var search = Search.new(Position.of([14, 15]), 4)
+  search.winners.push(66)
+  search.move_to(Position.of([14, 15, 62, 125]))
+  expect first_winner(edit search, Int.max_value()) == 78
+}
+
+test "one search finds the smallest winner at each turn of a match" (
+  third: LaterCoin,
+  words: u8,
+  picks: [u8; 6],
+) {
+  // Such short rounds leave lines paused, and larger winners found, whenever a move is made.
+  var position = Position.of([8, 13, third]), search = Search.new(position, each(1, 4, 16))
+  for pick in picks {
+    search.move_to(position)
+    winner = first_winner(edit search, 1 + Int(words))
+    expect winner == plain_search.winning_moves(position).first()
+
+    largest = position.largest_unpayable() else break
+    position.mint(amounts.first_missing(position.payable, max(largest - pick % 16, 1)) else break)
+  }
+}
+
 test "a move that's already refuted isn't tried" {
   // 2 loses to 3, so 3 loses to 2.
   var pairs = Search.new(Position.of([4, 5, 6, 7]), 4)
