@@ -2,22 +2,52 @@
 //
 // Every set here lacks only finitely many amounts, so it's taken to have all that lie past the end
 // of its words.
+part proofs/amounts
 
 pub type Coin = Int where it >= 1, "has to be a whole number from 1 up"
 
 pub const word_bits = 64
 pub const full_word = u64.max_value()
 
+pub spec fn contains(words: [u64], amount: Int) -> Bool {
+  amount >= 0
+    and (amount >= words.size * word_bits or has_bit(words[amount / word_bits], amount % word_bits))
+}
+
+// Says whether the amount is one of the set's plus a multiple of the coin.
+pub spec fn reaches(words: [u64], coin: Int, amount: Int) -> Bool {
+  decreases max(amount + 1, 0)
+
+  amount >= 0 and (contains(words, amount) or coin >= 1 and reaches(words, coin, amount - coin))
+}
+
+// The set after the coin is minted. Each closure by shifts and ORs is proved to give just this.
+pub spec fn closure(words: [u64], coin: Int) -> [u64] {
+  opaque
+
+  claim result.size == words.size
+  claim every amount in 0..words.size * word_bits {
+    contains(result, amount) == reaches(words, coin, amount)
+  }
+
+  range_list(0, words.size).map(index => reached_bits(words, coin, index, word_bits))
+}
+
 pub inline fn word_at(words: [u64], index: Int) -> u64 { words.get(index) else full_word }
 
 pub inline fn has(words: [u64], amount: Int) -> Bool {
   require amount >= 0
+  claim result == contains(words, amount)
 
   (word_at(words, amount / word_bits) >> (amount % word_bits)) & 1 == 1
 }
 
 pub inline fn add(edit words: [u64], amount: Int) {
   require 0 <= amount < words.size * word_bits
+  claim words.size == old words.size
+  claim every other in 0..words.size * word_bits {
+    contains(words, other) == (other == amount or contains(old words, other))
+  }
 
   words[amount / word_bits] |= u64(1) << (amount % word_bits)
 }
@@ -25,9 +55,15 @@ pub inline fn add(edit words: [u64], amount: Int) {
 // Returns the smallest amount that the set lacks, of those from `start` up.
 pub inline fn first_missing(words: [u64], start: Int) -> Int? {
   require start >= 0
+  claim if result is some(amount) { amount >= start and not contains(words, amount) }
+  claim every amount in start..(result else words.size * word_bits) { contains(words, amount) }
 
   var wanted = full_word <<% (start % word_bits)
   for index in start / word_bits..words.size {
+    invariant wanted
+      == if index == start / word_bits { full_word <<% (start % word_bits) } else { full_word }
+    invariant every amount in start..index * word_bits { contains(words, amount) }
+
     missing = ~words[index] & wanted
     if missing != 0 { return index * word_bits + missing.trailing_zeros() }
     wanted = full_word
@@ -56,21 +92,35 @@ pub inline fn each_last_missing(words: [u64], coin: Coin, visit: fn(Int)) {
 // One pass from the lowest word up is enough, because each word is ORed with a shift of words that
 // are already finished.
 pub inline fn close_under(edit words: [u64], coin: Coin) {
+  claim words == closure(old words, coin)
+
   whole_words = coin / word_bits
   shift = coin % word_bits
   var below: u64 = 0
   if whole_words == 0 {
-    for edit word in words {
+    for index, edit word in words {
+      invariant is_closed_up_to(words, old words, coin, index)
+      invariant every later in index..words.size { words[later] == (old words)[later] }
+      invariant below == word_or_zero(words, index - 1)
+
+      spec before = words
       word = close_word(word | carry(below, shift), shift)
       below = word
+      proof one_more_word_is_closed(words, before, old words, coin, index)
     }
   } else {
     for index in whole_words..words.size {
+      invariant is_closed_up_to(words, old words, coin, min(index, words.size))
+      invariant every later in index..words.size { words[later] == (old words)[later] }
+      invariant below == word_or_zero(words, index - whole_words - 1)
+
       source = words[index - whole_words]
       words[index] |= (source <<% shift) | carry(below, shift)
       below = source
     }
   }
+
+  proof closed_words_are_closure(words, old words, coin)
 }
 
 // Returns the bits that a left shift pushes out of a word. It takes two steps, since the shift may
@@ -84,12 +134,17 @@ pub inline fn carry(word: u64, shift: Int) -> u64 {
 // Shifts by 1, 2, 4 and more coins, which between them make up every multiple.
 pub inline fn close_word(word: u64, coin: Int) -> u64 {
   require 1 <= coin < word_bits
+  claim result == word | (result <<% coin)
 
   var closed = word, shift = coin
   while shift < word_bits {
+    invariant shift >= 1 and is_partly_closed([closed], [word], coin, shift)
+
+    proof doubling_word(closed, word, coin, shift)
     closed |= closed <<% shift
     shift *= 2
   }
 
+  proof word_is_closed(closed, word, coin, shift)
   closed
 }
