@@ -1,7 +1,10 @@
 // A position is the set of amounts that can be paid. It doesn't remember which coins made it, so
 // nothing that's worked out from it can depend on them.
-import ./amounts { Coin, full_word, word_bits }
+part proofs/position
+
+import ./amounts { Coin, closure, contains, full_word, word_bits }
 import ./narrow
+import ./rules { follows, is_paid_below, is_paid_by, is_position, is_same_set }
 
 // This keeps every move within 32 bits. One position of this size takes 512 MB.
 pub const max_amounts = 1 << 32
@@ -9,12 +12,16 @@ pub const max_amounts = 1 << 32
 // The clear bits are the amounts that remain. The last word always has one, so equal sets have
 // equal words.
 pub type Position { pub readonly payable: List<u64> }
+  claim is_position(@payable)
+  claim @payable.last() != full_word
 
 pub type Refusal = shared_factor(Int) | too_large
 
 // Returns the position that an opening leaves.
 pub fn Position.of(coins: [Coin]) -> Position {
   require coins.size > 0
+
+  claim if succeeds { is_paid_by(result.payable, coins) }
 
   // An opening whose coins share a factor is refused for that reason, and no other opening is.
   claim every factor: Int {
@@ -25,10 +32,16 @@ pub fn Position.of(coins: [Coin]) -> Position {
 
   shared = greatest_common_factor(coins)
   if shared > 1 { fail Refusal.shared_factor(shared) }
-  close_opening(coins.sorted(), max_amounts / word_bits) else fail Refusal.too_large
+  position = close_opening(coins.sorted(), max_amounts / word_bits) else fail Refusal.too_large
+  proof order_is_ignored(coins.sorted(), coins)
+  position
 }
 
-pub fn Position.can_pay(self, amount: Coin) -> Bool { amounts.has(@payable, amount) }
+pub fn Position.can_pay(self, amount: Coin) -> Bool {
+  claim result == contains(@payable, amount)
+
+  amounts.has(@payable, amount)
+}
 
 pub fn Position.is_narrow(self) -> Bool { @payable.size <= narrow.word_count }
 
@@ -38,17 +51,34 @@ pub fn Position.follows(self, earlier: Position) -> Bool {
 }
 
 pub inline fn Position.mint(edit self, coin: Coin) {
+  claim is_same_set(@payable, closure(old @payable, coin)) and @payable.size <= old @payable.size
+
   amounts.close_under(edit @payable, coin)
-  while @payable.last() == full_word { _ = @payable.pop() }
+  spec closed = @payable
+  while @payable.last() == full_word {
+    invariant is_trimmed_from(@payable, closed)
+
+    _ = @payable.pop()
+  }
+
+  proof {
+    trimming_keeps_amounts(@payable, closed)
+    rules.closure_is_position(old @payable, coin)
+    rules.same_set_is_position(closed, @payable)
+  }
 }
 
 pub fn Position.after(take self, coin: Coin) -> Position {
+  claim is_same_set(result.payable, closure(@payable, coin))
+
   @mint(coin)
   self
 }
 
 // Unlike an assignment, this reuses the position's memory.
 pub inline fn Position.copy_from(edit self, other: Position) {
+  claim self == other
+
   @payable.clear()
   @payable.extend(other.payable)
 }
@@ -63,7 +93,13 @@ pub fn Position.smallest_coin(self) -> Coin {
 
 // Returns none once 1 has been minted.
 pub fn Position.largest_unpayable(self) -> Coin? {
+  claim if result is some(largest) { not contains(@payable, largest) }
+  claim every amount in (result else -1) + 1..@payable.size * word_bits {
+    contains(@payable, amount)
+  }
+
   last = try @payable.last()
+  proof rules.has_zero(@payable)
   @payable.size * word_bits - 1 - (~last).leading_zeros()
 }
 
@@ -96,17 +132,35 @@ fn greatest_common_factor(coins: [Coin]) -> Int {
 // that coin to the run pays everything beyond it.
 fn close_opening(sorted_coins: [Coin], max_words: Int) -> Position? {
   require sorted_coins.size > 0
+  claim if result is some(position) { is_paid_by(position.payable, sorted_coins) }
 
   var word_count = 1
   while word_count <= max_words {
     var position = Position { payable: List.filled(word_count, u64(0)) }
     position.payable[0] = 1  // Without a coin, only 0 can be paid.
-    for coin in sorted_coins {
-      if not position.can_pay(coin) { position.mint(coin) }
+    spec limit = word_count * word_bits
+    proof only_zero_is_position(position.payable, sorted_coins)
+    for index, coin in sorted_coins {
+      invariant is_paid_below(position.payable, sorted_coins, limit)
+      invariant every earlier in 0..index { contains(position.payable, sorted_coins[earlier]) }
+
+      spec before = position.payable
+      if not position.can_pay(coin) {
+        position.mint(coin)
+        proof {
+          rules.closure_is_paid(position.payable, before, sorted_coins, coin, limit)
+          rules.closure_is_position(before, coin)
+          prove follows(position.payable, before) and contains(position.payable, coin)
+        }
+      }
     }
 
     run = word_count * word_bits - 1 - (position.largest_unpayable() else 0)
-    if run >= sorted_coins[0] { return position }
+    if run >= sorted_coins[0] {
+      proof closing_run_is_enough(position.payable, sorted_coins, limit)
+      return position
+    }
+
     word_count *= 2
   }
 

@@ -1,0 +1,37 @@
+// The game in the spec's words, for claims to use. None of this is compiled.
+part proofs/rules
+
+import ./amounts { Coin, closure, contains, reaches, word_bits }
+
+// Says whether some combination of the coins makes the amount.
+pub spec fn pays(coins: [Int], amount: Int) -> Bool {
+  decreases max(amount, 0)
+
+  amount == 0 or any coin in coins { 1 <= coin <= amount and pays(coins, amount - coin) }
+}
+
+// Says whether the set has just the amounts that the coins pay.
+pub spec fn is_paid_by(words: [u64], coins: [Int]) -> Bool {
+  every amount: Int { contains(words, amount) == pays(coins, amount) }
+}
+
+// A position has 0, and the sum of any two of its amounts.
+pub spec fn is_position(words: [u64]) -> Bool {
+  opaque
+
+  contains(words, 0) and every total in 0..words.size * word_bits {
+    every amount in 0..total {
+      if contains(words, amount) and contains(words, total - amount) { contains(words, total) }
+    }
+  }
+}
+
+// Says whether the later set has all of the earlier one's amounts.
+pub spec fn follows(later: [u64], earlier: [u64]) -> Bool {
+  every amount in 0..later.size * word_bits {
+    if contains(earlier, amount) { contains(later, amount) }
+  }
+}
+
+// Two sets may differ in how many full words they end with.
+pub spec fn is_same_set(a: [u64], b: [u64]) -> Bool { follows(a, b) and follows(b, a) }
