@@ -4,7 +4,7 @@ part proofs/position
 
 import ./amounts { Coin, closure, contains, full_word, word_bits }
 import ./narrow
-import ./rules { follows, is_paid_below, is_paid_by, is_position, is_same_set }
+import ./rules { follows, is_paid_below, is_paid_by, is_position, is_same_set, pays }
 
 // This keeps every move within 32 bits. One position of this size takes 512 MB.
 pub const max_amounts = 1 << 32
@@ -21,8 +21,6 @@ pub type Refusal = shared_factor(Int) | too_large
 pub fn Position.of(coins: [Coin]) -> Position {
   require coins.size > 0
 
-  claim if succeeds { is_paid_by(result.payable, coins) }
-
   // An opening whose coins share a factor is refused for that reason, and no other opening is.
   claim every factor: Int {
     if factor > 1 and divides_all(factor, coins) { fails Refusal.shared_factor(_) }
@@ -30,11 +28,29 @@ pub fn Position.of(coins: [Coin]) -> Position {
 
   claim if fails Refusal.shared_factor(factor) { factor > 1 and divides_all(factor, coins) }
 
+  // Any other is accepted if it fits, and leaves just the amounts that its coins can't pay.
+  claim if succeeds {
+    is_paid_by(result.payable, coins) and fits(coins, max_amounts)
+  }
+
+  claim if fails Refusal.too_large { not fits(coins, max_amounts) }
+
   shared = greatest_common_factor(coins)
   if shared > 1 { fail Refusal.shared_factor(shared) }
-  position = close_opening(coins.sorted(), max_amounts / word_bits) else fail Refusal.too_large
   proof order_is_ignored(coins.sorted(), coins)
-  position
+  close_opening(coins.sorted(), max_amounts / word_bits) else fail Refusal.too_large
+}
+
+// Coin lists that leave the same amounts make the very same position, or are both refused.
+pub proof fn same_amounts_make_same_position(a: [Coin], b: [Coin]) {
+  require a.size > 0, b.size > 0, every amount: Int { pays(a, amount) == pays(b, amount) }
+  claim if Position.of(a) returns position { Position.of(b) == position }
+
+  same_amounts_fit_alike(a, b, max_amounts)
+  if Position.of(a) returns first {
+    if Position.of(b) fails Refusal.shared_factor(factor) { shared_factor_never_fits(b, factor) }
+    if Position.of(b) returns second { position_is_its_amounts(first, second) }
+  }
 }
 
 pub fn Position.can_pay(self, amount: Coin) -> Bool {
@@ -117,6 +133,16 @@ spec fn divides_all(factor: Int, coins: [Coin]) -> Bool {
   factor > 0 and every coin in coins { coin % factor == 0 }
 }
 
+// Says whether each amount that the coins can't pay is below the limit, even with the smallest coin
+// added to it.
+spec fn fits(coins: [Int], limit: Int) -> Bool {
+  any coin in coins {
+    every amount: Int {
+      if amount + coin >= limit { pays(coins, amount) }
+    }
+  }
+}
+
 fn greatest_common_factor(coins: [Coin]) -> Int {
   claim every factor: Int {
     if divides_all(factor, coins) { result % factor == 0 }
@@ -132,10 +158,16 @@ fn greatest_common_factor(coins: [Coin]) -> Int {
 // that coin to the run pays everything beyond it.
 fn close_opening(sorted_coins: [Coin], max_words: Int) -> Position? {
   require sorted_coins.size > 0
+  proved require max_words.is_power_of_two(), every coin in sorted_coins { sorted_coins[0] <= coin }
   claim if result is some(position) { is_paid_by(position.payable, sorted_coins) }
+  claim (result is not none) == fits(sorted_coins, max_words * word_bits)
 
   var word_count = 1
   while word_count <= max_words {
+    invariant word_count.is_power_of_two()
+    invariant word_count == 1
+      or word_count <= 2 * max_words and not fits(sorted_coins, word_count / 2 * word_bits)
+
     var position = Position { payable: List.filled(word_count, u64(0)) }
     position.payable[0] = 1  // Without a coin, only 0 can be paid.
     spec limit = word_count * word_bits
@@ -161,6 +193,7 @@ fn close_opening(sorted_coins: [Coin], max_words: Int) -> Position? {
       return position
     }
 
+    proof short_run_does_not_fit(position.payable, sorted_coins, limit, limit - 1 - run)
     word_count *= 2
   }
 
