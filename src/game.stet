@@ -3,6 +3,7 @@ import ./amounts { Coin }
 import ./opening { Opening }
 import ./payment { Payment }
 import ./position { Position }
+import ./rules { is_paid_by, pays }
 
 // The first seat moves first after the opening, however many coins that has.
 pub type Seat = first | second
@@ -17,9 +18,12 @@ pub type Game {
   pub readonly to_move: Seat = :first,
   pub readonly loser: Seat? = none,
 }
+  // The bit vector has just the amounts that the coins so far can pay.
+  claim is_paid_by(@position.payable, @coins)
 
 pub fn Game.new(opening: Opening) -> Game {
   require not opening.position.can_pay(1)
+  claim result.coins == opening.accepted and result.to_move == :first and result.loser is none
 
   Game { position: opening.position, coins: opening.accepted }
 }
@@ -27,6 +31,10 @@ pub fn Game.new(opening: Opening) -> Game {
 // Fails with a Payment if earlier coins can pay this one.
 pub fn Game.mint(edit self, coin: Coin) {
   require @loser is none
+
+  // A coin is rejected exactly if earlier coins can pay it.
+  claim fails == pays(old @coins, coin)
+  claim never panics
 
   // A rejected coin comes with its payment, and changes nothing, not even the turn.
   claim if fails Payment(paid) { paid.pays(coin, @coins) }
@@ -44,6 +52,7 @@ pub fn Game.mint(edit self, coin: Coin) {
 
   @position.mint(coin)
   @coins.push(coin)
+  proof rules.closure_is_paid_by(@position.payable, old @position.payable, old @coins, coin)
   if coin == 1 { @loser = @to_move }
   @to_move = @to_move.other()
 }

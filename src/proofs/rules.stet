@@ -124,6 +124,30 @@ pub proof fn more_coins_pay(more: [Int], coins: [Int], amount: Int) {
   }
 }
 
+proof fn pays_sum(coins: [Int], a: Int, b: Int) {
+  require pays(coins, a), pays(coins, b)
+  decreases max(b, 0)
+  claim pays(coins, a + b)
+
+  if b != 0 and coins.first_where(coin => 1 <= coin <= b and pays(coins, b - coin)) is some(coin) {
+    pays_sum(coins, a, b - coin)
+    pays_one_more(coins, a + b - coin, coin)
+  }
+}
+
+pub proof fn paid_coins_add_nothing(coins: [Int], others: [Int], amount: Int) {
+  require pays(others, amount), every other in others { pays(coins, other) }
+  decreases max(amount, 0)
+  claim pays(coins, amount)
+
+  if amount != 0
+      and others.first_where(coin => 1 <= coin <= amount and pays(others, amount - coin))
+        is some(coin) {
+    paid_coins_add_nothing(coins, others, amount - coin)
+    pays_sum(coins, amount - coin, coin)
+  }
+}
+
 // A position that has the coins has all that they pay.
 pub proof fn has_what_coins_pay(words: [u64], coins: [Int], amount: Int) {
   require is_position(words), pays(coins, amount), every coin in coins { contains(words, coin) }
