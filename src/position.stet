@@ -4,7 +4,9 @@ part proofs/position
 
 import ./amounts { Coin, closure, contains, full_word, word_bits }
 import ./narrow
-import ./rules { follows, is_paid_below, is_paid_by, is_position, is_same_set, pays }
+import ./rules {
+  follows, gap_count, is_won, is_paid_below, is_paid_by, is_position, is_same_set, pays,
+}
 
 // This keeps every move within 32 bits. One position of this size takes 512 MB.
 pub const max_amounts = 1 << 32
@@ -99,7 +101,12 @@ pub inline fn Position.copy_from(edit self, other: Position) {
   @payable.extend(other.payable)
 }
 
-pub fn Position.unpayable_count(self) -> Int { @payable.sum(word => (~word).count_ones()) }
+pub fn Position.unpayable_count(self) -> Int {
+  claim result == gap_count(@payable, 0, @payable.size * word_bits)
+
+  proof clear_bits_are_gaps(@payable, @payable.size)
+  @payable.sum(word => (~word).count_ones())
+}
 
 pub fn Position.smallest_coin(self) -> Coin {
   var coin = 1
@@ -126,7 +133,14 @@ pub fn Position.largest_unpayable(self) -> Coin? {
 // Of two amounts that add up to the largest, at least one is unpayable. If it's never both, unless
 // they're the same, then each move is one payable amount short of the largest, or is half of it.
 pub fn Position.is_ender(self) -> Bool {
-  @largest_unpayable() is some(largest) and largest > 1 and @unpayable_count() == largest / 2 + 1
+  claim if result { is_won(@payable) }
+
+  largest = @largest_unpayable() else return false
+  proof if largest > 1 and @unpayable_count() == largest / 2 + 1 {
+    fewest_gaps_are_won(@payable, largest)
+  }
+
+  largest > 1 and @unpayable_count() == largest / 2 + 1
 }
 
 spec fn divides_all(factor: Int, coins: [Coin]) -> Bool {

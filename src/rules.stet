@@ -1,5 +1,5 @@
 // The game in the spec's words, for claims to use. None of this is compiled.
-part proofs/rules
+part proofs/rules, proofs/winning
 
 import ./amounts { Coin, closure, contains, reaches, word_bits }
 
@@ -35,3 +35,35 @@ pub spec fn follows(later: [u64], earlier: [u64]) -> Bool {
 
 // Two sets may differ in how many full words they end with.
 pub spec fn is_same_set(a: [u64], b: [u64]) -> Bool { follows(a, b) and follows(b, a) }
+
+// Minting 1 loses on the spot, so it doesn't count as a move.
+pub spec fn is_move(words: [u64], coin: Int) -> Bool { coin >= 2 and not contains(words, coin) }
+
+// The player to move wins if some move leaves a position that the other player doesn't.
+pub spec fn is_won(words: [u64]) -> Bool {
+  opaque
+
+  decreases gap_count(words, 0, words.size * word_bits)
+
+  if not contains(words, 0) { return false }
+  proof every_move_fills_a_gap(words)
+  any coin in 2..words.size * word_bits {
+    is_move(words, coin) and not is_won(closure(words, coin))
+  }
+}
+
+pub spec fn is_winning_move(words: [u64], coin: Int) -> Bool {
+  is_move(words, coin) and not is_won(closure(words, coin))
+}
+
+// Counts the amounts in `start..end` that the set lacks.
+pub spec fn gap_count(words: [u64], start: Int, end: Int) -> Int {
+  decreases max(end - start, 0)
+  claim result >= 0
+
+  if end <= start {
+    0
+  } else {
+    gap_count(words, start, end - 1) + Int(not contains(words, end - 1))
+  }
+}

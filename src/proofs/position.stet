@@ -105,3 +105,98 @@ pub proof fn position_is_its_amounts(a: Position, b: Position) {
   last_word_has_a_gap(b, a)
   amounts.same_amounts(a.payable, b.payable)
 }
+
+// The word's clear bits from `bit` up.
+spec fn clear_from(word: u64, bit: Int) -> u64 {
+  if 0 <= bit < word_bits { ~word >> bit } else { 0 }
+}
+
+proof fn lowest_bit_is_counted(word: u64) {
+  claim word.count_ones() == (word >> 1).count_ones() + Int(word & 1)
+}
+
+proof fn word_has_its_gaps(words: [u64], index: Int, bit: Int) {
+  require 0 <= index < words.size, 0 <= bit <= word_bits
+  decreases bit
+  claim gap_count(words, 0, index * word_bits + bit) + clear_from(words[index], bit).count_ones()
+    == gap_count(words, 0, index * word_bits) + (~words[index]).count_ones()
+
+  if bit > 0 {
+    word_has_its_gaps(words, index, bit - 1)
+    lowest_bit_is_counted(clear_from(words[index], bit - 1))
+    prove clear_from(words[index], bit - 1) >> 1 == clear_from(words[index], bit) by bits
+    prove Int(clear_from(words[index], bit - 1) & 1)
+      == Int(not has_bit(words[index], bit - 1)) by bits
+    prove contains(words, index * word_bits + bit - 1) == has_bit(words[index], bit - 1)
+  }
+}
+
+proof fn clear_bits_are_gaps(words: [u64], count: Int) {
+  require 0 <= count <= words.size
+  decreases count
+  claim words[..count].sum(word => (~word).count_ones()) == gap_count(words, 0, count * word_bits)
+
+  if count > 0 {
+    clear_bits_are_gaps(words, count - 1)
+    word_has_its_gaps(words, count - 1, word_bits)
+  }
+}
+
+proof fn first_gap_is_counted(words: [u64], start: Int, end: Int) {
+  require start < end
+  decreases end - start
+  claim gap_count(words, start, end)
+    == Int(not contains(words, start)) + gap_count(words, start + 1, end)
+
+  if start + 1 < end { first_gap_is_counted(words, start, end - 1) }
+}
+
+// Of two amounts that add up to a gap, at least one is a gap. This counts them from both ends, and
+// finds one more if the move and its partner both are.
+proof fn gaps_come_in_pairs(words: [u64], gap: Int, start: Int, move: Int) {
+  require is_position(words), not contains(words, gap), 0 <= 2 * start <= gap
+  require not contains(words, move), not contains(words, gap - move), 2 * move != gap
+  decreases gap - start
+  claim gap_count(words, start, gap - start + 1)
+    >= gap / 2 + 1 - start + Int(start <= move <= gap - start)
+
+  if contains(words, start) and contains(words, gap - start) {
+    rules.has_sum(words, start, gap - start)
+  }
+
+  first_gap_is_counted(words, start, gap - start + 1)
+  if 2 * (start + 1) <= gap { gaps_come_in_pairs(words, gap, start + 1, move) }
+}
+
+proof fn no_gaps_follow(words: [u64], largest: Int, end: Int) {
+  require 0 <= largest < end, every amount in largest + 1..end { contains(words, amount) }
+  decreases end
+  claim gap_count(words, 0, end) == gap_count(words, 0, largest + 1)
+
+  if end > largest + 1 { no_gaps_follow(words, largest, end - 1) }
+}
+
+proof fn fewest_gaps_are_won(words: [u64], largest: Int) {
+  spec end = words.size * word_bits
+
+  require is_position(words),
+    rules.is_move(words, largest),
+    gap_count(words, 0, end) == largest / 2 + 1
+  require every amount in largest + 1..end { contains(words, amount) }
+
+  claim is_won(words)
+
+  no_gaps_follow(words, largest, end)
+  prove every move in 2..end {
+    if rules.is_move(words, move) { contains(closure(words, move), largest) }
+  } by {
+    rules.closure_is_position(words, move)
+    if not contains(words, largest - move) and 2 * move != largest {
+      gaps_come_in_pairs(words, largest, 0, move)
+    }
+
+    rules.has_sum(closure(words, move), move, largest - move)
+  }
+
+  rules.ender_is_won(words, largest)
+}
