@@ -5,7 +5,7 @@
 // keeps what it has found, so getting back there is quick.
 import cpu/simd
 import cpu/simd512
-import ./amounts { Coin }
+import ./amounts { Coin, contains }
 import ./batch { Batch }
 import ./fingerprint
 import ./memo { Memo, Memos }
@@ -44,6 +44,8 @@ pub simd fn Endgame.solve(
   edit fresh: Memo,
   edit words_left: Int,
 ) -> Verdict {
+  proved require contains(position.words(), 0)
+
   simd512.enable()
   simd.enable_gathers()
   @words_left = words_left
@@ -84,6 +86,8 @@ simd fn Endgame.search(
   settled: Memo,
   edit fresh: Memo,
 ) -> Verdict {
+  proved require contains(position.words(), 0), contains(inherited.words(), 0)
+
   simd512.enable()
   simd.enable_gathers()
   @words_left -= words_per_position

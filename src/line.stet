@@ -21,6 +21,7 @@ import ./memo { Memo, Memos }
 import ./narrow { Narrow }
 import ./position { Position }
 import ./root { Refutation, Root }
+import ./rules
 import ./wide_batch { Suspect, WideBatch }
 
 // Work is counted in words of bit vectors. Besides those, a step takes about as long as this many.
@@ -159,6 +160,7 @@ fn Line.solve_endgame(
     work.endgame.give(refutation.move, refutation.reply, lost)
   }
 
+  proof rules.has_zero(frame.position.payable)
   tried_before = work.endgame.tried_count
   verdict =
     work.endgame.solve(Narrow.of(frame.position.payable), settled, edit fresh, edit work.words_left)

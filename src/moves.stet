@@ -1,6 +1,6 @@
 // Some moves of a narrow position, and where each leads. They're laid out for vector code, which
 // closes eight positions at once, one in each lane.
-import ./amounts { word_bits }
+import ./amounts { closure, contains, is_partly_closed, word_bits }
 import ./narrow { Amount, Narrow }
 
 pub const lane_count = 8
@@ -25,12 +25,40 @@ pub inline fn Moves.outcome(self, index: Int) -> Narrow {
   Narrow { low: @lows[index], high: @highs[index] }
 }
 
+// Says whether they're in order, none is skipped, and each outcome is just where its coin leads.
+pub spec fn Moves.are_from(self, position: Narrow, skipped: Narrow) -> Bool {
+  are_open(@coins[..@size], skipped) and every index in 0..@size { @is_closed(index, position) }
+}
+
+spec fn are_open(coins: [u64], skipped: Narrow) -> Bool {
+  every index, coin in coins {
+    coin < narrow.width
+      and not contains(skipped.words(), coin)
+      and every earlier in 0..index { coins[earlier] < coin }
+  }
+}
+
+spec fn Moves.is_closed(self, index: Int, position: Narrow) -> Bool {
+  0 <= index < room and @outcome(index).words() == closure(position.words(), @coins[index])
+}
+
 // Lists the amounts that aren't skipped, from the smallest. All that are payable have to be.
 pub inline fn Moves.list(edit self, position: Narrow, skipped: Narrow) {
+  proved require contains(skipped.words(), 0)
+  claim @are_from(position, skipped)
+
   var size: MoveCount = 0
   for index, word in [skipped.low, skipped.high] {
+    invariant are_open(@coins[..size], skipped)
+      and every coin in @coins[..size] { coin < index * word_bits }
+
     var open = ~word
     while open != 0 {
+      invariant open & word == 0 and are_open(@coins[..size], skipped)
+      invariant every coin in @coins[..size] { coin < index * word_bits + open.trailing_zeros() }
+
+      prove not contains(skipped.words(), index * word_bits + open.trailing_zeros())
+      prove (open & (open - 1)).trailing_zeros() > open.trailing_zeros()
       @coins[size] = u64(index * word_bits + open.trailing_zeros())
       size += 1
       open &= open - 1
@@ -39,14 +67,53 @@ pub inline fn Moves.list(edit self, position: Narrow, skipped: Narrow) {
 
   @size = size
   largest = position.largest_missing()
-  for first in 0..size by lane_count { @close_lanes(first, position, largest) }
+  for first in 0..size by lane_count {
+    invariant @size == size and are_open(@coins[..size], skipped)
+    invariant every index in 0..min(first, size) { @is_closed(index, position) }
+
+    @close_lanes(first, position, largest)
+  }
 }
 
 inline fn Moves.close_lanes(edit self, first: MoveCount, position: Narrow, largest_missing: Int) {
+  proved require first < @size,
+    every index in first..@size { 1 <= @coins[first] <= @coins[index] < narrow.width }
+  proved require largest_missing == position.largest_missing()
+  claim @coins == old @coins and @size == old @size
+  claim every index in 0..first { @outcome(index) == (old self).outcome(index) }
+  claim every index in first..min(first + lane_count, @size) { @is_closed(index, position) }
+
   var lows = [position.low; lane_count], highs = [position.high; lane_count]
   var distances = [u64(0); lane_count], shortest: Int = @coin(first)
   for lane in 0..lane_count { distances[lane] = @coins[first + lane] }
+  spec used = min(lane_count, @size - first)
   while shortest <= largest_missing {
+    invariant shortest >= 1 and every lane in 0..used {
+      shortest <= distances[lane] <= narrow.width * shortest
+        and is_partly_closed(
+          [lows[lane], highs[lane]],
+          position.words(),
+          @coins[first + lane],
+          distances[lane],
+        )
+    }
+
+    prove every lane in 0..used {
+      is_partly_closed(
+        Narrow { low: lows[lane], high: highs[lane] }.or_shifted(distances[lane]).words(),
+        position.words(),
+        @coins[first + lane],
+        2 * distances[lane],
+      )
+    } by {
+      narrow.doubling(
+        Narrow { low: lows[lane], high: highs[lane] },
+        position,
+        @coins[first + lane],
+        distances[lane],
+      )
+    }
+
     for lane in 0..lane_count {
       shifted = Narrow { low: lows[lane], high: highs[lane] }.or_shifted(distances[lane])
       (lows[lane], highs[lane]) = (shifted.low, shifted.high)
@@ -54,6 +121,17 @@ inline fn Moves.close_lanes(edit self, first: MoveCount, position: Narrow, large
     }
 
     shortest *= 2
+  }
+
+  prove every lane in 0..used {
+    [lows[lane], highs[lane]] == closure(position.words(), @coins[first + lane])
+  } by {
+    amounts.doubling_ends(
+      [lows[lane], highs[lane]],
+      position.words(),
+      @coins[first + lane],
+      distances[lane],
+    )
   }
 
   for lane in 0..lane_count { @lows[first + lane] = lows[lane] }
