@@ -1,10 +1,13 @@
 // Narrow positions that are looked up in the memo together. The filter is asked about eight at a
 // time, and the few that pass are all fetched before any is read, so the waits for memory overlap.
-import ./amounts { full_word, word_bits }
+part proofs/batch
+
+import ./amounts { closure, contains, full_word, is_partly_closed, word_bits }
 import ./fingerprint
 import ./memo { Memos }
 import ./moves { MoveCount, Moves, lane_count }
 import ./narrow { Narrow }
+import ./rules { is_position }
 
 // Most positions need about a tenth of this, and the rest can take several batches.
 const max_size = 1024
@@ -27,6 +30,12 @@ pub type Batch {
 
 pub fn Batch.new() -> Box<Batch> { Box.of(Batch {}) }
 
+// Says whether the position is just what these two of the moves leave, with the smaller first.
+pub spec fn is_pair(moves: Moves, first: Int, second: Int, left: Narrow) -> Bool {
+  0 <= first < second < moves.size
+    and left.words() == closure(moves.outcome(second).words(), moves.coins[first])
+}
+
 // Calls visit for each two moves that leave a position which passes the filters. It gets their
 // indexes, smaller first, and that position and its fingerprint.
 pub inline fn Batch.each_suspect(
@@ -36,10 +45,14 @@ pub inline fn Batch.each_suspect(
   memos: Memos,
   visit: fn(Int, Int, Narrow, u64),
 ) {
+  proved require can_pair(position, moves)
+
   var first = 0
   while first + 1 < moves.size {
     @size = 0
     while first + 1 < moves.size and @size + moves.size <= max_size {
+      invariant first >= 0 and @has_pairs(moves, @size)
+
       @add_pairs(position, moves, first)
       first += 1
     }
@@ -47,6 +60,7 @@ pub inline fn Batch.each_suspect(
     @sift(memos)
     suspect_count = @fetch_suspects(memos)
     for index in @suspects[..suspect_count] {
+      prove index < @size and @is_tagged(moves, index) and @is_hashed(index)
       visit(@tags[index] / tag_base, @tags[index] % tag_base, @position(index), @hashes[index])
     }
   }
@@ -58,16 +72,64 @@ inline fn Batch.position(self, index: Int) -> Narrow {
 
 // Adds what's left by the move at `first` together with each later one.
 inline fn Batch.add_pairs(edit self, position: Narrow, moves: Moves, first: MoveCount) {
+  proved require can_pair(position, moves), @has_pairs(moves, @size), first < moves.size
+  claim @has_pairs(moves, @size)
+
   coin = moves.coin(first)
   start = @size
   @size = start + moves.size - first - 1
   for second in first + 1..moves.size by lane_count {
+    invariant @size == start + moves.size - first - 1
+    invariant @has_pairs(moves, min(start + second - first - 1, @size))
+
+    spec used = min(lane_count, moves.size - second)
     var lows = [u64(0); lane_count], highs = [u64(0); lane_count], distance: Size = coin
     for lane in 0..lane_count {
       (lows[lane], highs[lane]) = (moves.lows[second + lane], moves.highs[second + lane])
     }
 
+    prove every lane in 0..used {
+      is_partly_paired(
+        moves.outcome(second + lane),
+        position,
+        moves.outcome(second + lane),
+        coin,
+        coin,
+      )
+    } by {
+      pairing_starts(position, moves.outcome(second + lane), moves.coins[second + lane], coin)
+    }
+
     loop {
+      invariant 1 <= distance < narrow.width
+      invariant every lane in 0..used {
+        is_partly_paired(
+          Narrow { low: lows[lane], high: highs[lane] },
+          position,
+          moves.outcome(second + lane),
+          coin,
+          distance,
+        )
+      }
+
+      prove every lane in 0..used {
+        is_partly_paired(
+          Narrow { low: lows[lane], high: highs[lane] }.or_shifted(u64(distance)),
+          position,
+          moves.outcome(second + lane),
+          coin,
+          2 * distance,
+        )
+      } by {
+        pairing_goes_on(
+          Narrow { low: lows[lane], high: highs[lane] },
+          position,
+          moves.outcome(second + lane),
+          coin,
+          u64(distance),
+        )
+      }
+
       for lane in 0..lane_count {
         shifted = Narrow { low: lows[lane], high: highs[lane] }.or_shifted(u64(distance))
         (lows[lane], highs[lane]) = (shifted.low, shifted.high)
@@ -75,6 +137,18 @@ inline fn Batch.add_pairs(edit self, position: Narrow, moves: Moves, first: Move
 
       distance *= 2
       if distance >= narrow.width or position.has(distance) { break }
+    }
+
+    prove every lane in 0..used {
+      is_pair(moves, first, second + lane, Narrow { low: lows[lane], high: highs[lane] })
+    } by {
+      pairing_ends(
+        Narrow { low: lows[lane], high: highs[lane] },
+        position,
+        moves.outcome(second + lane),
+        coin,
+        distance,
+      )
     }
 
     at = BatchSize(start + second - first - 1)
@@ -86,7 +160,12 @@ inline fn Batch.add_pairs(edit self, position: Narrow, moves: Moves, first: Move
 }
 
 inline fn Batch.sift(edit self, memos: Memos) {
+  claim @size == old @size and @lows == old @lows and @highs == old @highs and @tags == old @tags
+  claim every index in 0..@size { @is_hashed(index) }
+
   for at in 0..@size by lane_count {
+    invariant every index in 0..min(at, @size) { @is_hashed(index) }
+
     var hashes = [u64(0); lane_count]
     for lane in 0..lane_count { hashes[lane] = fingerprint.of_narrow(@position(at + lane)) }
     for lane in 0..lane_count { @hashes[at + lane] = hashes[lane] }
@@ -96,10 +175,18 @@ inline fn Batch.sift(edit self, memos: Memos) {
 
 // Lists those that passed the filter, and returns how many did.
 inline fn Batch.fetch_suspects(edit self, memos: Memos) -> Int {
+  claim self == Batch { ..old self, suspects: @suspects }
+  claim 0 <= result <= room and every index in @suspects[..result] { index < @size }
+
   var count = 0
   for at in 0..@size by word_bits {
+    invariant 0 <= count <= room and every index in @suspects[..count] { index < @size }
+
     var passed = @passed.load_le64(at / 8) & (full_word >> max(at + word_bits - @size, 0))
     while passed != 0 {
+      invariant passed & ~(full_word >> max(at + word_bits - @size, 0)) == 0
+      invariant 0 <= count <= room and every index in @suspects[..count] { index < @size }
+
       index = at + passed.trailing_zeros()
       memos.settled.prefetch(@position(index), @hashes[index])
       @suspects[count] = u16(index)

@@ -12,6 +12,7 @@ import ./memo { Memo, Memos }
 import ./moves { Moves, lane_count }
 import ./narrow { Amount, Narrow }
 import ./refutations { Refutations }
+import ./rules { is_position }
 
 // How a position ends for the player to move.
 pub type Verdict = loses | wins_by(Coin) | undecided
@@ -44,7 +45,7 @@ pub simd fn Endgame.solve(
   edit fresh: Memo,
   edit words_left: Int,
 ) -> Verdict {
-  proved require contains(position.words(), 0)
+  proved require is_position(position.words())
 
   simd512.enable()
   simd.enable_gathers()
@@ -86,7 +87,7 @@ simd fn Endgame.search(
   settled: Memo,
   edit fresh: Memo,
 ) -> Verdict {
-  proved require contains(position.words(), 0), contains(inherited.words(), 0)
+  proved require is_position(position.words()), contains(inherited.words(), 0)
 
   simd512.enable()
   simd.enable_gathers()
@@ -103,6 +104,7 @@ simd fn Endgame.search(
     if has_grown and @words_left <= 0 { return :undecided }
 
     next = position.closed_under(move)
+    proof rules.closure_is_position(position.words(), move)
     match @decide(next, if has_grown { Narrow.only(1) } else { paired }, settled, edit fresh) {
       :loses => return :wins_by(move)
       :undecided => return :undecided

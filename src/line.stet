@@ -153,6 +153,8 @@ fn Line.solve_endgame(
   edit fresh: Memo,
   edit work: Workspace,
 ) -> Verdict {
+  proved require @depth < @frames.size and @frames[@depth].position.is_narrow()
+
   frame = @frames[@depth]
   for refutation in frame.refutations {
     words = if refutation.is_from_root { root.lost_words[..] } else { @lost_words[..] }
@@ -160,7 +162,10 @@ fn Line.solve_endgame(
     work.endgame.give(refutation.move, refutation.reply, lost)
   }
 
-  proof rules.has_zero(frame.position.payable)
+  proof rules.same_set_is_position(
+    frame.position.payable,
+    Narrow.of(frame.position.payable).words(),
+  )
   tried_before = work.endgame.tried_count
   verdict =
     work.endgame.solve(Narrow.of(frame.position.payable), settled, edit fresh, edit work.words_left)

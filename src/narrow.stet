@@ -3,6 +3,7 @@
 part proofs/narrow
 
 import ./amounts { closure, contains, is_or_shifted, is_partly_closed, word_bits }
+import ./rules { is_same_set }
 
 pub const word_count = 2
 pub const width = word_count * word_bits
@@ -21,6 +22,8 @@ const singletons = List.filled_by(width, amount => {
 
 // Any words after the first two are left out.
 pub inline fn Narrow.of(words: [u64]) -> Narrow {
+  claim if words.size <= word_count { is_same_set(result.words(), words) }
+
   Narrow { low: amounts.word_at(words, 0), high: amounts.word_at(words, 1) }
 }
 

@@ -1,0 +1,150 @@
+// Why each position in a batch is just what its two moves leave.
+part of batch
+
+pub spec fn can_pair(position: Narrow, moves: Moves) -> Bool {
+  is_position(position.words()) and every index in 0..moves.size {
+    1 <= moves.coins[index] < narrow.width
+      and moves.outcome(index).words() == closure(position.words(), moves.coins[index])
+  }
+}
+
+spec fn Batch.is_tagged(self, moves: Moves, index: Int) -> Bool {
+  0 <= index < room
+    and is_pair(moves, @tags[index] / tag_base, @tags[index] % tag_base, @position(index))
+}
+
+spec fn Batch.has_pairs(self, moves: Moves, count: Int) -> Bool {
+  every index in 0..count { @is_tagged(moves, index) }
+}
+
+spec fn Batch.is_hashed(self, index: Int) -> Bool {
+  0 <= index < room and @hashes[index] == fingerprint.of_narrow(@position(index))
+}
+
+// Adding any of the position's amounts to one of the set's gives another of the set's. So a shift
+// by such an amount adds nothing, and the doubling can stop there.
+spec fn absorbs(set: [u64], position: [u64]) -> Bool {
+  every total in 0..narrow.width {
+    every amount in 0..=total {
+      if contains(position, amount) and contains(set, total - amount) { contains(set, total) }
+    }
+  }
+}
+
+spec fn is_partly_paired(
+  partial: Narrow,
+  position: Narrow,
+  outcome: Narrow,
+  coin: Int,
+  distance: Int,
+) -> Bool {
+  opaque
+
+  is_partly_closed(partial.words(), outcome.words(), coin, distance)
+    and absorbs(partial.words(), position.words())
+}
+
+proof fn pairing_starts(position: Narrow, outcome: Narrow, move: Int, coin: Int) {
+  require is_position(position.words()), move >= 1, coin >= 1
+  require outcome.words() == closure(position.words(), move)
+  claim is_partly_paired(outcome, position, outcome, coin, coin)
+
+  rules.closure_is_position(position.words(), move)
+  prove every total in 0..narrow.width {
+    every amount in 0..=total {
+      if contains(position.words(), amount) and contains(outcome.words(), total - amount) {
+        contains(outcome.words(), total)
+      }
+    }
+  } by {
+    rules.has_sum(outcome.words(), amount, total - amount)
+  }
+
+  unfold is_partly_paired(outcome, position, outcome, coin, coin)
+}
+
+proof fn shift_still_absorbs(set: [u64], before: [u64], position: [u64], distance: Int) {
+  require set.size == narrow.word_count,
+    absorbs(before, position),
+    amounts.is_or_shifted(set, before, distance)
+  claim absorbs(set, position)
+
+  prove every total in 0..narrow.width {
+    every amount in 0..=total {
+      if contains(position, amount) and contains(set, total - amount) { contains(set, total) }
+    }
+  } by {
+    if contains(before, total - amount) {
+      prove contains(before, total)
+    } else {
+      prove contains(before, (total - distance) - amount)
+      prove contains(before, total - distance)
+    }
+  }
+}
+
+proof fn pairing_goes_on(
+  partial: Narrow,
+  position: Narrow,
+  outcome: Narrow,
+  coin: Int,
+  distance: u64,
+) {
+  require is_partly_paired(partial, position, outcome, coin, distance)
+  claim is_partly_paired(partial.or_shifted(distance), position, outcome, coin, 2 * distance)
+
+  next = partial.or_shifted(distance)
+  unfold is_partly_paired(partial, position, outcome, coin, distance)
+  narrow.doubling(partial, outcome, coin, distance)
+  amounts.words_are_or_shifted(next.words(), partial.words(), distance)
+  shift_still_absorbs(next.words(), partial.words(), position.words(), distance)
+  unfold is_partly_paired(next, position, outcome, coin, 2 * distance)
+}
+
+proof fn absorbed_amount_is_there(
+  set: [u64],
+  position: [u64],
+  start: [u64],
+  coin: Int,
+  distance: Int,
+  amount: Int,
+) {
+  require is_partly_closed(set, start, coin, distance),
+    absorbs(set, position),
+    contains(position, distance)
+  require set.size == narrow.word_count, amount < narrow.width
+  decreases max(amount + 1, 0)
+  claim contains(set, amount) == amounts.reaches(start, coin, amount)
+
+  if amount >= 0 {
+    absorbed_amount_is_there(set, position, start, coin, distance, amount - distance)
+  }
+}
+
+proof fn pairing_ends(
+  partial: Narrow,
+  position: Narrow,
+  outcome: Narrow,
+  coin: Int,
+  distance: Int,
+) {
+  require is_partly_paired(partial, position, outcome, coin, distance),
+    contains(position.words(), distance)
+  claim partial.words() == closure(outcome.words(), coin)
+
+  unfold is_partly_paired(partial, position, outcome, coin, distance)
+  prove every amount in 0..narrow.width {
+    contains(partial.words(), amount) == amounts.reaches(outcome.words(), coin, amount)
+  } by {
+    absorbed_amount_is_there(
+      partial.words(),
+      position.words(),
+      outcome.words(),
+      coin,
+      distance,
+      amount,
+    )
+  }
+
+  amounts.same_amounts(partial.words(), closure(outcome.words(), coin))
+}
