@@ -4,8 +4,12 @@
 // scrambling can be undone, so two positions with the same fingerprint and the same later words are
 // the same. The other weights are even and 0 is always payable, so every sum is even. That leaves a
 // bit to keep the fingerprint from being 0.
+part proofs/fingerprint
+
 import random
+import ./amounts { full_word }
 import ./narrow { Narrow }
+import ./rules { is_same_set }
 
 // The weights of the later words repeat after this many.
 const weight_count = 64
@@ -14,16 +18,38 @@ const weights = draw_weights()
 const second_weight = weights[1]
 
 pub inline fn weight(word_index: Size) -> u64 {
+  claim result == weight_at(word_index)
+
   if word_index == 0 { 1 } else { weights[word_index % weight_count] }
 }
 
+// The weighted sum of the first `count` words.
+pub spec fn sum_of(words: [u64], count: Int) -> u64 {
+  decreases max(count, 0)
+
+  if count <= 0 { return 0 }
+  word = if count <= words.size { words[count - 1] } else { full_word }
+  sum_of(words, count - 1) +% (~word *% weight_at(count - 1))
+}
+
+pub spec fn hash(words: [u64]) -> u64 { of_sum(sum_of(words, words.size)) }
+
 pub fn of(payable: [u64]) -> u64 {
+  claim result == hash(payable)
+
   var sum: u64 = 0
-  for index, word in payable { sum = sum +% (~word *% weight(index)) }
+  for index, word in payable {
+    invariant sum == sum_of(payable, index)
+
+    sum = sum +% (~word *% weight(index))
+  }
+
   of_sum(sum)
 }
 
 pub inline fn of_narrow(payable: Narrow) -> u64 {
+  claim result == hash(payable.words()) by { unfold sum_of(payable.words(), 2) 3 }
+
   of_sum(~payable.low +% (~payable.high *% second_weight))
 }
 

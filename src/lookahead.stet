@@ -3,7 +3,9 @@
 //
 // All eight follow one position by coins from the same word or later, so they share its earlier
 // words, which are only worked on once.
-import ./amounts { word_bits }
+part proofs/lookahead
+
+import ./amounts { closure, is_closed_up_to, is_partly_closed, word_bits, word_or_zero }
 import ./fingerprint
 import ./moves { lane_count }
 import ./position { Position }
@@ -12,13 +14,33 @@ pub type Lanes = [u64; lane_count]
 
 pub type Lookahead {
   pub readonly closed: List<Lanes> = [],
-  shared_count: Size = 0,
+  pub readonly shared_count: Size = 0,
   shared_sum: u64 = 0,  // This is the shared words' part of each fingerprint.
 }
 
 pub fn Lookahead.new() -> Lookahead { Lookahead {} }
 
+// Says whether every lane has the position's shared words.
+pub spec fn Lookahead.is_at(self, position: [u64]) -> Bool {
+  @shared_count <= @closed.size == position.size
+    and @shared_sum == fingerprint.sum_of(position, @shared_count)
+    and every index in 0..@shared_count { @closed[index] == [position[index]; lane_count] }
+}
+
+// The position that's in one lane.
+pub spec fn in_lane(words: [Lanes], lane: Int) -> [u64] {
+  opaque
+
+  require 0 <= lane < lane_count
+  claim result.size == words.size
+    and every index in 0..words.size { result[index] == words[index][lane] }
+
+  words.map(lanes => lanes[lane])
+}
+
 pub inline fn Lookahead.start(edit self, position: Position) {
+  claim @is_at(position.payable) and @shared_count == 0
+
   @closed.grow_to(position.payable.size, [0; lane_count])
   @closed.truncate(position.payable.size)
   @shared_count = 0
@@ -28,8 +50,12 @@ pub inline fn Lookahead.start(edit self, position: Position) {
 // Gets ready for coins that are in this word of the position. It can't go back to an earlier word.
 pub inline fn Lookahead.go_to_word(edit self, position: Position, word_index: Size) {
   require word_index >= @shared_count
+  proved require @is_at(position.payable)
+  claim @is_at(position.payable) and @shared_count == word_index
 
   for index in @shared_count..word_index {
+    invariant Lookahead { ..self, shared_count: index }.is_at(position.payable)
+
     word = position.payable[index]
     @closed[index] = [word; lane_count]
     @shared_sum = @shared_sum +% (~word *% fingerprint.weight(index))
@@ -39,16 +65,53 @@ pub inline fn Lookahead.go_to_word(edit self, position: Position, word_index: Si
 }
 
 // Does in each lane what `amounts.close_under` does. `shifts` has each coin's place in its word,
-// and the first is the smallest. `words_at` gives the words of the positions to close.
+// and the first is the smallest. `words_at` gives the words of the positions to close, and `starts`
+// has them all for the proof.
 pub inline fn Lookahead.fingerprints(
   edit self,
   shifts: Lanes,
   words_at: fn(Int) -> Lanes,
+  starts: ProofOnly<List<Lanes>>,
 ) -> Lanes {
+  spec coins = (old @shared_count) * word_bits
+  proved require @is_shared_with(starts)
+  proved require every index in @shared_count..starts.size { words_at(index) == starts[index] }
+  claim @shared_count == old @shared_count and @shared_sum == old @shared_sum
+  claim @closed.size == old @closed.size
+    and every index in 0..@shared_count { @closed[index] == (old @closed)[index] }
+  claim every lane in 0..lane_count {
+    if is_in_use(shifts, lane, @shared_count) {
+      in_lane(@closed, lane) == closure(in_lane(starts, lane), coins + shifts[lane])
+        and result[lane] == fingerprint.hash(in_lane(@closed, lane))
+    }
+  }
+
   var sums = [@shared_sum; lane_count], below = [u64(0); lane_count]
   whole_words = @shared_count
   edit closed = @closed[..]
+  prove every lane in 0..lane_count {
+    fingerprint.sum_of(in_lane(closed, lane), whole_words) == sums[lane]
+  } by {
+    fingerprint.same_words_have_same_sum(in_lane(closed, lane), in_lane(starts, lane), whole_words)
+  }
+
   for index in whole_words..closed.size {
+    invariant closed.size == starts.size
+      and every earlier in 0..whole_words { closed[earlier] == (old @closed)[earlier] }
+    invariant every lane in 0..lane_count {
+      if is_in_use(shifts, lane, whole_words) {
+        is_lane_done(
+          in_lane(closed, lane),
+          in_lane(starts, lane),
+          coins + shifts[lane],
+          index,
+          below[lane],
+          sums[lane],
+        )
+      }
+    }
+
+    spec before = (closed, below, sums)
     var words = words_at(index)
     for lane in 0..lane_count {
       words[lane] |= amounts.carry(below[lane], as_shift(shifts[lane]))
@@ -65,6 +128,41 @@ pub inline fn Lookahead.fingerprints(
     closed[index] = words
     weight = fingerprint.weight(index)
     for lane in 0..lane_count { sums[lane] = sums[lane] +% (~words[lane] *% weight) }
+    prove every lane in 0..lane_count {
+      if is_in_use(shifts, lane, whole_words) {
+        is_lane_done(
+          in_lane(closed, lane),
+          in_lane(starts, lane),
+          coins + shifts[lane],
+          index + 1,
+          below[lane],
+          sums[lane],
+        )
+      }
+    } by {
+      lane_goes_on(
+        in_lane(closed, lane),
+        in_lane(before.0, lane),
+        in_lane(starts, lane),
+        whole_words,
+        shifts[lane],
+        index,
+        before.1[lane],
+        before.2[lane],
+      )
+    }
+  }
+
+  prove every lane in 0..lane_count {
+    if is_in_use(shifts, lane, whole_words) {
+      in_lane(closed, lane) == closure(in_lane(starts, lane), coins + shifts[lane])
+    }
+  } by {
+    amounts.closed_words_are_closure(
+      in_lane(closed, lane),
+      in_lane(starts, lane),
+      coins + shifts[lane],
+    )
   }
 
   for lane in 0..lane_count { sums[lane] = fingerprint.of_sum(sums[lane]) }
@@ -73,8 +171,37 @@ pub inline fn Lookahead.fingerprints(
 
 // Shifts by 1, 2, 4 and more coins, which between them make up every multiple.
 inline fn close_words(edit words: Lanes, coins: Lanes) {
+  claim every lane in 0..lane_count {
+    if is_in_use(coins, lane, 0) {
+      words[lane] == (old words)[lane] | (words[lane] <<% coins[lane])
+    }
+  }
+
   var distances = coins, shortest = coins[0]
   while shortest < word_bits {
+    invariant every lane in 0..lane_count {
+      if is_in_use(coins, lane, 0) {
+        shortest <= distances[lane] <= word_bits * shortest
+          and is_partly_closed([words[lane]], [(old words)[lane]], coins[lane], distances[lane])
+      }
+    }
+
+    prove every lane in 0..lane_count {
+      if is_in_use(coins, lane, 0) {
+        is_partly_closed(
+          [
+            words[lane]
+              | (if distances[lane] < word_bits { words[lane] <<% distances[lane] } else { 0 }),
+          ],
+          [(old words)[lane]],
+          coins[lane],
+          2 * distances[lane],
+        )
+      }
+    } by {
+      amounts.doubling_word(words[lane], (old words)[lane], coins[lane], distances[lane])
+    }
+
     for lane in 0..lane_count {
       words[lane] |= if distances[lane] < word_bits {
         words[lane] <<% as_shift(distances[lane])
@@ -86,6 +213,14 @@ inline fn close_words(edit words: Lanes, coins: Lanes) {
     }
 
     shortest *= 2
+  }
+
+  prove every lane in 0..lane_count {
+    if is_in_use(coins, lane, 0) {
+      words[lane] == (old words)[lane] | (words[lane] <<% coins[lane])
+    }
+  } by {
+    amounts.word_is_closed(words[lane], (old words)[lane], coins[lane], distances[lane])
   }
 }
 

@@ -12,7 +12,8 @@ test "it gives the fingerprint of each position that a move leads to" {
         moves = List.filled_by(lane_count, lane => max(index * word_bits + first + lane, 1))
         var shifts = [u64(0); lane_count]
         for lane, move in moves { shifts[lane] = u64(move % word_bits) }
-        found = lookahead.fingerprints(shifts, at => [start.payable[at]; lane_count])
+        found =
+          lookahead.fingerprints(shifts, at => [start.payable[at]; lane_count], proof_only([]))
         expect found[..] == moves.map(move => fingerprint.of(start.after(move).payable))
       }
     }

@@ -1,7 +1,10 @@
 // Asks the filters about the moves of a wide position, or about pairs of them, eight at a
 // time. Those that pass are suspects, which the caller looks up.
-import ./amounts { Coin, full_word, word_bits }
-import ./lookahead { Lanes, Lookahead }
+part proofs/wide_batch
+
+import ./amounts { Coin, closure, contains, full_word, word_bits }
+import ./fingerprint
+import ./lookahead { Lanes, Lookahead, in_lane }
 import ./memo { Memos }
 import ./moves { lane_count }
 import ./position { Position }
@@ -17,6 +20,14 @@ type Group { word_index: Size, shifts: Lanes, size: Size }
 
 // Two moves, with the smaller first, and the fingerprint of what they leave.
 pub data Suspect { move: Coin, reply: Coin, hash: u64 }
+
+// Says whether neither move is skipped, and the fingerprint is right.
+pub spec fn Suspect.is_from(self, position: [u64], skipped: [u64]) -> Bool {
+  2 <= @move < @reply
+    and not contains(skipped, @move)
+    and not contains(skipped, @reply)
+    and @hash == fingerprint.hash(closure(closure(position, @reply), @move))
+}
 
 pub type WideBatch {
   pub readonly moves: List<Coin> = [],
@@ -40,11 +51,14 @@ pub inline fn WideBatch.find_move(
 ) -> Coin? {
   @lookahead.start(position)
   for _ in 0..=max_words / position.payable.size {
+    invariant @lookahead.is_at(position.payable)
+
     group = try Group.after(skipped, last)
     hashes = @look_ahead(position, group)
     var passed = memos.may_have_each(hashes)
     while passed.trailing_zeros() < group.size {
       lane = passed.trailing_zeros()
+      prove hashes[lane] == fingerprint.hash(closure(position.payable, group.move(lane)))
       if accepts(group.move(lane), hashes[lane]) { return group.move(lane) }
       passed &= passed - 1
     }
@@ -64,18 +78,32 @@ pub inline fn WideBatch.list_pairs(
   last: Coin,
   memos: Memos,
 ) {
+  claim every suspect in @suspects { suspect.is_from(position.payable, skipped) }
+
   @list_moves(position, skipped, last)
   @suspects.clear()
   @lookahead.start(position)
   for first, move in @moves {
+    invariant @lookahead.is_at(position.payable)
+    invariant every suspect in @suspects { suspect.is_from(position.payable, skipped) }
+
     @lookahead.go_to_word(position, move / word_bits)
     for second in first + 1..@moves.size by lane_count {
-      hashes = @lookahead.fingerprints(
-        [u64(move % word_bits); lane_count],
-        index => lanes_at(@outcomes, index * stride + second),
+      invariant @lookahead.is_at(position.payable) and @lookahead.shared_count == move / word_bits
+      invariant every suspect in @suspects { suspect.is_from(position.payable, skipped) }
+
+      hashes = pair_hashes(
+        edit @lookahead,
+        move,
+        @outcomes,
+        second,
+        proof_only(position.payable),
+        proof_only(@moves),
       )
       var passed = memos.may_have_each(hashes)
       while passed != 0 {
+        invariant every suspect in @suspects { suspect.is_from(position.payable, skipped) }
+
         lane = passed.trailing_zeros()
         reply = @moves.get(second + lane) else break
         @suspects.push(Suspect { move, reply, hash: hashes[lane] })
@@ -85,28 +113,116 @@ pub inline fn WideBatch.list_pairs(
   }
 }
 
+// Returns the fingerprints of what the move leaves, together with each of eight later ones.
+inline fn pair_hashes(
+  edit ahead: Lookahead,
+  move: Coin,
+  outcomes: [u64],
+  second: Size,
+  position: ProofOnly<List<u64>>,
+  moves: ProofOnly<List<Coin>>,
+) -> Lanes {
+  proved require ahead.is_at(position),
+    ahead.shared_count == move / word_bits,
+    are_outcomes(outcomes, position, moves)
+  proved require outcomes.size >= position.size * stride,
+    second < moves.size <= max_moves,
+    every later in second..moves.size { move < moves[later] }
+  claim ahead.is_at(position) and ahead.shared_count == old ahead.shared_count
+  claim every later in second..min(second + lane_count, moves.size) {
+    result[later - second] == fingerprint.hash(closure(closure(position, moves[later]), move))
+  }
+
+  spec starts = outcome_lanes(outcomes, position, second, ahead.shared_count)
+  proof {
+    lookahead.lanes_are_shared(ahead, position, starts)
+    lanes_are_outcomes(outcomes, position, moves, second, ahead.shared_count)
+    prove every index in ahead.shared_count..position.size {
+      lanes_at(outcomes, index * stride + second) == starts[index]
+    } by {
+      prove index * stride + second <= outcomes.size - lane_count
+      prove every lane in 0..lane_count {
+        lanes_at(outcomes, index * stride + second)[lane] == starts[index][lane]
+      }
+    }
+  }
+
+  ahead.fingerprints(
+    [u64(move % word_bits); lane_count],
+    index => lanes_at(outcomes, index * stride + second),
+    proof_only(starts),
+  )
+}
+
 inline fn WideBatch.list_moves(edit self, position: Position, skipped: [u64], last: Coin) {
+  claim @moves.size <= max_moves and @outcomes.size >= position.payable.size * stride
+  claim are_open(@moves, skipped) and are_outcomes(@outcomes, position.payable, @moves)
+
   @moves.clear()
   @lookahead.start(position)
   @outcomes.grow_to(position.payable.size * stride, 0)
   while Group.after(skipped, @moves.last() else last) is some(group) {
+    invariant @lookahead.is_at(position.payable) and @moves.size <= max_moves - lane_count
+    invariant @outcomes.size >= position.payable.size * stride
+    invariant are_open(@moves, skipped) and are_outcomes(@outcomes, position.payable, @moves)
+
     _ = @look_ahead(position, group)
     for index, words in @lookahead.closed {
+      invariant @outcomes.size >= position.payable.size * stride
+        and are_outcomes(@outcomes, position.payable, @moves)
+      invariant every done in 0..index {
+        every lane in 0..lane_count {
+          outcome_word(@outcomes, @moves.size + lane, done) == @lookahead.closed[done][lane]
+        }
+      }
+
       at = index * stride + @moves.size
       @outcomes[at..at + lane_count].copy_from(words)
     }
 
-    for lane in 0..group.size { @moves.push(group.move(lane)) }
+    spec listed = @moves
+    for lane in 0..group.size {
+      invariant @moves.size == listed.size + lane
+        and are_open(@moves, skipped)
+        and are_outcomes(@outcomes, position.payable, @moves)
+      invariant lane == group.size or every move in @moves { move < group.move(lane) }
+
+      prove every index in 0..position.payable.size {
+        outcome_word(@outcomes, @moves.size, index) == in_lane(@lookahead.closed, lane)[index]
+      }
+
+      @moves.push(group.move(lane))
+    }
+
     if @moves.size > max_moves - lane_count { break }
   }
 }
 
 inline fn WideBatch.look_ahead(edit self, position: Position, group: Group) -> Lanes {
+  proved require @lookahead.is_at(position.payable), group.is_valid()
+  claim @lookahead.is_at(position.payable)
+  claim @moves == old @moves and @outcomes == old @outcomes
+  claim every lane in 0..group.size {
+    in_lane(@lookahead.closed, lane) == closure(position.payable, group.move(lane))
+      and result[lane] == fingerprint.hash(closure(position.payable, group.move(lane)))
+  }
+
   @lookahead.go_to_word(position, group.word_index)
-  @lookahead.fingerprints(group.shifts, index => [position.payable[index]; lane_count])
+  spec starts = position.payable.map(word => [word; lane_count])
+  proof lookahead.lanes_are_shared(@lookahead, position.payable, starts)
+  prove every lane in 0..lane_count { in_lane(starts, lane) == position.payable }
+  @lookahead.fingerprints(
+    group.shifts,
+    index => [position.payable[index]; lane_count],
+    proof_only(starts),
+  )
 }
 
 inline fn lanes_at(words: [u64], at: Int) -> Lanes {
+  require 0 <= at <= words.size - lane_count
+  claim never panics
+  claim every lane in 0..lane_count { result[lane] == words[at + lane] }
+
   source = words[at..at + lane_count]
   var lanes = [u64(0); lane_count]
   for lane in 0..lane_count { lanes[lane] = source[lane] }
@@ -115,19 +231,43 @@ inline fn lanes_at(words: [u64], at: Int) -> Lanes {
 
 // Returns the next moves after `last` that aren't skipped.
 inline fn Group.after(skipped: [u64], last: Coin) -> Group? {
+  claim if result is some(group) {
+    group.is_valid() and every lane in 0..group.size {
+      group.move(lane) > last and not contains(skipped, group.move(lane))
+    }
+  }
+
   first = try amounts.first_missing(skipped, last + 1)
-  var open = ~skipped[first / word_bits] & (full_word <<% (first % word_bits))
+  open = ~skipped[first / word_bits] & (full_word <<% (first % word_bits))
   size = min(open.count_ones(), lane_count)
+  shifts = lowest_places(open)
+  Group { word_index: first / word_bits, shifts, size }
+}
+
+// Returns the places of the lowest eight bits that are set.
+inline fn lowest_places(bits: u64) -> Lanes {
+  claim every lane in 0..lane_count {
+    if lane < bits.count_ones() {
+      has_bit(bits, result[lane]) and (lane == 0 or result[lane - 1] < result[lane])
+    }
+  }
 
   // The places go through the bytes of one word, which is quicker to spread over a vector.
-  var places: u64 = 0, shifts = [u64(0); lane_count]
+  var open = bits, places: u64 = 0, shifts = [u64(0); lane_count]
   for lane in 0..lane_count {
+    invariant open == without_lowest(bits, lane)
+      and (lane == lane_count or places >> (8 * lane) == 0)
+    invariant every done in 0..lane {
+      (places >> (8 * done)) & 255 == without_lowest(bits, done).trailing_zeros()
+    }
+
     places |= u64(open.trailing_zeros()) <<% (8 * lane)
     open &= open -% 1
   }
 
   for lane in 0..lane_count { shifts[lane] = (places >> (8 * lane)) % word_bits }
-  Group { word_index: first / word_bits, shifts, size }
+  proof places_are_in_order(bits, places, shifts)
+  shifts
 }
 
 inline fn Group.move(self, lane: Int) -> Coin { @word_index * word_bits + Int(@shifts[lane]) }

@@ -128,6 +128,21 @@ pub proof fn closed_words_are_closure(words: [u64], start: [u64], coin: Int) {
   same_amounts(words, closure(start, coin))
 }
 
+// A coin pays nothing below itself.
+pub proof fn earlier_word_is_kept(words: [u64], coin: Int, index: Int) {
+  require 0 <= index < words.size, (index + 1) * word_bits <= coin
+  claim closure(words, coin)[index] == words[index]
+
+  prove every bit in 0..word_bits {
+    has_bit(closure(words, coin)[index], bit) == has_bit(words[index], bit)
+  } by {
+    amount = index * word_bits + bit
+    prove contains(closure(words, coin), amount) == contains(words, amount)
+  }
+
+  same_bits(closure(words, coin)[index], words[index])
+}
+
 // What the closure has beyond the partial one is the distance above another of its amounts. An OR
 // with a shift by that distance doubles it, until it's past the end.
 pub spec fn is_partly_closed(partial: [u64], start: [u64], coin: Int, distance: Int) -> Bool {

@@ -85,6 +85,20 @@ pub proof fn same_set_has(a: [u64], b: [u64], amount: Int) {
   claim contains(a, amount) == contains(b, amount)
 }
 
+pub proof fn same_set_has_same_word(a: [u64], b: [u64], index: Int) {
+  require is_same_set(a, b), index >= 0
+
+  spec first = if index < a.size { a[index] } else { amounts.full_word }
+  spec second = if index < b.size { b[index] } else { amounts.full_word }
+  claim first == second
+
+  prove every bit in 0..word_bits { has_bit(first, bit) == has_bit(second, bit) } by {
+    same_set_has(a, b, index * word_bits + bit)
+  }
+
+  amounts.same_bits(first, second)
+}
+
 pub proof fn same_set_is_position(a: [u64], b: [u64]) {
   require is_same_set(a, b), is_position(a)
   claim is_position(b)
