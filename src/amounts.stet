@@ -72,19 +72,48 @@ pub inline fn first_missing(words: [u64], start: Int) -> Int? {
   none
 }
 
-// Calls visit with each amount that the set lacks, but has once the coin is added to it.
-pub inline fn each_last_missing(words: [u64], coin: Coin, visit: fn(Int)) {
+// Says whether the set lacks the amount, but has it once the coin is added to it.
+pub spec fn is_last_missing(words: [u64], coin: Int, amount: Int) -> Bool {
+  amount >= 0 and not contains(words, amount) and contains(words, amount + coin)
+}
+
+// Returns the smallest such amount, of those from `start` up.
+pub inline fn next_last_missing(words: [u64], coin: Coin, start: Size) -> Size? {
+  claim if result is some(amount) { amount >= start and is_last_missing(words, coin, amount) }
+  claim every amount in start..(result else words.size * word_bits) {
+    not is_last_missing(words, coin, amount)
+  }
+
   whole_words = coin / word_bits
   shift = coin % word_bits
-  for index, word in words {
+  var wanted = full_word <<% (start % word_bits)
+  for index in start / word_bits..words.size {
+    invariant wanted
+      == if index == start / word_bits { full_word <<% (start % word_bits) } else { full_word }
+    invariant every amount in start..index * word_bits { not is_last_missing(words, coin, amount) }
+
     low = word_at(words, index + whole_words)
     high = word_at(words, index + whole_words + 1)
-    var found = ~word & ((low >> shift) | ((high <<% 1) <<% (word_bits - 1 - shift)))
-    while found != 0 {
-      visit(index * word_bits + found.trailing_zeros())
-      found &= found - 1
+    found = wanted & ~words[index] & ((low >> shift) | ((high <<% 1) <<% (word_bits - 1 - shift)))
+    prove every bit in 0..word_bits {
+      has_bit(found, bit)
+        == (index * word_bits + bit >= start
+          and is_last_missing(words, coin, index * word_bits + bit))
+    } by {
+      bit_of_last_missing(words, coin, index, bit, low, high, wanted)
     }
+
+    prove every amount in start..index * word_bits + found.trailing_zeros() {
+      not is_last_missing(words, coin, amount)
+    } by {
+      prove amount < index * word_bits or not has_bit(found, amount - index * word_bits)
+    }
+
+    if found != 0 { return index * word_bits + found.trailing_zeros() }
+    wanted = full_word
   }
+
+  none
 }
 
 // Adds every amount that's one of the set's plus a multiple of the coin.

@@ -109,6 +109,8 @@ pub fn Position.unpayable_count(self) -> Int {
 }
 
 pub fn Position.smallest_coin(self) -> Coin {
+  claim contains(@payable, result)
+
   var coin = 1
   while not @can_pay(coin) { coin += 1 }
   coin

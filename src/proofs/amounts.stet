@@ -227,3 +227,41 @@ pub proof fn word_is_closed(word: u64, start: u64, coin: Int, distance: Int) {
 
   same_bits(word, next)
 }
+
+proof fn bit_of_right_shift(low: u64, high: u64, shift: Int, bit: Int) {
+  require 0 <= shift < word_bits, 0 <= bit < word_bits
+  claim has_bit((low >> shift) | ((high <<% 1) <<% (word_bits - 1 - shift)), bit)
+    == if bit + shift < word_bits {
+      has_bit(low, bit + shift)
+    } else {
+      has_bit(high, bit + shift - word_bits)
+    } by bits
+}
+
+proof fn bit_of_last_missing(
+  words: [u64],
+  coin: Int,
+  index: Int,
+  bit: Int,
+  low: u64,
+  high: u64,
+  wanted: u64,
+) {
+  spec source = index + coin / word_bits
+  spec shift = coin % word_bits
+
+  require coin >= 1, 0 <= index < words.size, 0 <= bit < word_bits
+  require low == if source < words.size { words[source] } else { full_word }
+  require high == if source + 1 < words.size { words[source + 1] } else { full_word }
+
+  spec above = (low >> shift) | ((high <<% 1) <<% (word_bits - 1 - shift))
+  claim has_bit(wanted & ~words[index] & above, bit)
+    == (has_bit(wanted, bit) and is_last_missing(words, coin, index * word_bits + bit))
+
+  bit_of_right_shift(low, high, shift, bit)
+  prove has_bit(above, bit) == contains(words, index * word_bits + bit + coin) by {
+    cases bit + shift < word_bits
+  }
+
+  prove has_bit(words[index], bit) == contains(words, index * word_bits + bit)
+}
