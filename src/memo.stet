@@ -136,7 +136,10 @@ fn Memo.grow_filter(edit self) {
 
 inline fn each_hash(shards: [Shard], visit: fn(u64)) {
   for shard in shards {
-    if shard.size > 0 { shard.each_key((hash, _) => visit(hash)) }
+    if shard.size == 0 { continue }
+    for slot in 0..shard.slot_count() {
+      if shard.fingerprint_in(slot) is some(hash) { visit(hash) }
+    }
   }
 }
 

@@ -19,7 +19,12 @@ test "it holds what a Set does, as it grows" (seed: u8) {
   }
 
   var listed = Set<(u64, List<u8>)>()
-  shard.each_key((fingerprint, tail) => { listed.add((fingerprint, copy tail)) })
+  for slot in 0..shard.slot_count() {
+    if shard.fingerprint_in(slot) is some(fingerprint) {
+      listed.add((fingerprint, copy shard.tail_in(slot)))
+    }
+  }
+
   expect listed == model and shard.size == model.size
 }
 
