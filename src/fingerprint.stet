@@ -17,6 +17,9 @@ const weights = draw_weights()
 
 const second_weight = weights[1]
 
+// This is 2^64 over the golden ratio.
+const golden_factor: u64 = 0x9e37_79b9_7f4a_7c15
+
 pub inline fn weight(word_index: Size) -> u64 {
   claim result == weight_at(word_index)
 
@@ -53,8 +56,20 @@ pub inline fn of_narrow(payable: Narrow) -> u64 {
   of_sum(~payable.low +% (~payable.high *% second_weight))
 }
 
-// The factor is 2^64 over the golden ratio.
-pub inline fn of_sum(sum: u64) -> u64 { ((sum ^ (sum >> 32)) | 1) *% 0x9e37_79b9_7f4a_7c15 }
+pub inline fn of_sum(sum: u64) -> u64 {
+  claim result % 2 == 1
+
+  ((sum ^ (sum >> 32)) | 1) *% golden_factor
+}
+
+// Two narrow positions with the same fingerprint and the same second word are the same.
+pub proof fn stands_for_first_word(a: Narrow, b: Narrow) {
+  require has_bit(a.low, 0), has_bit(b.low, 0), a.high == b.high, of_narrow(a) == of_narrow(b)
+  claim a == b
+
+  rest = ~a.high *% second_weight
+  scrambling_loses_nothing(~a.low +% rest, ~b.low +% rest)
+}
 
 fn draw_weights() -> [u64; weight_count] {
   var drawn = [u64(0); weight_count], rng = random.new(1)

@@ -7,12 +7,16 @@
 //
 // The keys are split among shards that grow one at a time, so that growing never needs room for a
 // second copy of them all.
+part proofs/memo
+
+import ./amounts { contains }
 import ./filter { Filter }
 import ./fingerprint
 import ./narrow { Narrow }
 import ./packing { Layout }
 import ./position { Position }
-import ./shard { Shard, max_short_tail_bytes }
+import ./rules { follows, is_position, is_same_set, is_won }
+import ./shard { Key, Shard, max_short_tail_bytes }
 
 const initial_capacity = 3000
 const shards_per_tail_size = 4
@@ -23,20 +27,51 @@ const min_packed_bytes = max_short_tail_bytes + 1
 pub type Memo {
   filter: Filter,  // This has the fingerprint of every position here.
   pub readonly position_count: Size = 0,
-  layout: Layout,
+  pub readonly layout: Layout,
   shards: List<Shard>,
+}
+  claim are_laid_out(@shards, @layout) and @position_count == @shards.sum(shard => shard.size)
+  claim every shard in @shards { is_passed_by(shard, @filter) }
+
+// Says whether the position has a key here. Any narrow one does.
+pub spec fn Memo.can_hold(self, words: [u64]) -> Bool { has_key_in(@layout, words) }
+
+// Says whether a lookup of the position finds it.
+pub spec fn Memo.holds(self, words: [u64]) -> Bool { @holds_key(key_of(@layout, words)) }
+
+// Says whether this has all of the earlier memo's positions, the one that's given, and no others.
+spec fn Memo.adds_just(self, earlier: Memo, added: [u64]) -> Bool {
+  every words: List<u64> {
+    if @can_hold(words) {
+      @holds(words) == (is_same_set(words, added) or earlier.holds(words))
+    }
+  }
+}
+
+pub spec fn Memo.is_empty(self) -> Bool {
+  every words: List<u64> { not @holds(words) }
 }
 
 // What one worker knows: the memo that all share, and what it has found since that was last added
 // to.
 pub data Memos { settled: read Memo, fresh: read Memo }
 
-pub fn Memo.new(start: Position) -> Memo { Memo.with_layout(Layout.new(start)) }
+pub fn Memo.new(start: Position) -> Memo {
+  claim result.is_empty() and result.layout.start == start.payable
+
+  Memo.with_layout(Layout.new(start))
+}
 
 // Returns a memo with the same start, and no positions.
-pub fn Memo.empty_copy(self) -> Memo { Memo.with_layout(@layout) }
+pub fn Memo.empty_copy(self) -> Memo {
+  claim result.is_empty() and result.layout == @layout
+
+  Memo.with_layout(@layout)
+}
 
 fn Memo.with_layout(take layout: Layout) -> Memo {
+  claim result.is_empty() and result.layout == layout
+
   shards = List.filled_by((min_packed_bytes + 1) * shards_per_tail_size, index => {
     tail_bytes = index / shards_per_tail_size
     Shard.new(if tail_bytes < min_packed_bytes { tail_bytes } else { packed_bytes(layout) })
@@ -50,6 +85,9 @@ pub fn Memo.byte_count(self) -> Int {
 }
 
 inline fn Memo.has_narrow(self, position: Narrow, hash: u64) -> Bool {
+  claim if hash == fingerprint.hash(position.words()) { result == @holds(position.words()) }
+
+  proof narrow_key(@layout, position)
   @shards[shard_index(hash, tail_bytes_of(position))].has_short(hash, ~position.high)
 }
 
@@ -59,55 +97,121 @@ pub inline fn Memo.prefetch(self, position: Narrow, hash: u64) {
 }
 
 pub fn Memo.add(edit self, position: Position) {
-  if position.is_narrow() { return @add_narrow(Narrow.of(position.payable)) }
-  @add_key(fingerprint.of(position.payable), @packed(position))
+  claim @layout == old @layout
+  claim if @can_hold(position.payable) { @adds_just(old self, position.payable) }
+
+  proof position_key(@layout, position)
+  if position.is_narrow() {
+    @add_narrow(Narrow.of(position.payable))
+  } else {
+    @add_key(fingerprint.of(position.payable), @packed(position))
+  }
+
+  proof if @can_hold(position.payable) { one_key_is_one_position(self, old self, position.payable) }
 }
 
 pub fn Memo.add_narrow(edit self, position: Narrow) {
+  claim @layout == old @layout and @adds_key(old self, key_of(@layout, position.words()))
+  claim if is_position(position.words()) { @adds_just(old self, position.words()) }
+
+  proof narrow_key(@layout, position)
   tail = (~position.high).le_bytes()
   @add_key(fingerprint.of_narrow(position), tail[..tail_bytes_of(position)])
+  proof if is_position(position.words()) {
+    one_key_is_one_position(self, old self, position.words())
+  }
 }
 
 // Adds the positions of other memos that have the same start.
 pub fn Memo.add_all(edit self, others: [Memo]) {
+  claim @layout == old @layout
+  claim every key: Key {
+    @holds_key(key) == ((old self).holds_key(key) or any other in others { other.holds_key(key) })
+  }
+
   // One worker's finds aren't worth waking the other cores for.
   if others is [only] {
     if only.position_count == 0 { return }
-    for index, edit shard in @shards { shard.add_all(only.shards[index]) }
+    for index, edit shard in @shards {
+      invariant are_merged(@shards, old @shards, others, index)
+
+      merge(edit shard, others, index)
+    }
   } else {
     @shards.parallel_each((index, edit shard) => {
-      for other in others { shard.add_all(other.shards[index]) }
+      invariant are_merged(@shards, old @shards, others, index)
+
+      merge(edit shard, others, index)
     })
   }
 
+  prove are_merged(@shards, old @shards, others, @shards.size)
   @position_count = @shards.sum(shard => shard.size)
-  if @position_count > @filter.capacity() { return @grow_filter() }
+  if @position_count > @filter.capacity() {
+    @filter = filter_for(@shards, @position_count)
+    return
+  }
 
   // Other cores have the filter in their caches. Writing it in a loop of its own overlaps the
   // waits.
   var hashes = List<u64>()
-  for other in others { each_hash(other.shards, hash => hashes.push(hash)) }
-  for hash in hashes { @filter.add(hash) }
+  for index, other in others {
+    invariant every done in 0..index {
+      every shard in others[done].shards { is_listed_in(shard, hashes) }
+    }
+
+    list_hashes(other.shards, edit hashes)
+  }
+
+  for index, hash in hashes {
+    invariant every done in 0..index { @filter.passes(hashes[done]) }
+    invariant every earlier: u64 {
+      if (old @filter).passes(earlier) { @filter.passes(earlier) }
+    }
+
+    @filter.add(hash)
+  }
+
+  proof merged_shards_pass(@shards, old @shards, others, hashes, @filter)
 }
 
 pub fn Memo.clear(edit self) {
+  claim @is_empty() and @layout == old @layout
+
   if @position_count == 0 { return }
   for edit shard in @shards { shard.clear() }
   @filter.clear()
   @position_count = 0
 }
 
+pub spec fn Memos.hold(self, words: [u64]) -> Bool { @settled.holds(words) or @fresh.holds(words) }
+
 pub inline fn Memos.may_have(self, hash: u64) -> Bool {
+  claim every words: List<u64> {
+    if @hold(words) and hash == fingerprint.hash(words) { result }
+  }
+
   @settled.filter.may_have(hash) | @fresh.filter.may_have(hash)
 }
 
 // Returns a bit for each hash.
 pub inline fn Memos.may_have_each(self, hashes: [u64; 8]) -> u8 {
+  claim every lane in 0..8 { has_bit(result, lane) == @may_have(hashes[lane]) }
+
   @settled.filter.may_have_each(hashes) | @fresh.filter.may_have_each(hashes)
 }
 
 // The hash is the position's fingerprint. It's quicker to ask `may_have` first.
 pub fn Memos.has(self, position: Position, hash: u64) -> Bool {
+  claim if hash == fingerprint.hash(position.payable) and @fresh.layout == @settled.layout {
+    result == @hold(position.payable)
+  }
+
+  proof {
+    position_key(@settled.layout, position)
+    position_key(@fresh.layout, position)
+  }
+
   if position.is_narrow() { return @has_narrow(Narrow.of(position.payable), hash) }
 
   index = shard_index(hash, min_packed_bytes)
@@ -118,32 +222,77 @@ pub fn Memos.has(self, position: Position, hash: u64) -> Bool {
 }
 
 pub inline fn Memos.has_narrow(self, position: Narrow, hash: u64) -> Bool {
+  claim if hash == fingerprint.hash(position.words()) { result == @hold(position.words()) }
+
   (@fresh.filter.may_have(hash) and @fresh.has_narrow(position, hash))
     or @settled.has_narrow(position, hash)
 }
 
 fn Memo.add_key(edit self, hash: u64, tail: [u8]) {
+  claim @layout == old @layout and @adds_key(old self, Key { fingerprint: hash, tail })
+
   if not @shards[shard_index(hash, tail.size)].add(hash, tail) { return }
   @position_count += 1
   @filter.add(hash)
-  if @position_count > @filter.capacity() { @grow_filter() }
+  if @position_count > @filter.capacity() { @filter = filter_for(@shards, @position_count) }
 }
 
-fn Memo.grow_filter(edit self) {
-  @filter = Filter.new(@position_count)
-  each_hash(@shards, hash => @filter.add(hash))
+// Adds what's in the shard at this index in each of the memos.
+inline fn merge(edit shard: Shard, others: [Memo], index: Size) {
+  claim is_merged(shard, old shard, others, others.size, index)
+
+  for done, other in others {
+    invariant is_merged(shard, old shard, others, done, index)
+
+    shard.add_all(other.shards[index])
+  }
 }
 
-inline fn each_hash(shards: [Shard], visit: fn(u64)) {
-  for shard in shards {
+fn filter_for(shards: [Shard], position_count: Size) -> Filter {
+  claim every shard in shards { is_passed_by(shard, result) }
+
+  var filter = Filter.new(position_count)
+  for index, shard in shards {
+    invariant every done in 0..index { is_passed_by(shards[done], filter) }
+
     if shard.size == 0 { continue }
     for slot in 0..shard.slot_count() {
-      if shard.fingerprint_in(slot) is some(hash) { visit(hash) }
+      invariant every done in 0..index { is_passed_by(shards[done], filter) }
+      invariant every done in 0..slot {
+        shard.keys()[done].fingerprint == 0 or filter.passes(shard.keys()[done].fingerprint)
+      }
+
+      if shard.fingerprint_in(slot) is some(hash) { filter.add(hash) }
+    }
+  }
+
+  filter
+}
+
+inline fn list_hashes(shards: [Shard], edit hashes: List<u64>) {
+  claim every hash in old hashes { hashes.has(hash) }
+  claim every shard in shards { is_listed_in(shard, hashes) }
+
+  for index, shard in shards {
+    invariant every hash in old hashes { hashes.has(hash) }
+    invariant every done in 0..index { is_listed_in(shards[done], hashes) }
+
+    if shard.size == 0 { continue }
+    spec before = hashes
+    for slot in 0..shard.slot_count() {
+      invariant every hash in before { hashes.has(hash) }
+      invariant every done in 0..slot {
+        shard.keys()[done].fingerprint == 0 or hashes.has(shard.keys()[done].fingerprint)
+      }
+
+      if shard.fingerprint_in(slot) is some(hash) { hashes.push(hash) }
     }
   }
 }
 
 fn Memo.packed(self, position: Position) -> List<u8> {
+  claim result == @layout.packed(position.payable, packed_bytes(@layout))
+
   var tail = List.filled(packed_bytes(@layout), u8(0))
   @layout.pack(position, edit tail)
   tail

@@ -85,6 +85,19 @@ pub proof fn same_set_has(a: [u64], b: [u64], amount: Int) {
   claim contains(a, amount) == contains(b, amount)
 }
 
+pub proof fn follows_is_transitive(last: [u64], middle: [u64], first: [u64]) {
+  require follows(last, middle), follows(middle, first)
+  claim follows(last, first)
+}
+
+pub proof fn same_set_is_transitive(a: [u64], b: [u64], c: [u64]) {
+  require is_same_set(a, b), is_same_set(b, c)
+  claim is_same_set(a, c)
+
+  follows_is_transitive(a, b, c)
+  follows_is_transitive(c, b, a)
+}
+
 pub proof fn same_set_has_same_word(a: [u64], b: [u64], index: Int) {
   require is_same_set(a, b), index >= 0
 
