@@ -1,8 +1,12 @@
 // A stack of the refutations that were found along a line of narrow positions. Each is two moves
 // that lose to each other, and it holds for as long as the lost position that they leave can pay
 // every coin minted. Eight are tested at once, which is quicker than weeding out those that fail.
+part proofs/refutations
+
+import ./amounts { contains }
 import ./moves { lane_count }
 import ./narrow { Narrow }
+import ./rules { follows }
 
 type Block {
   move_lows: [u64; lane_count] = [0; lane_count],
@@ -13,9 +17,28 @@ type Block {
 
 pub type Refutations { blocks: List<Block> = [Block {}], pub readonly size: Size = 0 }
 
-pub fn Refutations.new() -> Refutations { Refutations {} }
+pub spec data Entry { pair: Narrow, lost: Narrow }
+
+// Says whether the entry's lost position can pay all that this one can.
+pub spec fn Entry.holds_in(self, position: Narrow) -> Bool {
+  follows(@lost.words(), position.words())
+}
+
+pub spec fn Refutations.entries(self) -> [Entry] {
+  claim result.size == @size and every index, entry in result { entry == entry_in(@blocks, index) }
+
+  range_list(0, @size).map(index => entry_in(@blocks, index))
+}
+
+pub fn Refutations.new() -> Refutations {
+  claim result.size == 0
+
+  Refutations {}
+}
 
 pub inline fn Refutations.push(edit self, pair: Narrow, lost: Narrow) {
+  claim @entries() == (old self).entries() + [Entry { pair, lost }]
+
   edit block = @blocks[@size / lane_count]
   lane = @size % lane_count
   (block.move_lows[lane], block.move_highs[lane]) = (pair.low, pair.high)
@@ -26,14 +49,26 @@ pub inline fn Refutations.push(edit self, pair: Narrow, lost: Narrow) {
 
 pub inline fn Refutations.truncate(edit self, size: Size) {
   require size <= @size
+  claim @entries() == (old self).entries()[..size]
 
   @size = size
 }
 
 // Returns the moves that are refuted in a position that follows all those on the line.
 pub inline fn Refutations.refuted_in(self, position: Narrow) -> Narrow {
+  claim every amount in 0..narrow.width {
+    contains(result.words(), amount) == any entry in @entries() {
+      entry.holds_in(position) and contains(entry.pair.words(), amount)
+    }
+  }
+
   var lows = [u64(0); lane_count], highs = [u64(0); lane_count], lanes_left: Int = @size
-  for block in @blocks[..@size.ceil_div(lane_count)] {
+  for done, block in @blocks[..@size.ceil_div(lane_count)] {
+    invariant lanes_left == @size - done * lane_count
+    invariant every lane in 0..lane_count {
+      Narrow { low: lows[lane], high: highs[lane] } == @refuted_by_lane(position, lane, done)
+    }
+
     for lane in 0..lane_count {
       unpaid = (position.low & ~block.lost_lows[lane]) | (position.high & ~block.lost_highs[lane])
       holds = (unpaid == 0) & (lane < lanes_left)
@@ -47,5 +82,6 @@ pub inline fn Refutations.refuted_in(self, position: Narrow) -> Narrow {
   var low: u64 = 0, high: u64 = 0
   for lane in 0..lane_count { low |= lows[lane] }
   for lane in 0..lane_count { high |= highs[lane] }
+  proof lanes_are_joined(self, position, lows, highs, Narrow { low, high })
   Narrow { low, high }
 }

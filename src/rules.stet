@@ -1,5 +1,5 @@
 // The game in the spec's words, for claims to use. None of this is compiled.
-part proofs/rules, proofs/winning
+part proofs/rules, proofs/winning, proofs/refuting
 
 import ./amounts { Coin, closure, contains, reaches, word_bits }
 
@@ -54,6 +54,36 @@ pub spec fn is_won(words: [u64]) -> Bool {
 
 pub spec fn is_winning_move(words: [u64], coin: Int) -> Bool {
   is_move(words, coin) and not is_won(closure(words, coin))
+}
+
+// Two moves that each lose to the other. Together they leave the lost position, in which neither is
+// a sum of smaller amounts.
+pub spec fn refutes(words: [u64], move: Int, reply: Int, lost: [u64]) -> Bool {
+  opaque
+
+  is_position(words)
+    and is_move(words, move)
+    and is_move(words, reply)
+    and move != reply
+    and is_same_set(lost, closure(closure(words, move), reply))
+    and not is_won(lost)
+    and is_no_sum(lost, move)
+    and is_no_sum(lost, reply)
+}
+
+spec fn is_no_sum(words: [u64], total: Int) -> Bool {
+  every amount in 1..total {
+    not (contains(words, amount) and contains(words, total - amount))
+  }
+}
+
+// Says whether the skipped amounts include all that are payable, and no winning move.
+pub spec fn can_skip(skipped: [u64], words: [u64]) -> Bool {
+  skipped.size == words.size
+    and follows(skipped, words)
+    and every amount in 0..words.size * word_bits {
+      if contains(skipped, amount) { not is_winning_move(words, amount) }
+    }
 }
 
 // Counts the amounts in `start..end` that the set lacks.
