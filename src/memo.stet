@@ -48,6 +48,15 @@ spec fn Memo.adds_just(self, earlier: Memo, added: [u64]) -> Bool {
   }
 }
 
+// Says whether every position that it holds really is lost.
+pub spec fn Memo.is_sound(self) -> Bool {
+  opaque
+
+  every words: List<u64> {
+    if @can_hold(words) and @holds(words) { not is_won(words) }
+  }
+}
+
 pub spec fn Memo.is_empty(self) -> Bool {
   every words: List<u64> { not @holds(words) }
 }
@@ -113,6 +122,13 @@ pub fn Memo.add(edit self, position: Position) {
 pub fn Memo.add_narrow(edit self, position: Narrow) {
   claim @layout == old @layout and @adds_key(old self, key_of(@layout, position.words()))
   claim if is_position(position.words()) { @adds_just(old self, position.words()) }
+  claim if (old self).is_sound()
+      and is_position(position.words())
+      and not is_won(position.words()) {
+    @is_sound()
+  } by {
+    lost_position_is_sound(self, old self, position.words())
+  }
 
   proof narrow_key(@layout, position)
   tail = (~position.high).le_bytes()
@@ -185,6 +201,8 @@ pub fn Memo.clear(edit self) {
 }
 
 pub spec fn Memos.hold(self, words: [u64]) -> Bool { @settled.holds(words) or @fresh.holds(words) }
+
+pub spec fn Memos.are_sound(self) -> Bool { @settled.is_sound() and @fresh.is_sound() }
 
 pub inline fn Memos.may_have(self, hash: u64) -> Bool {
   claim every words: List<u64> {

@@ -212,3 +212,29 @@ proof fn one_key_is_one_position(memo: Memo, earlier: Memo, added: [u64]) {
     key_loses_nothing(memo.layout, words, added)
   }
 }
+
+proof fn lost_position_is_sound(memo: Memo, earlier: Memo, added: [u64]) {
+  require memo.layout == earlier.layout,
+    earlier.is_sound(),
+    memo.adds_just(earlier, added),
+    not is_won(added)
+  claim memo.is_sound()
+
+  unfold earlier.is_sound()
+  prove every words: List<u64> {
+    if is_same_set(words, added) { not is_won(words) }
+  } by {
+    rules.same_set_has_same_verdict(words, added)
+  }
+
+  unfold memo.is_sound()
+}
+
+pub proof fn found_position_is_lost(memos: Memos, position: Narrow) {
+  require memos.are_sound(), is_position(position.words()), memos.hold(position.words())
+  claim not is_won(position.words())
+
+  narrow_key(memos.settled.layout, position)
+  unfold memos.settled.is_sound()
+  unfold memos.fresh.is_sound()
+}

@@ -52,6 +52,25 @@ pub proof fn smallest_move_is_refuted(words: [u64], move: Int, reply: Int, lost:
   refutation_is_found(words, move, reply, lost)
 }
 
+// Two moves that leave a lost position refute each other, unless the smaller leaves it by itself.
+pub proof fn lost_pair_wins_or_refutes(words: [u64], move: Int, reply: Int, lost: [u64]) {
+  require is_position(words), is_move(words, move), is_move(words, reply), move < reply
+  require is_same_set(lost, closure(closure(words, reply), move)), not is_won(lost)
+  claim if contains(closure(words, move), reply) {
+    is_winning_move(words, move)
+  } else {
+    refutes(words, move, reply, lost)
+  }
+
+  order_of_coins_is_ignored(words, move, reply)
+  same_set_has_same_verdict(lost, closure(closure(words, move), reply))
+  if contains(closure(words, move), reply) {
+    reply_pays_move(words, reply, move)
+  } else {
+    smallest_move_is_refuted(words, move, reply, lost)
+  }
+}
+
 // No coin of the lost position pays an amount that's no sum there, unless it is that amount.
 proof fn coin_does_not_pay(words: [u64], lost: [u64], coin: Int, amount: Int) {
   require is_position(lost), follows(lost, words), contains(lost, coin), coin >= 1
