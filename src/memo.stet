@@ -66,20 +66,20 @@ pub spec fn Memo.is_empty(self) -> Bool {
 pub data Memos { settled: read Memo, fresh: read Memo }
 
 pub fn Memo.new(start: Position) -> Memo {
-  claim result.is_empty() and result.layout.start == start.payable
+  claim result.is_empty() and result.is_sound() and result.layout.start == start.payable
 
   Memo.with_layout(Layout.new(start))
 }
 
 // Returns a memo with the same start, and no positions.
 pub fn Memo.empty_copy(self) -> Memo {
-  claim result.is_empty() and result.layout == @layout
+  claim result.is_empty() and result.is_sound() and result.layout == @layout
 
   Memo.with_layout(@layout)
 }
 
 fn Memo.with_layout(take layout: Layout) -> Memo {
-  claim result.is_empty() and result.layout == layout
+  claim result.is_empty() and result.is_sound() and result.layout == layout
 
   shards = List.filled_by((min_packed_bytes + 1) * shards_per_tail_size, index => {
     tail_bytes = index / shards_per_tail_size
@@ -108,6 +108,11 @@ pub inline fn Memo.prefetch(self, position: Narrow, hash: u64) {
 pub fn Memo.add(edit self, position: Position) {
   claim @layout == old @layout
   claim if @can_hold(position.payable) { @adds_just(old self, position.payable) }
+  claim if (old self).is_sound() and @can_hold(position.payable) and not is_won(position.payable) {
+    @is_sound()
+  } by {
+    lost_position_is_sound(self, old self, position.payable)
+  }
 
   proof position_key(@layout, position)
   if position.is_narrow() {
@@ -192,7 +197,7 @@ pub fn Memo.add_all(edit self, others: [Memo]) {
 }
 
 pub fn Memo.clear(edit self) {
-  claim @is_empty() and @layout == old @layout
+  claim @is_empty() and @is_sound() and @layout == old @layout
 
   if @position_count == 0 { return }
   for edit shard in @shards { shard.clear() }
@@ -203,6 +208,11 @@ pub fn Memo.clear(edit self) {
 pub spec fn Memos.hold(self, words: [u64]) -> Bool { @settled.holds(words) or @fresh.holds(words) }
 
 pub spec fn Memos.are_sound(self) -> Bool { @settled.is_sound() and @fresh.is_sound() }
+
+// Says whether they can be trusted about this position, and all that follow it.
+pub spec fn Memos.cover(self, words: [u64]) -> Bool {
+  @are_sound() and @fresh.layout == @settled.layout and follows(words, @settled.layout.start)
+}
 
 pub inline fn Memos.may_have(self, hash: u64) -> Bool {
   claim every words: List<u64> {

@@ -22,7 +22,9 @@ const singletons = List.filled_by(width, amount => {
 
 // Any words after the first two are left out.
 pub inline fn Narrow.of(words: [u64]) -> Narrow {
-  claim if words.size <= word_count { is_same_set(result.words(), words) }
+  claim if every amount in width..words.size * word_bits { contains(words, amount) } {
+    is_same_set(result.words(), words)
+  }
 
   Narrow { low: amounts.word_at(words, 0), high: amounts.word_at(words, 1) }
 }

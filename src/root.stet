@@ -1,11 +1,28 @@
 // The position that's being solved, and what's known about its moves. They may be decided in any
 // order.
-import ./amounts { Coin }
+import ./amounts { Coin, closure, contains, word_bits }
 import ./position { Position }
+import ./rules { follows, is_move, is_same_set, is_winning_move, refutes }
 
 // Two moves that each lose to the other, since together they leave a lost position, and neither
 // pays the other. That position is lost_words[start..end], of the root or else of a line.
-pub data Refutation { move: u32, reply: u32, start: Size, end: Size, is_from_root: Bool }
+pub data Refutation {
+  move: u32,
+  reply: u32,
+  start: Size,
+  end: Size,
+  is_from_root: Bool,
+  lost: ProofOnly<List<u64>>,
+}
+
+// Says whether it's true of the position, and both of its moves are skipped.
+pub spec fn Refutation.holds_in(self, words: [u64], skipped: [u64]) -> Bool {
+  refutes(words, @move, @reply, @lost) and contains(skipped, @move) and contains(skipped, @reply)
+}
+
+pub spec fn Refutation.is_stored_in(self, words: [u64]) -> Bool {
+  @start <= @end <= words.size and words[@start..@end] == @lost
+}
 
 pub type Root {
   pub readonly position: Position,
@@ -13,26 +30,105 @@ pub type Root {
   pub readonly lost_words: List<u64> = [],
   decided: List<u64>,  // These amounts are payable, refuted or known to win.
 }
+  claim @decided.size == @position.payable.size and follows(@decided, @position.payable)
+  claim every refutation in @refutations {
+    refutation.is_from_root
+      and refutation.holds_in(@position.payable, @decided)
+      and refutation.is_stored_in(@lost_words)
+  }
 
-pub fn Root.new(position: Position) -> Root { Root { position, decided: position.payable } }
+pub spec fn Root.has_decided(self, move: Int) -> Bool { contains(@decided, move) }
 
-pub fn Root.is_decided(self, move: Coin) -> Bool { amounts.has(@decided, move) }
+pub spec fn Root.wins_by(self, move: Int) -> Bool { is_winning_move(@position.payable, move) }
 
-pub fn Root.undecided_after(self, move: Coin) -> Coin? { amounts.first_missing(@decided, move + 1) }
-
-// A winning move is also the reply to each move that it would make payable.
-pub fn Root.record_win(edit self, lost: Position) {
-  for index, edit word in @decided { word |= amounts.word_at(lost.payable, index) }
+// Says whether it knows all that the earlier root did, and has decided the move. No other move
+// that it has decided since then wins.
+pub spec fn Root.decides(self, earlier: Root, move: Int) -> Bool {
+  @position == earlier.position
+    and earlier.lost_words.is_prefix_of(@lost_words)
+    and @has_decided(move)
+    and every other in 0..@decided.size * word_bits {
+      if earlier.has_decided(other) {
+        @has_decided(other)
+      } else {
+        other == move or not (@has_decided(other) and @wins_by(other))
+      }
+    }
 }
 
-pub fn Root.record_loss(edit self, move: Coin) { amounts.add(edit @decided, move) }
+pub fn Root.new(position: Position) -> Root {
+  claim result.position == position and result.decided == position.payable
+
+  Root { position, decided: position.payable }
+}
+
+pub fn Root.is_decided(self, move: Coin) -> Bool {
+  claim result == @has_decided(move)
+
+  amounts.has(@decided, move)
+}
+
+pub fn Root.undecided_after(self, move: Coin) -> Coin? {
+  claim if result is some(next) { next > move and not @has_decided(next) }
+  claim every other: Int {
+    if other > move and not (result is some(next) and next <= other) { @has_decided(other) }
+  }
+
+  amounts.first_missing(@decided, move + 1)
+}
+
+// A winning move is also the reply to each move that it would make payable.
+pub fn Root.record_win(edit self, winner: ProofOnly<Int>, lost: Position) {
+  proved require @wins_by(winner), is_same_set(lost.payable, closure(@position.payable, winner))
+  claim @decides(old self, winner)
+
+  for index, edit word in @decided { word |= amounts.word_at(lost.payable, index) }
+  proof {
+    rules.next_position(lost.payable, @position.payable, winner)
+    prove every move in 0..@decided.size * word_bits {
+      contains(@decided, move) == (contains(old @decided, move) or contains(lost.payable, move))
+    }
+
+    prove every move in 0..@decided.size * word_bits {
+      if move != winner and contains(lost.payable, move) {
+        not is_winning_move(@position.payable, move)
+      }
+    } by {
+      rules.move_paid_by_winner_loses(@position.payable, winner, move)
+    }
+  }
+}
+
+pub fn Root.record_loss(edit self, move: Coin) {
+  proved require not @wins_by(move)
+  claim @decides(old self, move)
+  claim @refutations == old @refutations and @lost_words == old @lost_words
+
+  amounts.add(edit @decided, move)
+}
 
 // Records that the move loses to the reply, since the two leave a lost position.
 pub fn Root.refute(edit self, move: Coin, reply: Coin, lost: Position) {
+  spec words = old @position.payable
+  proved require is_move(words, move), is_winning_move(closure(words, move), reply)
+  proved require is_same_set(lost.payable, closure(closure(words, move), reply))
+  claim @decides(old self, move)
+
+  proof {
+    rules.closure_is_position(words, move)
+    rules.winning_move_wins(closure(words, move), reply)
+  }
+
   @record_loss(move)
 
   // A reply that pays the move wins by itself, as its own line of play will find.
   if reply < move and @position.after(reply).can_pay(move) { return }
+
+  proof {
+    if reply > move { rules.coin_pays_nothing_smaller(words, reply, move) }
+    rules.refutation_is_found(words, move, reply, lost.payable)
+    rules.refuted_moves_lose(words, move, reply, lost.payable)
+  }
 
   @record_loss(reply)
   start = @lost_words.size
@@ -43,5 +139,6 @@ pub fn Root.refute(edit self, move: Coin, reply: Coin, lost: Position) {
     start,
     end: @lost_words.size,
     is_from_root: true,
+    lost: proof_only(lost.payable),
   })
 }

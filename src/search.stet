@@ -169,7 +169,7 @@ fn Search.record(edit self, line: Line, verdict: Verdict) {
     :undecided => if can_give_up(line) { @root.record_loss(line.move) }
     :wins_by(reply) => @root.refute(line.move, reply, line.position().after(reply))
     :loses => {
-      @root.record_win(line.position())
+      @root.record_win(proof_only(line.move), line.position())
       @winners.push(line.move)
     }
   }

@@ -177,3 +177,11 @@ proof fn pair_is_lost(memos: Memos, position: Narrow, move: Amount, reply: Amoun
   memo.found_position_is_lost(memos, left)
   rules.lost_pair_wins_or_refutes(words, move, reply, left.words())
 }
+
+pub proof fn same_set_has_same_verdict(verdict: Verdict, a: [u64], b: [u64]) {
+  require rules.is_same_set(a, b)
+  claim verdict.is_right(a) == verdict.is_right(b)
+
+  rules.same_set_has_same_verdict(a, b)
+  if verdict is :wins_by(move) { rules.same_set_has_same_winners(a, b, move) }
+}

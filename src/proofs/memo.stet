@@ -238,3 +238,12 @@ pub proof fn found_position_is_lost(memos: Memos, position: Narrow) {
   unfold memos.settled.is_sound()
   unfold memos.fresh.is_sound()
 }
+
+pub proof fn found_wide_position_is_lost(memos: Memos, position: Position, earlier: [u64]) {
+  require memos.cover(earlier), follows(position.payable, earlier), memos.hold(position.payable)
+  claim not is_won(position.payable)
+
+  rules.follows_is_transitive(position.payable, earlier, memos.settled.layout.start)
+  unfold memos.settled.is_sound()
+  unfold memos.fresh.is_sound()
+}
