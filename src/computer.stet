@@ -1,7 +1,8 @@
 // The computer as a player in one match.
 import cores
-import ./amounts { Coin }
+import ./amounts { Coin, contains }
 import ./position { Position }
+import ./rules { is_winning_move, is_won }
 import ./search { Search }
 
 // This much searching takes a few milliseconds.
@@ -12,16 +13,33 @@ pub type Outlook = winning | losing | unknown
 
 pub data Choice { coin: Coin, outlook: Outlook }
 
+// The coin can be minted, and is 1 only if nothing else can. It's the smallest winning move if the
+// outlook says so, and there's none if the outlook is losing. A guess passes over no winning move.
+pub spec fn Choice.is_right(self, words: [u64]) -> Bool {
+  not contains(words, @coin)
+    and (@coin > 1 or every coin: Coin { coin == 1 or contains(words, coin) })
+    and match @outlook {
+      :winning => is_winning_move(words, @coin)
+        and every smaller in 0..@coin { not is_winning_move(words, smaller) }
+      :losing => not is_won(words)
+      :unknown => every smaller in 0..@coin { not is_winning_move(words, smaller) }
+    }
+}
+
 pub type Computer {
   thinking_time: Duration,
   outlook: Outlook = :unknown,  // This and the search are from its last turn.
   search: Search? = none,
 }
+  claim if @search is some(search) { search.is_sound() }
 
 pub fn Computer.new(thinking_time: Duration) -> Computer { Computer { thinking_time } }
 
 // Each position has to follow the one before it.
 pub fn Computer.choose(edit self, position: Position) -> Choice {
+  claim result.is_right(position.payable) and @outlook == result.outlook
+  claim if old @outlook is :winning { result.outlook is not :unknown }
+
   // A search that reached a verdict has most of the answers for the rest of the match. After a
   // guess, a new one is better, since it packs positions into fewer bytes.
   if @outlook is :unknown { @search = none }
@@ -36,14 +54,23 @@ pub fn Computer.choose(edit self, position: Position) -> Choice {
 }
 
 fn think(edit search: Search, position: Position, time_limit: Duration?) -> Choice {
+  proved require search.is_sound(), search.is_starting_on(position)
+  claim search.is_sound() and result.is_right(position.payable)
+  claim if time_limit is none { result.outlook is not :unknown }
+
   largest = position.largest_unpayable() else panic("the game is over")
   started = Clock.monotonic()
   loop {
+    invariant search.is_sound() and search.is_starting_on(position)
+
     match search.advance(words_between_clock_checks) {
       :winning_move(coin) => return Choice { coin, outlook: :winning }
 
       // The largest amount pays no other, so it leaves the opponent the most room to go wrong.
-      :finished => return Choice { coin: largest, outlook: :losing }
+      :finished => {
+        proof rules.no_winner_is_lost(position.payable)
+        return Choice { coin: largest, outlook: :losing }
+      }
 
       :paused_at(coin) => if time_limit is some(limit) and Clock.monotonic() - started >= limit {
         return Choice { coin, outlook: :unknown }

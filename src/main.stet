@@ -9,6 +9,7 @@ import ./game { Game }
 import ./opening { Opening }
 import ./play { Abandoned, ComputerSeats }
 import ./position { Refusal }
+import ./rules { is_winning_move }
 import ./search { Search }
 import ./wording
 
@@ -61,6 +62,13 @@ fn open(coins: Coins) -> Opening {
 }
 
 fn solve(opening: Opening, options: Solve) {
+  // The moves that it reports are just those that win.
+  claim before wording.verdict(moves) {
+    every move: Coin {
+      moves.has(move) == is_winning_move(opening.position.payable, move)
+    }
+  }
+
   Console.print(wording.unpayable(opening.position))
   if opening.position.can_pay(1) { return Console.print(wording.already_over) }
   _ = Stdout.flush()  // The search may take a long time.

@@ -150,6 +150,11 @@ pub fn Memo.add_all(edit self, others: [Memo]) {
     @holds_key(key) == ((old self).holds_key(key) or any other in others { other.holds_key(key) })
   }
 
+  claim if (old self).is_sound()
+      and every other in others { other.is_sound() and other.layout == @layout } {
+    @is_sound()
+  }
+
   // One worker's finds aren't worth waking the other cores for.
   if others is [only] {
     if only.position_count == 0 { return }

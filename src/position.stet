@@ -65,6 +65,10 @@ pub fn Position.is_narrow(self) -> Bool { @payable.size <= narrow.word_count }
 
 // Says whether this position can pay all that the other can.
 pub fn Position.follows(self, earlier: Position) -> Bool {
+  claim result == follows(@payable, earlier.payable) by {
+    words_follow_as_amounts_do(@payable, earlier.payable)
+  }
+
   every index, word in @payable { amounts.word_at(earlier.payable, index) & ~word == 0 }
 }
 

@@ -41,19 +41,18 @@ pub spec fn Root.has_decided(self, move: Int) -> Bool { contains(@decided, move)
 
 pub spec fn Root.wins_by(self, move: Int) -> Bool { is_winning_move(@position.payable, move) }
 
-// Says whether it knows all that the earlier root did, and has decided the move. No other move
-// that it has decided since then wins.
-pub spec fn Root.decides(self, earlier: Root, move: Int) -> Bool {
+// Says whether it knows all that the earlier root did.
+pub spec fn Root.grows_from(self, earlier: Root) -> Bool {
   @position == earlier.position
     and earlier.lost_words.is_prefix_of(@lost_words)
-    and @has_decided(move)
-    and every other in 0..@decided.size * word_bits {
-      if earlier.has_decided(other) {
-        @has_decided(other)
-      } else {
-        other == move or not (@has_decided(other) and @wins_by(other))
-      }
-    }
+    and follows(@decided, earlier.decided)
+}
+
+// Says whether it has decided the move since then, and no other that wins.
+pub spec fn Root.decides(self, earlier: Root, move: Int) -> Bool {
+  @grows_from(earlier) and @has_decided(move) and every other in 0..@decided.size * word_bits {
+    if other != move and @has_decided(other) and @wins_by(other) { earlier.has_decided(other) }
+  }
 }
 
 pub fn Root.new(position: Position) -> Root {

@@ -4,13 +4,16 @@
 // The work goes in rounds. In each, a few lines run side by side, one on each core. They all read
 // one memo, and what they find is added to it when the round ends. A round is measured in work and
 // not in time, so a search always takes the same steps on the same number of cores.
+part proofs/search
+
 import parallel
-import ./amounts { Coin }
+import ./amounts { Coin, closure }
 import ./endgame { Verdict }
 import ./line { Line, Workspace }
-import ./memo { Memo }
+import ./memo { Memo, Memos }
 import ./position { Position }
 import ./root { Root }
+import ./rules { follows, is_move, is_winning_move }
 import ./wide_batch
 
 // A line runs for this many words at a time, which takes about two milliseconds.
@@ -33,7 +36,8 @@ type Worker {
 pub type Search {
   pub readonly memo: Memo,
   core_count: Int,
-  root: Root,
+  pub readonly root: Root,
+  pub readonly last_returned: ProofOnly<Int> = proof_only(1),
   last_started: Coin = 1,  // Minting 1 loses, so it needs no line.
   started_count: Int = 0,
   lines: List<Line> = [],    // These are in order of their moves.
@@ -42,8 +46,13 @@ pub type Search {
   fresh: List<Memo> = [],  // Each worker puts a round's finds in one of these.
 }
 
+pub spec fn Search.is_starting_on(self, position: Position) -> Bool {
+  @root.position == position and @last_returned == 1
+}
+
 pub fn Search.new(start: Position, core_count: Int) -> Search {
   require core_count >= 1
+  claim result.is_sound() and result.is_starting_on(start)
 
   Search { memo: Memo.new(start), core_count, root: Root.new(start) }
 }
@@ -55,8 +64,12 @@ pub fn Search.tried_count(self) -> Int {
 // Starts again from a position that follows the start, and keeps the verdicts that it knows.
 pub fn Search.move_to(edit self, later: Position) {
   require later.follows(@root.position)
+  proved require @is_sound()
+  claim @is_sound() and @is_starting_on(later)
 
+  proof rules.follows_is_transitive(later.payable, @root.position.payable, @memo.layout.start)
   @root = Root.new(later)
+  @last_returned = proof_only(1)
   @last_started = 1
   @winners.clear()
   @lines.clear()
@@ -64,8 +77,27 @@ pub fn Search.move_to(edit self, later: Position) {
 
 // Returns the winning moves that haven't been found yet, from the smallest.
 pub fn Search.winning_moves(edit self) -> List<Coin> {
+  proved require @is_sound()
+
+  // Each move that's called winning really wins, and none is left out or repeated.
+  claim every move: Coin {
+    result.has(move) == (move > old @last_returned and (old @root).wins_by(move))
+  }
+
+  claim every index in 1..result.size { result[index - 1] < result[index] }
+  claim @is_sound()
+
   var moves = List<Coin>()
   loop {
+    invariant @is_sound()
+      and @root.position == old @root.position
+      and @last_returned >= old @last_returned
+    invariant every move: Coin {
+      moves.has(move) == (old @last_returned < move <= @last_returned and @root.wins_by(move))
+    }
+
+    invariant every index in 1..moves.size { moves[index - 1] < moves[index] }
+
     match @advance(Int.max_value()) {
       :winning_move(coin) => moves.push(coin)
       :paused_at(_) => {}
@@ -74,16 +106,38 @@ pub fn Search.winning_moves(edit self) -> List<Coin> {
   }
 }
 
+// Says whether no move between the two wins.
+pub spec fn Search.has_no_winner(self, after: Int, before: Int) -> Bool {
+  every move: Int {
+    if after < move < before { not @root.wins_by(move) }
+  }
+}
+
 // Searches for the next winning move. It pauses once a core has gone through `max_words` of bit
 // vectors.
 pub fn Search.advance(edit self, max_words: Int) -> Progress {
+  proved require @is_sound()
+  claim @is_sound() and @root.position == old @root.position
+  claim @last_returned == if result is :winning_move(winner) { winner } else { old @last_returned }
+  claim match result {
+    :winning_move(winner) => winner > old @last_returned
+      and @root.wins_by(winner)
+      and @has_no_winner(old @last_returned, winner)
+    :paused_at(move) =>
+      is_move(@root.position.payable, move) and @has_no_winner(old @last_returned, move)
+    :finished => @has_no_winner(old @last_returned, Int.max_value() + 1)
+  }
+
   var words_left = max_words
   loop {
+    invariant @is_sound() and @is_about(old self)
+
     undecided = @lines.first()?.move else @root.undecided_after(@last_started)
 
     // A winning move waits until every smaller move is decided.
     if @winners.min() is some(winner) and not (undecided is some(move) and move < winner) {
       @winners.retain(other => other != winner)
+      @last_returned = proof_only(winner)
       return :winning_move(winner)
     }
 
@@ -95,16 +149,23 @@ pub fn Search.advance(edit self, max_words: Int) -> Progress {
 
 // Returns the most words that any line went through.
 fn Search.run_round(edit self, max_words: Int) -> Int {
+  proved require @is_sound()
+  claim @is_sound() and @is_about(old self)
+
   count = @assign_lines()
   run_workers(edit @workers[..count], edit @fresh[..count], @root, @memo, max_words)
   @memo.add_all(@fresh[..count])
 
   var most_words: Int = @root.position.payable.size  // Starting a line takes this many.
   for index in 0..count {
+    invariant @is_about(old self) and @is_recording(index, count)
+
+    spec before = self
     line = @workers[index].line.take() else panic("a worker that ran has no line")
     most_words = max(most_words, max_words - @workers[index].workspace.words_left)
     @record(line, @workers[index].verdict)
     @lines.push(line)
+    proof one_more_is_recorded(self, before, index, count)
   }
 
   @lines.retain(line => not @root.is_decided(line.move))
@@ -115,6 +176,9 @@ fn Search.run_round(edit self, max_words: Int) -> Int {
 // Gives a line to as many workers as it can, and returns how many. A line waits while an earlier
 // one is inside the same position, since it would only repeat that work.
 fn Search.assign_lines(edit self) -> Size {
+  proved require @is_sound()
+  claim @is_about(old self) and @is_shared_out(result)
+
   wanted = @wanted_cores()
   var ready = List<Int>()
   for index, line in @lines {
@@ -123,6 +187,8 @@ fn Search.assign_lines(edit self) -> Size {
   }
 
   while ready.size < wanted and @lines.size < wanted * max_lines_per_core {
+    invariant @is_shared_out(0)
+
     @last_started = @root.undecided_after(@last_started) else break
     @started_count += 1
     ready.push(@lines.size)
@@ -130,11 +196,20 @@ fn Search.assign_lines(edit self) -> Size {
   }
 
   while @workers.size < ready.size {
+    invariant @is_shared_out(0)
+
     @workers.push(Worker {})
     @fresh.push(@memo.empty_copy())
   }
 
-  for taken, index in ready { @workers[taken].line = @lines.remove(index - taken) }
+  for taken, index in ready {
+    invariant @is_shared_out(taken)
+
+    spec before = self
+    @workers[taken].line = @lines.remove(index - taken)
+    proof one_more_is_shared_out(self, before, taken, index - taken)
+  }
+
   ready.size
 }
 
@@ -152,12 +227,30 @@ fn run_workers(
   settled: Memo,
   max_words: Int,
 ) {
+  proved require fresh.size == workers.size,
+    every index, worker in workers { worker.can_run(root, settled, fresh[index]) }
+  claim workers.size == old workers.size and fresh.size == old fresh.size
+  claim every index, worker in workers {
+    worker.has_run((old workers)[index], root, settled, fresh[index])
+  }
+
   parallel.each_index(workers.size, index => {
+    invariant every done in 0..index {
+      workers[done].has_run((old workers)[done], root, settled, fresh[done])
+    }
+
+    invariant every later in index..workers.size {
+      workers[later] == (old workers)[later] and fresh[later].layout == settled.layout
+    }
+
     workers[index].run(root, settled, edit fresh[index], max_words)
   })
 }
 
 fn Worker.run(edit self, root: Root, settled: Memo, edit fresh: Memo, max_words: Int) {
+  proved require @can_run(root, settled, fresh)
+  claim @has_run(old self, root, settled, fresh)
+
   fresh.clear()
   if edit @line is some(line) {
     @verdict = line.advance(root, settled, edit fresh, edit @workspace, max_words)
@@ -165,6 +258,14 @@ fn Worker.run(edit self, root: Root, settled: Memo, edit fresh: Memo, max_words:
 }
 
 fn Search.record(edit self, line: Line, verdict: Verdict) {
+  proved require @knows_winners(), line.is_from(@root), line.move > @last_returned
+  proved require verdict.is_right(closure(@root.position.payable, line.move))
+  claim @knows_winners()
+    and @root.grows_from(old @root)
+    and (verdict is :undecided or @root.has_decided(line.move))
+  claim identical(self, Search { ..old self, root: @root, winners: @winners })
+
+  proof line_is_after_its_move(line, @root, verdict)
   match verdict {
     :undecided => if can_give_up(line) { @root.record_loss(line.move) }
     :wins_by(reply) => @root.refute(line.move, reply, line.position().after(reply))
@@ -179,6 +280,8 @@ fn Search.record(edit self, line: Line, verdict: Verdict) {
 // may have to look up every move again. So the search for it goes on until it has cost as much as
 // that.
 fn can_give_up(line: Line) -> Bool {
+  claim if result { rules.is_won(line.position().payable) }
+
   position = line.position()
   position.is_ender()
     and (line.pause_count * words_per_round).isqrt() >= 2 * position.unpayable_count()

@@ -200,3 +200,20 @@ proof fn fewest_gaps_are_won(words: [u64], largest: Int) {
 
   rules.ender_is_won(words, largest)
 }
+
+proof fn words_follow_as_amounts_do(later: [u64], earlier: [u64]) {
+  claim follows(later, earlier)
+    == every index, word in later { (earlier.get(index) else full_word) & ~word == 0 }
+
+  prove every index, word in later {
+    if follows(later, earlier) { (earlier.get(index) else full_word) & ~word == 0 }
+  } by {
+    other = earlier.get(index) else full_word
+    prove every bit in 0..word_bits { has_bit(other & ~word, bit) == has_bit(0, bit) } by {
+      prove contains(later, index * word_bits + bit)
+        or not contains(earlier, index * word_bits + bit)
+    }
+
+    amounts.same_bits(other & ~word, 0)
+  }
+}
