@@ -9,7 +9,7 @@ import ./game { Game }
 import ./opening { Opening }
 import ./play { Abandoned, ComputerSeats }
 import ./position { Refusal }
-import ./rules { is_winning_move }
+import ./rules { is_paid_by, is_winning_move }
 import ./search { Search }
 import ./wording
 
@@ -56,6 +56,8 @@ fn run(command: Command) {
 }
 
 fn open(coins: Coins) -> Opening {
+  claim if succeeds { is_paid_by(result.position.payable, coins) }
+
   opening = Opening.new(coins)
   for payment in opening.rejected { Console.print(wording.rejection(payment)) }
   opening

@@ -52,6 +52,40 @@ test "order and extra payable coins don't change the verdict" (others: List<Smal
   })
 }
 
+test "the payments and amounts that it prints are the model's" (others: List<SmallCoin>)
+    with scenarios {
+  coins = others.map(coin => Int(coin)) + [7, 9]
+  with_tool(() => {
+    output = run_command("solve {coins.map(coin => "{coin}").join(" ")}").stdout
+    lines = output.lines()
+    var line_count = 0
+    for index, coin in coins {
+      if not model.payable_up_to(coin, coins[..index])[coin] { continue }
+
+      opening = "{coin} is rejected, since earlier coins pay it: {coin} = "
+      payment = lines[line_count].strip_prefix(opening) else panic("{coin} wasn't rejected")
+      expect total_of(payment, coins[..index]) == coin
+      line_count += 1
+    }
+
+    left = model.unpayable(coins).map(amount => "{amount}").join(" ")
+    expect lines[line_count].starts_with("Unpayable") and lines[line_count].ends_with("): {left}")
+  })
+}
+
+// Adds up a payment such as "2×4 + 5", and expects it to use only these coins.
+fn total_of(payment: Str, coins: [Int]) -> Int {
+  var total = 0
+  for term in payment.split_text(" + ") {
+    factors = term.split_text("×").map(digits => digits.to_int() else panic("not a number"))
+    (count, coin) = if factors.size == 2 { (factors[0], factors[1]) } else { (1, factors[0]) }
+    expect count >= 1 and coins.has(coin)
+    total += count * coin
+  }
+
+  total
+}
+
 fn last_lines_of_solve(coins: [Int]) -> List<Text> {
   output = run_command("solve {coins.map(coin => "{coin}").join(" ")}").stdout
   output.lines().last_items(3).map(line => "{line}")

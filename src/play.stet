@@ -4,6 +4,7 @@ import system
 import ./amounts { Coin }
 import ./computer { Computer }
 import ./game { Game, Seat }
+import ./rules { pays }
 import ./wording
 
 // Which seats the computer takes.
@@ -65,6 +66,8 @@ fn Player.take_turn(edit self, edit game: Game) {
 }
 
 fn mint_unpayable(edit game: Game, coin: Coin) {
+  proved require not pays(game.coins, coin)
+
   game.mint(coin) catch _ { panic("a coin that can't be paid was rejected") }
 }
 
