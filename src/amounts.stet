@@ -62,7 +62,6 @@ pub inline fn first_missing(words: [u64], start: Int) -> Int? {
   for index in start / word_bits..words.size {
     invariant wanted
       == if index == start / word_bits { full_word <<% (start % word_bits) } else { full_word }
-    invariant every amount in start..index * word_bits { contains(words, amount) }
 
     missing = ~words[index] & wanted
     if missing != 0 { return index * word_bits + missing.trailing_zeros() }
@@ -99,14 +98,10 @@ pub inline fn next_last_missing(words: [u64], coin: Coin, start: Size) -> Size? 
       has_bit(found, bit)
         == (index * word_bits + bit >= start
           and is_last_missing(words, coin, index * word_bits + bit))
-    } by {
-      bit_of_last_missing(words, coin, index, bit, low, high, wanted)
     }
 
     prove every amount in start..index * word_bits + found.trailing_zeros() {
       not is_last_missing(words, coin, amount)
-    } by {
-      prove amount < index * word_bits or not has_bit(found, amount - index * word_bits)
     }
 
     if found != 0 { return index * word_bits + found.trailing_zeros() }
@@ -139,8 +134,6 @@ pub inline fn close_under(edit words: [u64], coin: Coin) {
     }
   } else {
     for index in whole_words..words.size {
-      invariant is_closed_up_to(words, old words, coin, min(index, words.size))
-      invariant every later in index..words.size { words[later] == (old words)[later] }
       invariant below == word_or_zero(words, index - whole_words - 1)
 
       source = words[index - whole_words]
@@ -167,8 +160,6 @@ pub inline fn close_word(word: u64, coin: Int) -> u64 {
 
   var closed = word, shift = coin
   while shift < word_bits {
-    invariant shift >= 1 and is_partly_closed([closed], [word], coin, shift)
-
     proof doubling_word(closed, word, coin, shift)
     closed |= closed <<% shift
     shift *= 2

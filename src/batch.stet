@@ -51,8 +51,6 @@ pub inline fn Batch.each_suspect(
   while first + 1 < moves.size {
     @size = 0
     while first + 1 < moves.size and @size + moves.size <= max_size {
-      invariant first >= 0 and @has_pairs(moves, @size)
-
       @add_pairs(position, moves, first)
       first += 1
     }
@@ -101,7 +99,6 @@ inline fn Batch.add_pairs(edit self, position: Narrow, moves: Moves, first: Move
     }
 
     loop {
-      invariant 1 <= distance < narrow.width
       invariant every lane in 0..used {
         is_partly_paired(
           Narrow { low: lows[lane], high: highs[lane] },
@@ -164,8 +161,6 @@ inline fn Batch.sift(edit self, memos: Memos) {
   claim every index in 0..@size { @is_hashed(index) }
 
   for at in 0..@size by lane_count {
-    invariant every index in 0..min(at, @size) { @is_hashed(index) }
-
     var hashes = [u64(0); lane_count]
     for lane in 0..lane_count { hashes[lane] = fingerprint.of_narrow(@position(at + lane)) }
     for lane in 0..lane_count { @hashes[at + lane] = hashes[lane] }
@@ -180,12 +175,9 @@ inline fn Batch.fetch_suspects(edit self, memos: Memos) -> Int {
 
   var count = 0
   for at in 0..@size by word_bits {
-    invariant 0 <= count <= room and every index in @suspects[..count] { index < @size }
-
     var passed = @passed.load_le64(at / 8) & (full_word >> max(at + word_bits - @size, 0))
     while passed != 0 {
       invariant passed & ~(full_word >> max(at + word_bits - @size, 0)) == 0
-      invariant 0 <= count <= room and every index in @suspects[..count] { index < @size }
 
       index = at + passed.trailing_zeros()
       memos.settled.prefetch(@position(index), @hashes[index])

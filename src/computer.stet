@@ -67,10 +67,7 @@ fn think(edit search: Search, position: Position, time_limit: Duration?) -> Choi
       :winning_move(coin) => return Choice { coin, outlook: :winning }
 
       // The largest amount pays no other, so it leaves the opponent the most room to go wrong.
-      :finished => {
-        proof rules.no_winner_is_lost(position.payable)
-        return Choice { coin: largest, outlook: :losing }
-      }
+      :finished => return Choice { coin: largest, outlook: :losing }
 
       :paused_at(coin) => if time_limit is some(limit) and Clock.monotonic() - started >= limit {
         return Choice { coin, outlook: :unknown }

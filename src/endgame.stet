@@ -59,8 +59,6 @@ pub inline fn Endgame.give(edit self, move: Amount, reply: Amount, lost: Narrow)
     if (old self).suits(position) and refutes(position.words(), move, reply, lost.words()) {
       @suits(position)
     }
-  } by {
-    one_more_is_true((old @refutations).entries(), position, move, reply, lost)
   }
 
   @refutations.push(Narrow.pair(move, reply), lost)
@@ -152,8 +150,6 @@ simd fn Endgame.search(
   held = fresh.position_count
   while skipped.first_missing() is some(move) {
     invariant is_ready(@refutations.entries(), position, skipped)
-    invariant (old @refutations).entries().is_prefix_of(@refutations.entries())
-    invariant fresh.is_sound() and fresh.layout == old fresh.layout
 
     has_grown = fresh.position_count > held
     if has_grown and @words_left <= 0 { return :undecided }
@@ -172,7 +168,6 @@ simd fn Endgame.search(
     }
   }
 
-  proof rules.no_winner_is_lost(position.words())
   fresh.add_narrow(position)
   :loses
 }
@@ -231,7 +226,6 @@ inline fn Endgame.scout(edit self, position: Narrow, skipped: Narrow, memos: Mem
   claim if result is some(move) { is_winning_move(position.words(), move) }
   claim @refutations == old @refutations
 
-  proof rules.has_zero(position.words())
   @moves.list(position, skipped)
   for at in 0..@moves.size by lane_count {
     var hashes = [u64(0); lane_count]

@@ -36,8 +36,6 @@ pub inline fn Filter.add(edit self, fingerprint: u64) {
     if (old self).passes(other) { @passes(other) }
   } by {
     more_bits_still_pass(pattern_of(other), (old @words)[@index_of(other)], pattern_of(fingerprint))
-    unfold @passes(other)
-    unfold (old self).passes(other)
   }
 }
 

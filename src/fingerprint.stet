@@ -51,7 +51,7 @@ pub fn of(payable: [u64]) -> u64 {
 }
 
 pub inline fn of_narrow(payable: Narrow) -> u64 {
-  claim result == hash(payable.words()) by { unfold sum_of(payable.words(), 2) 3 }
+  claim result == hash(payable.words())
 
   of_sum(~payable.low +% (~payable.high *% second_weight))
 }

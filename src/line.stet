@@ -121,9 +121,6 @@ pub fn Line.advance(
 
   work.words_left = max_words
   while work.words_left > 0 {
-    invariant @is_from(root) and @move == old @move and @can_go_on()
-    invariant fresh.is_sound() and fresh.layout == old fresh.layout
-
     var verdict = @step(root, settled, edit fresh, edit work)
     while verdict is not :undecided {
       invariant @is_from(root) and @move == old @move and @has_verdict(verdict)
@@ -206,7 +203,6 @@ fn Line.is_known_to_win(edit self, move: Coin, memos: Memos) -> Bool {
   claim is_same_set(@frames[@depth + 1].position.payable, closure(@current(), move))
   claim if result { not is_won(closure(@current(), move)) }
 
-  proof current_frame_is_sound(self)
   @make_move(move)
   next = @frames[@depth + 1].position
   hash = fingerprint.of(next.payable)
@@ -240,10 +236,6 @@ fn Line.solve_endgame(
     work.endgame.give(refutation.move, refutation.reply, lost)
   }
 
-  proof rules.same_set_is_position(
-    frame.position.payable,
-    Narrow.of(frame.position.payable).words(),
-  )
   tried_before = work.endgame.tried_count
   verdict =
     work.endgame.solve(Narrow.of(frame.position.payable), settled, edit fresh, edit work.words_left)
@@ -437,9 +429,6 @@ fn Frame.start(
   edit kept = @refutations[..]
   var kept_count = 0
   for index, refutation in earlier {
-    invariant 0 <= kept_count <= index and kept.size >= earlier.size
-    invariant every held in kept[..kept_count] { earlier.has(held) and contains(held.lost, minted) }
-
     words = if refutation.is_from_root { root_words } else { line_words }
     at = refutation.start + minted / word_bits
     word = words[min(at, refutation.end - 1)]

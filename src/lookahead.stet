@@ -54,8 +54,6 @@ pub inline fn Lookahead.go_to_word(edit self, position: Position, word_index: Si
   claim @is_at(position.payable) and @shared_count == word_index
 
   for index in @shared_count..word_index {
-    invariant Lookahead { ..self, shared_count: index }.is_at(position.payable)
-
     word = position.payable[index]
     @closed[index] = [word; lane_count]
     @shared_sum = @shared_sum +% (~word *% fingerprint.weight(index))

@@ -135,7 +135,6 @@ pub fn Memo.add_narrow(edit self, position: Narrow) {
     lost_position_is_sound(self, old self, position.words())
   }
 
-  proof narrow_key(@layout, position)
   tail = (~position.high).le_bytes()
   @add_key(fingerprint.of_narrow(position), tail[..tail_bytes_of(position)])
   proof if is_position(position.words()) {
@@ -274,11 +273,7 @@ fn Memo.add_key(edit self, hash: u64, tail: [u8]) {
 inline fn merge(edit shard: Shard, others: [Memo], index: Size) {
   claim is_merged(shard, old shard, others, others.size, index)
 
-  for done, other in others {
-    invariant is_merged(shard, old shard, others, done, index)
-
-    shard.add_all(other.shards[index])
-  }
+  for other in others { shard.add_all(other.shards[index]) }
 }
 
 fn filter_for(shards: [Shard], position_count: Size) -> Filter {
@@ -286,8 +281,6 @@ fn filter_for(shards: [Shard], position_count: Size) -> Filter {
 
   var filter = Filter.new(position_count)
   for index, shard in shards {
-    invariant every done in 0..index { is_passed_by(shards[done], filter) }
-
     if shard.size == 0 { continue }
     for slot in 0..shard.slot_count() {
       invariant every done in 0..index { is_passed_by(shards[done], filter) }
@@ -306,14 +299,9 @@ inline fn list_hashes(shards: [Shard], edit hashes: List<u64>) {
   claim every hash in old hashes { hashes.has(hash) }
   claim every shard in shards { is_listed_in(shard, hashes) }
 
-  for index, shard in shards {
-    invariant every hash in old hashes { hashes.has(hash) }
-    invariant every done in 0..index { is_listed_in(shards[done], hashes) }
-
+  for shard in shards {
     if shard.size == 0 { continue }
-    spec before = hashes
     for slot in 0..shard.slot_count() {
-      invariant every hash in before { hashes.has(hash) }
       invariant every done in 0..slot {
         shard.keys()[done].fingerprint == 0 or hashes.has(shard.keys()[done].fingerprint)
       }

@@ -49,15 +49,11 @@ pub inline fn Moves.list(edit self, position: Narrow, skipped: Narrow) {
 
   var size: MoveCount = 0
   for index, word in [skipped.low, skipped.high] {
-    invariant are_open(@coins[..size], skipped)
-      and every coin in @coins[..size] { coin < index * word_bits }
-
     var open = ~word
     while open != 0 {
       invariant open & word == 0 and are_open(@coins[..size], skipped)
       invariant every coin in @coins[..size] { coin < index * word_bits + open.trailing_zeros() }
 
-      prove not contains(skipped.words(), index * word_bits + open.trailing_zeros())
       prove (open & (open - 1)).trailing_zeros() > open.trailing_zeros()
       @coins[size] = u64(index * word_bits + open.trailing_zeros())
       size += 1
@@ -68,7 +64,6 @@ pub inline fn Moves.list(edit self, position: Narrow, skipped: Narrow) {
   @size = size
   largest = position.largest_missing()
   for first in 0..size by lane_count {
-    invariant @size == size and are_open(@coins[..size], skipped)
     invariant every index in 0..min(first, size) { @is_closed(index, position) }
 
     @close_lanes(first, position, largest)

@@ -99,8 +99,6 @@ pub inline fn Narrow.closed_under(self, coin: Amount) -> Narrow {
 
   var closed = self, distance = u64(coin)
   while distance < width {
-    invariant is_partly_closed(closed.words(), @words(), coin, distance)
-
     proof doubling(closed, self, coin, distance)
     closed = closed.or_shifted(distance)
     distance *= 2

@@ -27,7 +27,6 @@ pub fn Opening.new(coins: [Coin]) -> Opening {
   // A rejected coin pays nothing new, so it makes no difference to the position.
   var opening = Opening { position: Position.of(coins), accepted: [], rejected: [] }
   for index, coin in coins {
-    invariant opening.position == Position.of(coins)
     invariant opening.accepted == new_coins(coins[..index])
       and are_rejections(opening.rejected, coins[..index])
 
@@ -88,9 +87,6 @@ proof fn every_coin_is_paid(coins: [Coin]) {
       rules.paid_coins_add_nothing(new_coins(earlier), earlier, last)
     } else {
       rules.pays_one_more(new_coins(coins), 0, last)
-      prove every coin in earlier { pays(new_coins(coins), coin) } by {
-        rules.more_coins_pay(new_coins(coins), new_coins(earlier), coin)
-      }
     }
   }
 }

@@ -48,9 +48,7 @@ pub fn Layout.new(start: Position) -> Layout {
     (column, height) = column_ending_at(amount, columns.size)
     width = height.bit_width()
     if used_bits + width > limb_bits { (limb, used_bits) = (limb + 1, 0) }
-    spec before = columns
     columns[column] = Field { limb: u32(limb), shift: u32(used_bits), width: proof_only(width) }
-    proof one_more_has_room(columns, before, start.payable, next, amount)
     used_bits += width
     next = amount + 1
   }
@@ -64,11 +62,7 @@ pub inline fn Layout.pack(self, position: Position, edit bytes: [u8]) {
   claim bytes == @packed(position.payable, old bytes.size)
 
   var next: Size = 0
-  proof nothing_is_packed(self, position.payable, bytes)
   while amounts.next_last_missing(position.payable, @columns.size, next) is some(amount) {
-    invariant next <= position.payable.size * word_bits
-      and bytes == @packed_below(position.payable, old bytes.size, next)
-
     (column, height) = column_ending_at(amount, @columns.size)
     field = @columns[column]
     at = Int(field.limb) * limb_bytes
@@ -105,7 +99,6 @@ pub proof fn packing_loses_nothing(layout: Layout, a: [u64], b: [u64], size: Int
   limit = (a.size + b.size) * word_bits
   nothing_more_is_packed(layout, a, size, a.size * word_bits, limit)
   nothing_more_is_packed(layout, b, size, b.size * word_bits, limit)
-  if is_same_set(a, b) { same_set_packs_alike(layout, a, b, size, limit) }
   if layout.packed(a, size) == layout.packed(b, size) {
     same_bytes_have_same_gaps(layout, a, b, size, limit)
     same_bytes_have_same_gaps(layout, b, a, size, limit)

@@ -48,7 +48,6 @@ pub proof fn same_amounts_make_same_position(a: [Coin], b: [Coin]) {
   require a.size > 0, b.size > 0, every amount: Int { pays(a, amount) == pays(b, amount) }
   claim if Position.of(a) returns position { Position.of(b) == position }
 
-  same_amounts_fit_alike(a, b, max_amounts)
   if Position.of(a) returns first {
     if Position.of(b) fails Refusal.shared_factor(factor) { shared_factor_never_fits(b, factor) }
     if Position.of(b) returns second { position_is_its_amounts(first, second) }
@@ -65,9 +64,7 @@ pub fn Position.is_narrow(self) -> Bool { @payable.size <= narrow.word_count }
 
 // Says whether this position can pay all that the other can.
 pub fn Position.follows(self, earlier: Position) -> Bool {
-  claim result == follows(@payable, earlier.payable) by {
-    words_follow_as_amounts_do(@payable, earlier.payable)
-  }
+  claim result == follows(@payable, earlier.payable)
 
   every index, word in @payable { amounts.word_at(earlier.payable, index) & ~word == 0 }
 }
@@ -191,7 +188,6 @@ fn close_opening(sorted_coins: [Coin], max_words: Int) -> Position? {
     var position = Position { payable: List.filled(word_count, u64(0)) }
     position.payable[0] = 1  // Without a coin, only 0 can be paid.
     spec limit = word_count * word_bits
-    proof only_zero_is_position(position.payable, sorted_coins)
     for index, coin in sorted_coins {
       invariant is_paid_below(position.payable, sorted_coins, limit)
       invariant every earlier in 0..index { contains(position.payable, sorted_coins[earlier]) }
@@ -202,7 +198,6 @@ fn close_opening(sorted_coins: [Coin], max_words: Int) -> Position? {
         proof {
           rules.closure_is_paid(position.payable, before, sorted_coins, coin, limit)
           rules.closure_is_position(before, coin)
-          prove follows(position.payable, before) and contains(position.payable, coin)
         }
       }
     }

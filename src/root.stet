@@ -84,9 +84,6 @@ pub fn Root.record_win(edit self, winner: ProofOnly<Int>, lost: Position) {
   for index, edit word in @decided { word |= amounts.word_at(lost.payable, index) }
   proof {
     rules.next_position(lost.payable, @position.payable, winner)
-    prove every move in 0..@decided.size * word_bits {
-      contains(@decided, move) == (contains(old @decided, move) or contains(lost.payable, move))
-    }
 
     prove every move in 0..@decided.size * word_bits {
       if move != winner and contains(lost.payable, move) {
@@ -113,17 +110,14 @@ pub fn Root.refute(edit self, move: Coin, reply: Coin, lost: Position) {
   proved require is_same_set(lost.payable, closure(closure(words, move), reply))
   claim @decides(old self, move)
 
-  proof {
-    rules.closure_is_position(words, move)
-    rules.winning_move_wins(closure(words, move), reply)
-  }
-
+  proof rules.closure_is_position(words, move)
   @record_loss(move)
 
   // A reply that pays the move wins by itself, as its own line of play will find.
   if reply < move and @position.after(reply).can_pay(move) { return }
 
   proof {
+    // A larger reply can't pay the move.
     if reply > move { rules.coin_pays_nothing_smaller(words, reply, move) }
     rules.refutation_is_found(words, move, reply, lost.payable)
     rules.refuted_moves_lose(words, move, reply, lost.payable)

@@ -67,7 +67,6 @@ pub fn Search.move_to(edit self, later: Position) {
   proved require @is_sound()
   claim @is_sound() and @is_starting_on(later)
 
-  proof rules.follows_is_transitive(later.payable, @root.position.payable, @memo.layout.start)
   @root = Root.new(later)
   @last_returned = proof_only(1)
   @last_started = 1
@@ -95,8 +94,6 @@ pub fn Search.winning_moves(edit self) -> List<Coin> {
     invariant every move: Coin {
       moves.has(move) == (old @last_returned < move <= @last_returned and @root.wins_by(move))
     }
-
-    invariant every index in 1..moves.size { moves[index - 1] < moves[index] }
 
     match @advance(Int.max_value()) {
       :winning_move(coin) => moves.push(coin)
@@ -187,8 +184,6 @@ fn Search.assign_lines(edit self) -> Size {
   }
 
   while ready.size < wanted and @lines.size < wanted * max_lines_per_core {
-    invariant @is_shared_out(0)
-
     @last_started = @root.undecided_after(@last_started) else break
     @started_count += 1
     ready.push(@lines.size)
@@ -203,8 +198,6 @@ fn Search.assign_lines(edit self) -> Size {
   }
 
   for taken, index in ready {
-    invariant @is_shared_out(taken)
-
     spec before = self
     @workers[taken].line = @lines.remove(index - taken)
     proof one_more_is_shared_out(self, before, taken, index - taken)
@@ -237,10 +230,6 @@ fn run_workers(
   parallel.each_index(workers.size, index => {
     invariant every done in 0..index {
       workers[done].has_run((old workers)[done], root, settled, fresh[done])
-    }
-
-    invariant every later in index..workers.size {
-      workers[later] == (old workers)[later] and fresh[later].layout == settled.layout
     }
 
     workers[index].run(root, settled, edit fresh[index], max_words)

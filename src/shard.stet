@@ -69,7 +69,6 @@ pub fn Shard.has(self, fingerprint: u64, tail: [u8]) -> Bool {
     at += @slot_bytes
   }
 
-  proof probe(self, key, at)
   false
 }
 
@@ -115,10 +114,6 @@ pub fn Shard.add(edit self, fingerprint: u64, tail: [u8]) -> Bool {
   spec before = self
   var free = at
   while @slots.load_le64(free) != empty {
-    invariant @is_slot(free) and at <= free and every slot in at / @slot_bytes..free / @slot_bytes {
-      slot < @keys().size and @keys()[slot].fingerprint != empty
-    }
-
     proof next_slot(self, free)
     free += @slot_bytes
   }
@@ -151,7 +146,6 @@ pub fn Shard.add_all(edit self, other: Shard) {
   }
 
   for slot in 0..other.slot_count() {
-    invariant @slot_bytes == old @slot_bytes
     invariant every key: Key {
       @holds(key) == (is_among(key, other.keys(), slot) or (old self).holds(key))
     }
@@ -166,11 +160,7 @@ pub fn Shard.add_all(edit self, other: Shard) {
 pub fn Shard.clear(edit self) {
   claim @size == 0 and @slot_bytes == old @slot_bytes
 
-  if @size > 0 {
-    @slots.fill(0)
-    proof clear_slots_are_empty(@slots, @slot_bytes, @slots.size / @slot_bytes)
-  }
-
+  if @size > 0 { @slots.fill(0) }
   @size = 0
 }
 
@@ -194,7 +184,6 @@ inline fn Shard.tail_in(self, slot: Size) -> [u8] {
   proved require slot < @keys().size
   claim result == @keys()[slot].tail and fingerprint_bytes + result.size == @slot_bytes
 
-  proof read_slot(@slots, @slot_bytes, slot)
   at = slot * @slot_bytes
   @slots[at + fingerprint_bytes..at + @slot_bytes]
 }
@@ -202,7 +191,6 @@ inline fn Shard.tail_in(self, slot: Size) -> [u8] {
 inline fn Shard.home(self, fingerprint: u64) -> Int {
   claim @is_slot(result) and result / @slot_bytes == home_slot(fingerprint, @home_count)
 
-  proof index_splits(home_slot(fingerprint, @home_count), 0, @slot_bytes)
   Int((~fingerprint).mul_high(u64(@home_count))) * @slot_bytes
 }
 
@@ -219,11 +207,6 @@ inline fn Shard.place(self, fingerprint: u64) -> Int {
 
     proof next_slot(self, at)
     at += @slot_bytes
-  }
-
-  proof {
-    next_slot(self, at)
-    earlier_slots_are_larger(@keys(), @home_count, fingerprint, at / @slot_bytes)
   }
 
   at
@@ -258,7 +241,6 @@ inline fn move_up(edit slots: List<u8>, slot_bytes: Int, at: Int, free: Int) {
   }
 
   slots.copy_items(at, at + slot_bytes, free - at)
-  proof slots_are_moved(slots, old slots, slot_bytes, at / slot_bytes, free / slot_bytes)
 }
 
 inline fn store(edit slots: List<u8>, slot_bytes: Int, at: Int, fingerprint: u64, tail: [u8]) {

@@ -85,13 +85,9 @@ pub inline fn WideBatch.list_pairs(
   @lookahead.start(position)
   for first, move in @moves {
     invariant @lookahead.is_at(position.payable)
-    invariant every suspect in @suspects { suspect.is_from(position.payable, skipped) }
 
     @lookahead.go_to_word(position, move / word_bits)
     for second in first + 1..@moves.size by lane_count {
-      invariant @lookahead.is_at(position.payable) and @lookahead.shared_count == move / word_bits
-      invariant every suspect in @suspects { suspect.is_from(position.payable, skipped) }
-
       hashes = pair_hashes(
         edit @lookahead,
         move,
@@ -102,8 +98,6 @@ pub inline fn WideBatch.list_pairs(
       )
       var passed = memos.may_have_each(hashes)
       while passed != 0 {
-        invariant every suspect in @suspects { suspect.is_from(position.payable, skipped) }
-
         lane = passed.trailing_zeros()
         reply = @moves.get(second + lane) else break
         @suspects.push(Suspect { move, reply, hash: hashes[lane] })
@@ -137,14 +131,6 @@ inline fn pair_hashes(
   proof {
     lookahead.lanes_are_shared(ahead, position, starts)
     lanes_are_outcomes(outcomes, position, moves, second, ahead.shared_count)
-    prove every index in ahead.shared_count..position.size {
-      lanes_at(outcomes, index * stride + second) == starts[index]
-    } by {
-      prove index * stride + second <= outcomes.size - lane_count
-      prove every lane in 0..lane_count {
-        lanes_at(outcomes, index * stride + second)[lane] == starts[index][lane]
-      }
-    }
   }
 
   ahead.fingerprints(
@@ -163,13 +149,9 @@ inline fn WideBatch.list_moves(edit self, position: Position, skipped: [u64], la
   @outcomes.grow_to(position.payable.size * stride, 0)
   while Group.after(skipped, @moves.last() else last) is some(group) {
     invariant @lookahead.is_at(position.payable) and @moves.size <= max_moves - lane_count
-    invariant @outcomes.size >= position.payable.size * stride
-    invariant are_open(@moves, skipped) and are_outcomes(@outcomes, position.payable, @moves)
 
     _ = @look_ahead(position, group)
     for index, words in @lookahead.closed {
-      invariant @outcomes.size >= position.payable.size * stride
-        and are_outcomes(@outcomes, position.payable, @moves)
       invariant every done in 0..index {
         every lane in 0..lane_count {
           outcome_word(@outcomes, @moves.size + lane, done) == @lookahead.closed[done][lane]
@@ -209,7 +191,6 @@ inline fn WideBatch.look_ahead(edit self, position: Position, group: Group) -> L
 
   @lookahead.go_to_word(position, group.word_index)
   spec starts = position.payable.map(word => [word; lane_count])
-  proof lookahead.lanes_are_shared(@lookahead, position.payable, starts)
   prove every lane in 0..lane_count { in_lane(starts, lane) == position.payable }
   @lookahead.fingerprints(
     group.shifts,

@@ -25,13 +25,7 @@ pub proof fn same_amounts(a: [u64], b: [u64]) {
   require every amount in 0..a.size * word_bits { contains(a, amount) == contains(b, amount) }
   claim a == b
 
-  prove every index in 0..a.size { a[index] == b[index] } by {
-    prove every bit in 0..word_bits { has_bit(a[index], bit) == has_bit(b[index], bit) } by {
-      prove contains(a, index * word_bits + bit) == contains(b, index * word_bits + bit)
-    }
-
-    same_bits(a[index], b[index])
-  }
+  prove every index in 0..a.size { a[index] == b[index] } by { same_bits(a[index], b[index]) }
 }
 
 pub spec fn word_or_zero(words: [u64], index: Int) -> u64 {
@@ -65,15 +59,6 @@ pub proof fn bit_of_shifted_word(words: [u64], distance: Int, amount: Int) {
   require distance >= 0, 0 <= amount < words.size * word_bits
   claim has_bit(shifted_word(words, distance, amount / word_bits), amount % word_bits)
     == contains(words, amount - distance)
-
-  source = amount / word_bits - distance / word_bits
-  bit_of_shift(
-    word_or_zero(words, source),
-    word_or_zero(words, source - 1),
-    distance % word_bits,
-    amount % word_bits,
-  )
-  cases amount % word_bits >= distance % word_bits
 }
 
 // Each of the first `count` words has the start's amounts, and those that are a coin above its own.
@@ -96,10 +81,6 @@ pub proof fn one_more_word_is_closed(
   require every earlier in 0..index { words[earlier] == before[earlier] }
   require words[index] == start[index] | shifted_word(words, coin, index)
   claim is_closed_up_to(words, start, coin, index + 1)
-
-  prove every earlier in 0..index {
-    shifted_word(words, coin, earlier) == shifted_word(before, coin, earlier)
-  }
 }
 
 proof fn closed_words_reach(words: [u64], start: [u64], coin: Int, amount: Int) {
@@ -135,12 +116,7 @@ pub proof fn earlier_word_is_kept(words: [u64], coin: Int, index: Int) {
 
   prove every bit in 0..word_bits {
     has_bit(closure(words, coin)[index], bit) == has_bit(words[index], bit)
-  } by {
-    amount = index * word_bits + bit
-    prove contains(closure(words, coin), amount) == contains(words, amount)
   }
-
-  same_bits(closure(words, coin)[index], words[index])
 }
 
 // What the closure has beyond the partial one is the distance above another of its amounts. An OR
@@ -168,14 +144,6 @@ pub proof fn words_are_or_shifted(words: [u64], before: [u64], distance: Int) {
   }
 
   claim is_or_shifted(words, before, distance)
-
-  prove every amount in 0..words.size * word_bits {
-    contains(words, amount) == (contains(before, amount) or contains(before, amount - distance))
-  } by {
-    index = amount / word_bits
-    bit_of_shifted_word(before, distance, amount)
-    bit_of_or(before[index], shifted_word(before, distance, index), amount % word_bits)
-  }
 }
 
 pub proof fn doubling_starts(start: [u64], coin: Int) {
@@ -207,7 +175,6 @@ pub proof fn doubling_word(word: u64, start: u64, coin: Int, distance: Int) {
 
   next = word | (if distance < word_bits { word <<% distance } else { 0 })
   words_are_or_shifted([next], [word], distance)
-  doubling_goes_on([next], [word], [start], coin, distance)
 }
 
 pub proof fn word_is_closed(word: u64, start: u64, coin: Int, distance: Int) {
@@ -215,53 +182,11 @@ pub proof fn word_is_closed(word: u64, start: u64, coin: Int, distance: Int) {
   claim word == start | (word <<% coin)
 
   next = start | (word <<% coin)
-  prove every bit in 0..word_bits { has_bit(word, bit) == reaches([start], coin, bit) } by {
-    prove contains([word], bit) == has_bit(word, bit)
-  }
+  prove every bit in 0..word_bits { has_bit(word, bit) == reaches([start], coin, bit) }
 
   prove every bit in 0..word_bits { has_bit(word, bit) == has_bit(next, bit) } by {
-    bit_of_or(start, word <<% coin, bit)
     bit_of_shift(word, 0, coin, bit)
-    unfold reaches([start], coin, bit)
   }
 
   same_bits(word, next)
-}
-
-proof fn bit_of_right_shift(low: u64, high: u64, shift: Int, bit: Int) {
-  require 0 <= shift < word_bits, 0 <= bit < word_bits
-  claim has_bit((low >> shift) | ((high <<% 1) <<% (word_bits - 1 - shift)), bit)
-    == if bit + shift < word_bits {
-      has_bit(low, bit + shift)
-    } else {
-      has_bit(high, bit + shift - word_bits)
-    } by bits
-}
-
-proof fn bit_of_last_missing(
-  words: [u64],
-  coin: Int,
-  index: Int,
-  bit: Int,
-  low: u64,
-  high: u64,
-  wanted: u64,
-) {
-  spec source = index + coin / word_bits
-  spec shift = coin % word_bits
-
-  require coin >= 1, 0 <= index < words.size, 0 <= bit < word_bits
-  require low == if source < words.size { words[source] } else { full_word }
-  require high == if source + 1 < words.size { words[source + 1] } else { full_word }
-
-  spec above = (low >> shift) | ((high <<% 1) <<% (word_bits - 1 - shift))
-  claim has_bit(wanted & ~words[index] & above, bit)
-    == (has_bit(wanted, bit) and is_last_missing(words, coin, index * word_bits + bit))
-
-  bit_of_right_shift(low, high, shift, bit)
-  prove has_bit(above, bit) == contains(words, index * word_bits + bit + coin) by {
-    cases bit + shift < word_bits
-  }
-
-  prove has_bit(words[index], bit) == contains(words, index * word_bits + bit)
 }

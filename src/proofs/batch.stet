@@ -59,8 +59,6 @@ proof fn pairing_starts(position: Narrow, outcome: Narrow, move: Int, coin: Int)
   } by {
     rules.has_sum(outcome.words(), amount, total - amount)
   }
-
-  unfold is_partly_paired(outcome, position, outcome, coin, coin)
 }
 
 proof fn shift_still_absorbs(set: [u64], before: [u64], position: [u64], distance: Int) {
@@ -68,19 +66,6 @@ proof fn shift_still_absorbs(set: [u64], before: [u64], position: [u64], distanc
     absorbs(before, position),
     amounts.is_or_shifted(set, before, distance)
   claim absorbs(set, position)
-
-  prove every total in 0..narrow.width {
-    every amount in 0..=total {
-      if contains(position, amount) and contains(set, total - amount) { contains(set, total) }
-    }
-  } by {
-    if contains(before, total - amount) {
-      prove contains(before, total)
-    } else {
-      prove contains(before, (total - distance) - amount)
-      prove contains(before, total - distance)
-    }
-  }
 }
 
 proof fn pairing_goes_on(
@@ -95,10 +80,8 @@ proof fn pairing_goes_on(
 
   next = partial.or_shifted(distance)
   unfold is_partly_paired(partial, position, outcome, coin, distance)
-  narrow.doubling(partial, outcome, coin, distance)
   amounts.words_are_or_shifted(next.words(), partial.words(), distance)
   shift_still_absorbs(next.words(), partial.words(), position.words(), distance)
-  unfold is_partly_paired(next, position, outcome, coin, 2 * distance)
 }
 
 proof fn absorbed_amount_is_there(
@@ -132,7 +115,6 @@ proof fn pairing_ends(
     contains(position.words(), distance)
   claim partial.words() == closure(outcome.words(), coin)
 
-  unfold is_partly_paired(partial, position, outcome, coin, distance)
   prove every amount in 0..narrow.width {
     contains(partial.words(), amount) == amounts.reaches(outcome.words(), coin, amount)
   } by {

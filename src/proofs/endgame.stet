@@ -51,9 +51,6 @@ proof fn one_more_is_true(
   claim are_true(entries + [entry], position)
 
   unfold is_just(entry.pair, move, reply)
-  prove is_just(entry.pair, move, reply)
-  unfold is_true(entry, position)
-  prove is_true(entry, position)
 }
 
 proof fn one_more_is_skipped(
@@ -77,7 +74,6 @@ proof fn entry_has_no_winner(entry: Entry, position: Narrow, amount: Int) {
   require is_true(entry, position), 0 <= amount < narrow.width, contains(entry.pair.words(), amount)
   claim not is_winning_move(position.words(), amount)
 
-  unfold is_true(entry, position)
   prove every move in 0..narrow.width {
     every reply in 0..narrow.width {
       if refutes(position.words(), move, reply, entry.lost.words())
@@ -86,7 +82,6 @@ proof fn entry_has_no_winner(entry: Entry, position: Narrow, amount: Int) {
       }
     }
   } by {
-    unfold is_just(entry.pair, move, reply)
     rules.refuted_moves_lose(position.words(), move, reply, entry.lost.words())
   }
 }
@@ -118,7 +113,6 @@ proof fn entry_stays_true(entry: Entry, position: Narrow, coin: Amount, next: Na
   require next.words() == closure(position.words(), coin), contains(entry.lost.words(), coin)
   claim is_true(entry, next)
 
-  unfold is_true(entry, position)
   prove every move in 0..narrow.width {
     every reply in 0..narrow.width {
       if refutes(position.words(), move, reply, entry.lost.words())
@@ -127,11 +121,8 @@ proof fn entry_stays_true(entry: Entry, position: Narrow, coin: Amount, next: Na
       }
     }
   } by {
-    unfold is_just(entry.pair, move, reply)
     rules.refutation_lasts(next.words(), position.words(), coin, move, reply, entry.lost.words())
   }
-
-  unfold is_true(entry, next)
 }
 
 proof fn move_is_tried(
@@ -147,7 +138,6 @@ proof fn move_is_tried(
     and is_position(next.words())
     and are_true(entries, next)
 
-  rules.has_zero(position.words())
   rules.closure_is_position(position.words(), move)
   prove every entry in entries {
     if entry.holds_in(next) { is_true(entry, next) }
@@ -173,7 +163,6 @@ proof fn pair_is_lost(memos: Memos, position: Narrow, move: Amount, reply: Amoun
   }
 
   rules.closure_is_position(words, reply)
-  rules.closure_is_position(closure(words, reply), move)
   memo.found_position_is_lost(memos, left)
   rules.lost_pair_wins_or_refutes(words, move, reply, left.words())
 }
@@ -183,5 +172,4 @@ pub proof fn same_set_has_same_verdict(verdict: Verdict, a: [u64], b: [u64]) {
   claim verdict.is_right(a) == verdict.is_right(b)
 
   rules.same_set_has_same_verdict(a, b)
-  if verdict is :wins_by(move) { rules.same_set_has_same_winners(a, b, move) }
 }

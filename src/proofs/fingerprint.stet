@@ -37,7 +37,6 @@ pub proof fn same_set_has_same_hash(a: [u64], b: [u64]) {
   claim hash(a) == hash(b)
 
   full_words_add_nothing(a, a.size + b.size)
-  full_words_add_nothing(b, a.size + b.size)
   same_set_has_same_sum(a, b, a.size + b.size)
 }
 
@@ -48,7 +47,6 @@ proof fn factor_is_undone(word: u64) {
 
   modulus = 1 << 64
   product = Int(word) * Int(golden_factor)
-  prove word *% golden_factor == product % modulus
   prove (word *% golden_factor) *% inverse_factor
     == Int(word *% golden_factor) * Int(inverse_factor) % modulus
 
@@ -72,7 +70,6 @@ proof fn folding_loses_nothing(a: u64, b: u64) {
   claim a == b
 
   prove ((a ^ (a >> 32)) | 1) >> 32 == a >> 32 and ((b ^ (b >> 32)) | 1) >> 32 == b >> 32
-  prove a >> 32 == b >> 32
 
   mask_is_undone(a, b, a >> 32)
 }

@@ -86,10 +86,6 @@ proof fn current_frame_is_sound(line: Line) {
   claim every refutation in frame.refutations {
     is_stored(refutation, line.root_words, line.lost_words)
   }
-
-  unfold is_path(line.path(), line.origin, line.root_words, line.lost_words)
-  prove line.path()[line.depth].fits(line.origin, line.root_words, line.lost_words)
-  unfold frame.fits(line.origin, line.root_words, line.lost_words)
 }
 
 proof fn frame_still_fits(
@@ -103,11 +99,6 @@ proof fn frame_still_fits(
   require before.is_prefix_of(line_words)
     or line_words.is_prefix_of(before) and frame.is_below(line_words.size)
   claim frame.fits(origin, root_words, line_words)
-
-  unfold frame.fits(origin, root_words, before)
-  unfold frame.is_below(line_words.size)
-  prove every refutation in frame.refutations { is_stored(refutation, root_words, line_words) }
-  unfold frame.fits(origin, root_words, line_words)
 }
 
 proof fn current_frame_is_replaced(line: Line, before: Line) {
@@ -131,9 +122,6 @@ proof fn current_frame_is_replaced(line: Line, before: Line) {
 
   claim line.is_sound()
 
-  current_frame_is_sound(before)
-  unfold is_path(before.path(), line.origin, line.root_words, before.lost_words)
-  unfold frame.fits(line.origin, line.root_words, line.lost_words)
   prove every level in 0..depth {
     line.frames[level].fits(line.origin, line.root_words, line.lost_words)
   } by {
@@ -145,12 +133,6 @@ proof fn current_frame_is_replaced(line: Line, before: Line) {
       before.lost_words,
     )
   }
-
-  prove every level in 1..=depth { line.frames[level - 1].leads_to(line.frames[level]) } by {
-    prove before.path()[level - 1].leads_to(before.path()[level])
-  }
-
-  unfold is_path(line.path(), line.origin, line.root_words, line.lost_words)
 }
 
 proof fn frame_is_added(line: Line, before: Line) {
@@ -173,7 +155,6 @@ proof fn frame_is_added(line: Line, before: Line) {
   current_frame_is_sound(before)
   rules.next_position(frame.position.payable, before.current(), before.frames[depth].move)
   rules.follows_is_transitive(frame.position.payable, before.current(), line.origin)
-  unfold is_path(before.path(), line.origin, line.root_words, line.lost_words)
   unfold frame.fits(line.origin, line.root_words, line.lost_words)
   prove every level in 0..=depth { line.frames[level].is_below(line.lost_words.size) } by {
     prove before.path()[level].fits(line.origin, line.root_words, line.lost_words)
@@ -182,7 +163,6 @@ proof fn frame_is_added(line: Line, before: Line) {
   }
 
   prove line.path() == before.path() + [frame]
-  unfold is_path(line.path(), line.origin, line.root_words, line.lost_words)
 }
 
 proof fn frame_is_removed(line: Line, before: Line) {
@@ -199,12 +179,9 @@ proof fn frame_is_removed(line: Line, before: Line) {
 
   claim line.is_sound() and line.frames[depth].leads_to(line.frames[depth + 1])
 
-  unfold is_path(before.path(), line.origin, line.root_words, before.lost_words)
-  prove before.path()[depth].leads_to(before.path()[depth + 1])
   prove every level in 0..=depth {
     line.frames[level].fits(line.origin, line.root_words, line.lost_words)
   } by {
-    prove before.path()[level].is_below(before.path()[depth + 1].first_lost_word)
     frame_still_fits(
       before.path()[level],
       line.origin,
@@ -213,9 +190,6 @@ proof fn frame_is_removed(line: Line, before: Line) {
       before.lost_words,
     )
   }
-
-  prove line.path() == before.path()[..=depth]
-  unfold is_path(line.path(), line.origin, line.root_words, line.lost_words)
 }
 
 spec fn can_inherit(refutation: Refutation, parent: [u64], minted: Int) -> Bool {
@@ -256,7 +230,6 @@ proof fn narrow_position_is_refuted(position: Position, refutation: Refutation, 
     lost.words(),
   )
 
-  rules.refuted_moves_lose(position.payable, refutation.move, refutation.reply, refutation.lost)
   rules.same_sets_are_refuted(
     position.payable,
     Narrow.of(position.payable).words(),
@@ -282,7 +255,6 @@ proof fn move_is_looked_up(
   claim if memos.hold(next.payable) { not is_won(after) }
 
   rules.next_position(next.payable, position.payable, move)
-  rules.follows_is_transitive(next.payable, position.payable, origin)
   fingerprint.same_set_has_same_hash(next.payable, after)
   if memos.hold(next.payable) { memo.found_wide_position_is_lost(memos, next, origin) }
 }
@@ -293,11 +265,6 @@ proof fn two_moves_are_made(words: [u64], move: Int, reply: Int, after_move: [u6
   claim is_same_set(left, closure(closure(words, move), reply))
 
   rules.same_set_has_same_closure(after_move, closure(words, move), reply)
-  rules.same_set_is_transitive(
-    left,
-    closure(after_move, reply),
-    closure(closure(words, move), reply),
-  )
 }
 
 proof fn pair_is_looked_up(
@@ -333,9 +300,6 @@ proof fn pair_is_looked_up(
   fingerprint.same_set_has_same_hash(left.payable, both)
   rules.next_position(after_move.payable, words, move)
   rules.next_position(left.payable, after_move.payable, reply)
-  rules.follows_is_transitive(after_move.payable, words, origin)
-  rules.follows_is_transitive(left.payable, after_move.payable, origin)
-  rules.same_set_has(after_move.payable, closure(words, move), reply)
   if memos.hold(left.payable) {
     memo.found_wide_position_is_lost(memos, left, origin)
     rules.lost_pair_wins_or_refutes(words, move, reply, left.payable)

@@ -75,5 +75,4 @@ proof fn lane_goes_on(
   prove amounts.shifted_word(words, coin, index)
     == (words[index - whole_words] <<% shift) | amounts.carry(below, shift)
   amounts.one_more_word_is_closed(words, before, start, coin, index)
-  fingerprint.same_words_have_same_sum(words, before, index)
 }

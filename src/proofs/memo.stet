@@ -110,16 +110,11 @@ proof fn narrow_key(layout: Layout, position: Narrow) {
     and size <= max_short_tail_bytes
     and ~position.high & ~shard.mask_for(size) == 0
   claim key_of(layout, position.words()).tail == shard.short_tail(~position.high, size)
-
-  prove ~position.high & ~shard.mask_for(size) == 0 by { cases size }
-  unfold key_of(layout, position.words())
 }
 
 proof fn narrowing_keeps_amounts(words: [u64]) {
   require is_narrow_set(words)
   claim is_same_set(narrowed(words).words(), words)
-
-  unfold is_narrow_set(words)
 }
 
 proof fn same_set_is_narrow(a: [u64], b: [u64]) {
@@ -127,9 +122,6 @@ proof fn same_set_is_narrow(a: [u64], b: [u64]) {
   claim is_narrow_set(b) and narrowed(a) == narrowed(b)
 
   rules.same_set_has_same_word(a, b, 0)
-  rules.same_set_has_same_word(a, b, 1)
-  unfold is_narrow_set(a)
-  unfold is_narrow_set(b)
 }
 
 proof fn position_key(layout: Layout, position: Position) {
@@ -141,14 +133,10 @@ proof fn position_key(layout: Layout, position: Position) {
     key_of(layout, words).tail == layout.packed(words, packed_bytes(layout))
   }
 
-  unfold is_narrow_set(words)
   unfold key_of(layout, words)
   if position.is_narrow() {
     fingerprint.same_set_has_same_hash(Narrow.of(words).words(), words)
-    narrow_key(layout, Narrow.of(words))
-  } else if position.largest_unpayable() is some(largest) {
-    prove largest >= narrow.width
-  }
+  } else if position.largest_unpayable() is some(largest) {}
 }
 
 // Two positions have the same key exactly if they have the same amounts.
@@ -156,20 +144,15 @@ pub proof fn key_loses_nothing(layout: Layout, a: [u64], b: [u64]) {
   require has_key_in(layout, a), has_key_in(layout, b)
   claim (key_of(layout, a) == key_of(layout, b)) == is_same_set(a, b)
 
-  unfold key_of(layout, a)
-  unfold key_of(layout, b)
   if is_same_set(a, b) {
     fingerprint.same_set_has_same_hash(a, b)
     if is_narrow_set(a) { same_set_is_narrow(a, b) }
-    if is_narrow_set(b) { same_set_is_narrow(b, a) }
   }
 
   if is_narrow_set(a) and is_narrow_set(b) {
     if key_of(layout, a) == key_of(layout, b) { narrow_key_loses_nothing(layout, a, b) }
   } else if not is_narrow_set(a) and not is_narrow_set(b) {
     packing.packing_loses_nothing(layout, a, b, packed_bytes(layout))
-  } else {
-    prove key_of(layout, a).tail.size != key_of(layout, b).tail.size
   }
 }
 
@@ -220,23 +203,16 @@ proof fn lost_position_is_sound(memo: Memo, earlier: Memo, added: [u64]) {
     not is_won(added)
   claim memo.is_sound()
 
-  unfold earlier.is_sound()
   prove every words: List<u64> {
     if is_same_set(words, added) { not is_won(words) }
   } by {
     rules.same_set_has_same_verdict(words, added)
   }
-
-  unfold memo.is_sound()
 }
 
 pub proof fn found_position_is_lost(memos: Memos, position: Narrow) {
   require memos.are_sound(), is_position(position.words()), memos.hold(position.words())
   claim not is_won(position.words())
-
-  narrow_key(memos.settled.layout, position)
-  unfold memos.settled.is_sound()
-  unfold memos.fresh.is_sound()
 }
 
 pub proof fn found_wide_position_is_lost(memos: Memos, position: Position, earlier: [u64]) {
@@ -244,6 +220,4 @@ pub proof fn found_wide_position_is_lost(memos: Memos, position: Position, earli
   claim not is_won(position.payable)
 
   rules.follows_is_transitive(position.payable, earlier, memos.settled.layout.start)
-  unfold memos.settled.is_sound()
-  unfold memos.fresh.is_sound()
 }

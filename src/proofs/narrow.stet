@@ -6,5 +6,4 @@ pub proof fn doubling(partial: Narrow, start: Narrow, coin: Int, distance: u64) 
 
   next = partial.or_shifted(distance)
   amounts.words_are_or_shifted(next.words(), partial.words(), distance)
-  amounts.doubling_goes_on(next.words(), partial.words(), start.words(), coin, distance)
 }

@@ -36,8 +36,6 @@ proof fn next_row(amount: Int, count: Int) {
   require amount >= 0, count >= 1
   claim (amount + count) % count == amount % count
     and (amount + count) / count == amount / count + 1
-
-  division_is_unique(amount + count, count, amount / count + 1, amount % count)
 }
 
 // Whatever is under a payable amount is payable too.
@@ -47,13 +45,7 @@ proof fn lower_row_is_payable(words: [u64], count: Int, amount: Int, lower: Int)
   decreases lower - amount
   claim contains(words, lower)
 
-  if amount < lower {
-    prove lower / count > amount / count
-    prove lower >= amount + count
-    next_row(amount, count)
-    rules.has_sum(words, amount, count)
-    lower_row_is_payable(words, count, amount + count, lower)
-  }
+  if amount < lower { lower_row_is_payable(words, count, amount + count, lower) }
 }
 
 proof fn column_ends_once(words: [u64], count: Int, amount: Int, later: Int) {
@@ -64,10 +56,6 @@ proof fn column_ends_once(words: [u64], count: Int, amount: Int, later: Int) {
   require amount < later, amount % count == later % count
   claim contains(words, later)
 
-  prove later / count > amount / count
-  prove later >= amount + count
-
-  next_row(amount, count)
   lower_row_is_payable(words, count, amount + count, later)
 }
 
@@ -83,33 +71,6 @@ spec fn column_end(words: [u64], count: Int, gap: Int) -> Int {
   proof next_row(gap, count)
 
   if contains(words, gap + count) { gap } else { column_end(words, count, gap + count) }
-}
-
-proof fn one_more_has_room(
-  columns: [Field],
-  before: [Field],
-  words: [u64],
-  next: Int,
-  amount: Int,
-) {
-  spec count = columns.size
-
-  require is_position(words),
-    contains(words, count),
-    before.size == count,
-    have_room(before, words, next)
-  require 0 <= next <= amount, is_last_missing(words, count, amount)
-  require every skipped in next..amount { not is_last_missing(words, count, skipped) }
-  require every other in 0..count { other == amount % count or columns[other] == before[other] }
-  require has_room(columns[amount % count], amount / count + 1)
-
-  claim have_room(columns, words, amount + 1)
-
-  prove every earlier in 0..amount {
-    if is_last_missing(words, count, earlier) { earlier % count != amount % count }
-  } by {
-    column_ends_once(words, count, earlier, amount)
-  }
 }
 
 // One limb, once the columns that end below the limit are in it.
@@ -144,11 +105,6 @@ spec fn Layout.packed_below(self, words: [u64], size: Int, limit: Int) -> [u8] {
   range_list(0, size).map(index => byte_of(@limb_below(words, index / limb_bytes, limit), index))
 }
 
-proof fn nothing_is_packed(layout: Layout, words: [u64], bytes: [u8]) {
-  require every byte in bytes { byte == 0 }
-  claim bytes == layout.packed_below(words, bytes.size, 0)
-}
-
 proof fn limb_is_unchanged(layout: Layout, words: [u64], limb: Int, from: Int, to: Int) {
   require 0 <= from <= to,
     every amount in from..to { not is_last_missing(words, layout.columns.size, amount) }
@@ -175,11 +131,6 @@ proof fn limb_is_loaded(layout: Layout, words: [u64], bytes: [u8], limb: Int, li
     limb >= 0,
     (limb + 1) * limb_bytes <= bytes.size
   claim bytes.load_le32(limb * limb_bytes) == layout.limb_below(words, limb, limit)
-
-  value = layout.limb_below(words, limb, limit)
-  at = limb * limb_bytes
-  prove bytes[at] == u8.wrap(value) and bytes[at + 1] == u8.wrap(value >> 8)
-  prove bytes[at + 2] == u8.wrap(value >> 16) and bytes[at + 3] == u8.wrap(value >> 24)
 }
 
 proof fn one_more_is_packed(layout: Layout, words: [u64], bytes: [u8], before: [u8], amount: Int) {
@@ -202,35 +153,6 @@ proof fn one_more_is_packed(layout: Layout, words: [u64], bytes: [u8], before: [
   value = layout.limb_below(words, field.limb, amount + 1)
   prove bytes.load_le32(at) == value
   prove bytes[at] == u8.wrap(value) and bytes[at + 1] == u8.wrap(value >> 8)
-  prove bytes[at + 2] == u8.wrap(value >> 16) and bytes[at + 3] == u8.wrap(value >> 24)
-  prove every index in 0..bytes.size {
-    bytes[index] == byte_of(layout.limb_below(words, index / limb_bytes, amount + 1), index)
-  } by {
-    cases index / limb_bytes == field.limb
-  }
-}
-
-proof fn same_set_has_same_limb(layout: Layout, a: [u64], b: [u64], limb: Int, limit: Int) {
-  require is_same_set(a, b)
-  decreases max(limit, 0)
-  claim layout.limb_below(a, limb, limit) == layout.limb_below(b, limb, limit)
-
-  if limit > 0 {
-    same_set_has_same_limb(layout, a, b, limb, limit - 1)
-    rules.same_set_has(a, b, limit - 1)
-    rules.same_set_has(a, b, limit - 1 + layout.columns.size)
-  }
-}
-
-proof fn same_set_packs_alike(layout: Layout, a: [u64], b: [u64], size: Int, limit: Int) {
-  require is_same_set(a, b)
-  claim layout.packed_below(a, size, limit) == layout.packed_below(b, size, limit)
-
-  prove every index in 0..size {
-    layout.packed_below(a, size, limit)[index] == layout.packed_below(b, size, limit)[index]
-  } by {
-    same_set_has_same_limb(layout, a, b, index / limb_bytes, limit)
-  }
 }
 
 // Reads a field back from its limb.
@@ -271,7 +193,6 @@ proof fn other_field_is_kept(
   prove bits_at(written, other_shift, other_width) == 0 by {
     if other_width > 0 and shift + width <= other_shift {
       prove u64(written) < u64(1) << (shift + width) by bits
-      prove u64(written) >> other_shift == 0
     } else if other_width > 0 {
       prove bits_at(written, other_shift, other_width) == 0 by bits
     }
@@ -313,10 +234,7 @@ proof fn height_is_read_back(layout: Layout, words: [u64], column: Int, limit: I
   claim bits_at(layout.limb_below(words, field.limb, limit), field.shift, field.width)
     == height_below(words, count, column, limit)
 
-  if limit <= 0 {
-    unfold bits_at(0, field.shift, field.width)
-    return
-  }
+  if limit <= 0 { return }
 
   amount = limit - 1
   height_is_read_back(layout, words, column, amount)
@@ -332,13 +250,11 @@ proof fn height_is_read_back(layout: Layout, words: [u64], column: Int, limit: I
     if amount % count == column {
       so_far = height_below(words, count, column, amount)
       if so_far != 0 {
-        index_splits(so_far - 1, column, count)
         column_ends_once(words, count, (so_far - 1) * count + column, amount)
       }
 
       field_is_written(earlier, u32(height), field.shift, field.width)
     } else {
-      prove do_not_overlap(written, field)
       other_field_is_kept(
         earlier,
         u32(height),
@@ -356,10 +272,7 @@ proof fn column_reaches_its_end(words: [u64], count: Int, amount: Int, limit: In
   decreases limit - amount
   claim height_below(words, count, amount % count, limit) > amount / count
 
-  if amount < limit - 1 {
-    column_reaches_its_end(words, count, amount, limit - 1)
-    prove (limit - 1) / count >= amount / count
-  }
+  if amount < limit - 1 { column_reaches_its_end(words, count, amount, limit - 1) }
 }
 
 proof fn same_bytes_have_same_gaps(layout: Layout, a: [u64], b: [u64], size: Int, limit: Int) {
@@ -378,12 +291,9 @@ proof fn same_bytes_have_same_gaps(layout: Layout, a: [u64], b: [u64], size: Int
     limb_is_loaded(layout, a, layout.packed_below(a, size, limit), limb, limit)
     limb_is_loaded(layout, b, layout.packed_below(b, size, limit), limb, limit)
     height_is_read_back(layout, a, column, limit)
-    height_is_read_back(layout, b, column, limit)
     column_reaches_its_end(a, count, column_end(a, count, gap), limit)
 
     height = height_below(b, count, column, limit)
-    index_splits(height - 1, column, count)
-    prove gap <= (height - 1) * count + column
     if contains(b, gap) {
       lower_row_is_payable(b, count, gap, (height - 1) * count + column)
     }

@@ -30,13 +30,6 @@ spec fn is_covered(
 proof fn same_remainder_after(a: Int, b: Int, change: Int, divisor: Int) {
   require divisor >= 1, a >= 0, b >= 0, a + change >= 0, b + change >= 0, a % divisor == b % divisor
   claim (a + change) % divisor == (b + change) % divisor
-
-  division_is_unique(
-    a + change,
-    divisor,
-    (b + change) / divisor + a / divisor - b / divisor,
-    (b + change) % divisor,
-  )
 }
 
 proof fn pays_many_more(coins: [Int], amount: Int, coin: Int, count: Int) {
@@ -44,10 +37,7 @@ proof fn pays_many_more(coins: [Int], amount: Int, coin: Int, count: Int) {
   decreases count
   claim rules.pays(coins, amount + count * coin)
 
-  if count > 0 {
-    pays_many_more(coins, amount, coin, count - 1)
-    rules.pays_one_more(coins, amount + (count - 1) * coin, coin)
-  }
+  if count > 0 { pays_many_more(coins, amount, coin, count - 1) }
 }
 
 proof fn payable_total_is_found(
@@ -72,8 +62,5 @@ proof fn payable_total_is_found(
       and coins.first_where(coin => coin <= total and rules.pays(coins, total - coin))
         is some(coin) {
     payable_total_is_found(found, amount, coins, smallest, total - coin)
-    step = found[(total - coin) % smallest]
-    same_remainder_after(total - coin, step.total, coin, smallest)
-    prove is_covered(found, [], step.total + coin, smallest)
   }
 }

@@ -10,19 +10,6 @@ spec fn is_trimmed_from(words: [u64], longer: [u64]) -> Bool {
 proof fn trimming_keeps_amounts(words: [u64], longer: [u64]) {
   require is_trimmed_from(words, longer)
   claim is_same_set(words, longer)
-
-  prove every amount in 0..longer.size * word_bits {
-    contains(words, amount) == contains(longer, amount)
-  }
-}
-
-proof fn only_zero_is_position(words: [u64], coins: [Int]) {
-  require words.size > 0, words[0] == 1, every index in 1..words.size { words[index] == 0 }
-  claim is_position(words) and is_paid_below(words, coins, words.size * word_bits)
-
-  prove every amount in 0..words.size * word_bits { contains(words, amount) == (amount == 0) }
-
-  unfold is_position(words)
 }
 
 proof fn closing_run_is_enough(words: [u64], coins: [Coin], limit: Int) {
@@ -45,7 +32,6 @@ proof fn order_is_ignored(a: [Coin], b: [Coin]) {
   require is_permutation(a, b)
   claim every amount: Int { pays(a, amount) == pays(b, amount) } by {
     if pays(a, amount) { rules.more_coins_pay(b, a, amount) }
-    if pays(b, amount) { rules.more_coins_pay(a, b, amount) }
   }
 }
 
@@ -55,19 +41,6 @@ proof fn short_run_does_not_fit(words: [u64], coins: [Coin], limit: Int, gap: In
   claim not fits(coins, limit)
 
   if pays(coins, gap) { rules.has_what_coins_pay(words, coins, gap) }
-}
-
-// Whatever one list's coin does to fit, the other has a coin that's no larger.
-proof fn same_amounts_fit_alike(a: [Coin], b: [Coin], limit: Int) {
-  require every amount: Int { pays(a, amount) == pays(b, amount) }
-  claim if fits(a, limit) { fits(b, limit) }
-
-  prove every coin in a {
-    any other in b { other <= coin }
-  } by {
-    rules.pays_one_more(a, 0, coin)
-    unfold pays(b, coin)
-  }
 }
 
 proof fn pays_only_multiples(coins: [Coin], factor: Int, amount: Int) {
@@ -89,20 +62,11 @@ proof fn shared_factor_never_fits(coins: [Coin], factor: Int) {
   if pays(coins, max_amounts + 1) { pays_only_multiples(coins, factor, max_amounts + 1) }
 }
 
-proof fn last_word_has_a_gap(a: Position, b: Position) {
-  require is_same_set(a.payable, b.payable)
-  claim a.payable.size <= b.payable.size
-
-  if a.largest_unpayable() is some(largest) { prove not contains(b.payable, largest) }
-}
-
 // Positions with the same amounts have the same words.
 pub proof fn position_is_its_amounts(a: Position, b: Position) {
   require every amount: Int { contains(a.payable, amount) == contains(b.payable, amount) }
   claim a == b
 
-  last_word_has_a_gap(a, b)
-  last_word_has_a_gap(b, a)
   amounts.same_amounts(a.payable, b.payable)
 }
 
@@ -142,15 +106,6 @@ proof fn clear_bits_are_gaps(words: [u64], count: Int) {
   }
 }
 
-proof fn first_gap_is_counted(words: [u64], start: Int, end: Int) {
-  require start < end
-  decreases end - start
-  claim gap_count(words, start, end)
-    == Int(not contains(words, start)) + gap_count(words, start + 1, end)
-
-  if start + 1 < end { first_gap_is_counted(words, start, end - 1) }
-}
-
 // Of two amounts that add up to a gap, at least one is a gap. This counts them from both ends, and
 // finds one more if the move and its partner both are.
 proof fn gaps_come_in_pairs(words: [u64], gap: Int, start: Int, move: Int) {
@@ -160,11 +115,6 @@ proof fn gaps_come_in_pairs(words: [u64], gap: Int, start: Int, move: Int) {
   claim gap_count(words, start, gap - start + 1)
     >= gap / 2 + 1 - start + Int(start <= move <= gap - start)
 
-  if contains(words, start) and contains(words, gap - start) {
-    rules.has_sum(words, start, gap - start)
-  }
-
-  first_gap_is_counted(words, start, gap - start + 1)
   if 2 * (start + 1) <= gap { gaps_come_in_pairs(words, gap, start + 1, move) }
 }
 
@@ -199,21 +149,4 @@ proof fn fewest_gaps_are_won(words: [u64], largest: Int) {
   }
 
   rules.ender_is_won(words, largest)
-}
-
-proof fn words_follow_as_amounts_do(later: [u64], earlier: [u64]) {
-  claim follows(later, earlier)
-    == every index, word in later { (earlier.get(index) else full_word) & ~word == 0 }
-
-  prove every index, word in later {
-    if follows(later, earlier) { (earlier.get(index) else full_word) & ~word == 0 }
-  } by {
-    other = earlier.get(index) else full_word
-    prove every bit in 0..word_bits { has_bit(other & ~word, bit) == has_bit(0, bit) } by {
-      prove contains(later, index * word_bits + bit)
-        or not contains(earlier, index * word_bits + bit)
-    }
-
-    amounts.same_bits(other & ~word, 0)
-  }
 }

@@ -18,7 +18,6 @@ proof fn unpaid_bits_are_amounts(lost: Narrow, position: Narrow) {
 
   both = lost.union(position)
   if follows(lost.words(), position.words()) { amounts.same_amounts(both.words(), lost.words()) }
-  prove leaves_nothing_unpaid(lost, position) == (both == lost)
 }
 
 // What one lane has gathered from the first `count` blocks.

@@ -4,8 +4,6 @@ part of rules
 pub proof fn coin_pays_nothing_smaller(words: [u64], coin: Int, amount: Int) {
   require amount < coin
   claim contains(closure(words, coin), amount) == contains(words, amount)
-
-  closure_has(words, coin, amount)
 }
 
 proof fn new_coin_is_no_sum(after: [u64], words: [u64], coin: Int) {
@@ -14,12 +12,6 @@ proof fn new_coin_is_no_sum(after: [u64], words: [u64], coin: Int) {
 
   prove every amount in 1..coin {
     not (contains(after, amount) and contains(after, coin - amount))
-  } by {
-    same_set_has(after, closure(words, coin), amount)
-    same_set_has(after, closure(words, coin), coin - amount)
-    coin_pays_nothing_smaller(words, coin, amount)
-    coin_pays_nothing_smaller(words, coin, coin - amount)
-    has_sum(words, amount, coin - amount)
   }
 }
 
@@ -31,12 +23,9 @@ pub proof fn refutation_is_found(words: [u64], move: Int, reply: Int, lost: [u64
   claim refutes(words, move, reply, lost)
 
   closure_is_position(words, move)
-  closure_is_position(words, reply)
   order_of_coins_is_ignored(words, move, reply)
   same_set_has_same_verdict(lost, closure(closure(words, move), reply))
-  new_coin_is_no_sum(lost, closure(words, move), reply)
   new_coin_is_no_sum(lost, closure(words, reply), move)
-  unfold refutes(words, move, reply, lost)
 }
 
 // If the reply did pay the move, it would be a smaller move that wins outright.
@@ -46,8 +35,6 @@ pub proof fn smallest_move_is_refuted(words: [u64], move: Int, reply: Int, lost:
     is_same_set(lost, closure(closure(words, move), reply))
   claim refutes(words, move, reply, lost)
 
-  closure_is_position(words, move)
-  if reply > move { coin_pays_nothing_smaller(words, reply, move) }
   if contains(closure(words, reply), move) { reply_pays_move(words, move, reply) }
   refutation_is_found(words, move, reply, lost)
 }
@@ -77,7 +64,6 @@ proof fn coin_does_not_pay(words: [u64], lost: [u64], coin: Int, amount: Int) {
   require is_no_sum(lost, amount), is_move(words, amount), coin != amount
   claim is_move(closure(words, coin), amount)
 
-  closure_has(words, coin, amount)
   if reaches(words, coin, amount - coin) {
     reached_amount_is_needed(lost, words, coin, amount - coin)
   }
@@ -93,13 +79,7 @@ proof fn lost_position_has_both(words: [u64], move: Int, reply: Int, lost: [u64]
     and contains(lost, move)
     and contains(lost, reply)
 
-  both = closure(closure(words, move), reply)
-  closure_is_position(words, move)
   closure_is_position(closure(words, move), reply)
-  same_set_is_position(both, lost)
-  follows_is_transitive(lost, both, words)
-  same_set_has(lost, both, move)
-  same_set_has(lost, both, reply)
 }
 
 pub proof fn refuted_moves_lose(words: [u64], move: Int, reply: Int, lost: [u64]) {
@@ -110,13 +90,9 @@ pub proof fn refuted_moves_lose(words: [u64], move: Int, reply: Int, lost: [u64]
   unfold refutes(words, move, reply, lost)
   lost_position_has_both(words, move, reply, lost)
   closure_is_position(words, move)
-  closure_is_position(words, reply)
   coin_does_not_pay(words, lost, move, reply)
-  coin_does_not_pay(words, lost, reply, move)
   order_of_coins_is_ignored(words, move, reply)
   same_set_has_same_verdict(lost, closure(closure(words, move), reply))
-  winning_move_wins(closure(words, move), reply)
-  winning_move_wins(closure(words, reply), move)
 }
 
 proof fn two_coins_are_least(later: [u64], words: [u64], move: Int, reply: Int) {
@@ -124,7 +100,6 @@ proof fn two_coins_are_least(later: [u64], words: [u64], move: Int, reply: Int) 
   claim follows(later, closure(closure(words, move), reply))
 
   closure_is_least(later, words, move)
-  closure_is_least(later, closure(words, move), reply)
 }
 
 // A refutation holds in any position between its own and the lost one that still has both moves.
@@ -144,13 +119,8 @@ pub proof fn refutation_carries_over(
 
   both = closure(closure(next, move), reply)
   unfold refutes(words, move, reply, lost)
-  lost_position_has_both(words, move, reply, lost)
   lost_position_has_both(next, move, reply, both)
-  two_coins_are_least(lost, next, move, reply)
-  follows_is_transitive(both, next, words)
   two_coins_are_least(both, words, move, reply)
-  follows_is_transitive(both, closure(closure(words, move), reply), lost)
-  unfold refutes(next, move, reply, lost)
 }
 
 // After any other coin that the lost position can pay, each move still loses to the same reply.
@@ -166,15 +136,11 @@ pub proof fn refutation_lasts(
   require contains(lost, coin), coin >= 1, coin != move, coin != reply
   claim refutes(next, move, reply, lost)
 
-  unfold refutes(words, move, reply, lost)
   lost_position_has_both(words, move, reply, lost)
   next_position(next, words, coin)
   closure_is_least(lost, words, coin)
   follows_is_transitive(lost, closure(words, coin), next)
-  coin_does_not_pay(words, lost, coin, move)
   coin_does_not_pay(words, lost, coin, reply)
-  same_set_has(next, closure(words, coin), move)
-  same_set_has(next, closure(words, coin), reply)
   refutation_carries_over(next, words, move, reply, lost)
 }
 
@@ -184,9 +150,6 @@ pub proof fn next_position(next: [u64], words: [u64], coin: Int) {
   claim is_won(next) == is_won(closure(words, coin))
 
   closure_is_position(words, coin)
-  same_set_is_position(closure(words, coin), next)
-  follows_is_transitive(next, closure(words, coin), words)
-  same_set_has(next, closure(words, coin), coin)
   same_set_has_same_verdict(next, closure(words, coin))
 }
 
@@ -203,21 +166,6 @@ pub proof fn same_sets_are_refuted(
     is_same_set(same_lost, lost)
   claim refutes(same_words, move, reply, same_lost)
 
-  unfold refutes(words, move, reply, lost)
-  refuted_moves_lose(words, move, reply, lost)
-  same_set_is_position(words, same_words)
-  follows_is_transitive(lost, words, same_words)
-  same_set_has(same_words, words, move)
-  same_set_has(same_words, words, reply)
   refutation_carries_over(same_words, words, move, reply, lost)
-  unfold refutes(same_words, move, reply, lost)
-  same_set_is_transitive(same_lost, lost, closure(closure(same_words, move), reply))
   same_set_has_same_verdict(same_lost, lost)
-  prove every amount in 0..max(move, reply) {
-    contains(same_lost, amount) == contains(lost, amount)
-  } by {
-    same_set_has(same_lost, lost, amount)
-  }
-
-  unfold refutes(same_words, move, reply, same_lost)
 }

@@ -9,9 +9,6 @@ pub proof fn has_zero(words: [u64]) {
 pub proof fn has_sum(words: [u64], a: Int, b: Int) {
   require is_position(words), contains(words, a), contains(words, b)
   claim contains(words, a + b)
-
-  unfold is_position(words)
-  if b > 0 and a + b < words.size * word_bits { prove contains(words, (a + b) - a) }
 }
 
 pub proof fn closure_has(words: [u64], coin: Int, amount: Int) {
@@ -27,8 +24,6 @@ proof fn reaches_sum(words: [u64], coin: Int, a: Int, b: Int) {
     reaches_sum(words, coin, a - coin, b)
   } else if not contains(words, b) {
     reaches_sum(words, coin, a, b - coin)
-  } else {
-    has_sum(words, a, b)
   }
 }
 
@@ -39,8 +34,6 @@ pub proof fn closure_is_position(words: [u64], coin: Int) {
   spec after = closure(words, coin)
   claim is_position(after) and follows(after, words) and contains(after, coin)
 
-  has_zero(words)
-  closure_has(words, coin, 0)
   closure_has(words, coin, coin)
   prove every total in 0..after.size * word_bits {
     every amount in 0..total {
@@ -49,8 +42,6 @@ pub proof fn closure_is_position(words: [u64], coin: Int) {
   } by {
     reaches_sum(words, coin, amount, total - amount)
   }
-
-  unfold is_position(after)
 }
 
 proof fn reached_amount_is_needed(later: [u64], words: [u64], coin: Int, amount: Int) {
@@ -61,10 +52,7 @@ proof fn reached_amount_is_needed(later: [u64], words: [u64], coin: Int, amount:
   decreases amount
   claim contains(later, amount)
 
-  if not contains(words, amount) {
-    reached_amount_is_needed(later, words, coin, amount - coin)
-    has_sum(later, amount - coin, coin)
-  }
+  if not contains(words, amount) { reached_amount_is_needed(later, words, coin, amount - coin) }
 }
 
 // It adds no more than it has to.
@@ -75,7 +63,6 @@ pub proof fn closure_is_least(later: [u64], words: [u64], coin: Int) {
   prove every amount in 0..later.size * word_bits {
     if contains(closure(words, coin), amount) { contains(later, amount) }
   } by {
-    closure_has(words, coin, amount)
     reached_amount_is_needed(later, words, coin, amount)
   }
 }
@@ -93,9 +80,6 @@ pub proof fn follows_is_transitive(last: [u64], middle: [u64], first: [u64]) {
 pub proof fn same_set_is_transitive(a: [u64], b: [u64], c: [u64]) {
   require is_same_set(a, b), is_same_set(b, c)
   claim is_same_set(a, c)
-
-  follows_is_transitive(a, b, c)
-  follows_is_transitive(c, b, a)
 }
 
 pub proof fn same_set_has_same_word(a: [u64], b: [u64], index: Int) {
@@ -104,38 +88,16 @@ pub proof fn same_set_has_same_word(a: [u64], b: [u64], index: Int) {
   spec first = if index < a.size { a[index] } else { amounts.full_word }
   spec second = if index < b.size { b[index] } else { amounts.full_word }
   claim first == second
-
-  prove every bit in 0..word_bits { has_bit(first, bit) == has_bit(second, bit) } by {
-    same_set_has(a, b, index * word_bits + bit)
-  }
-
-  amounts.same_bits(first, second)
 }
 
 pub proof fn same_set_is_position(a: [u64], b: [u64]) {
   require is_same_set(a, b), is_position(a)
   claim is_position(b)
-
-  has_zero(a)
-  prove every total in 0..b.size * word_bits {
-    every amount in 0..total {
-      if contains(b, amount) and contains(b, total - amount) { contains(b, total) }
-    }
-  } by {
-    same_set_has(a, b, amount)
-    same_set_has(a, b, total - amount)
-    has_sum(a, amount, total - amount)
-  }
-
-  unfold is_position(b)
 }
 
 pub proof fn pays_one_more(coins: [Int], amount: Int, coin: Int) {
   require pays(coins, amount), coins.has(coin), coin >= 1
   claim pays(coins, amount + coin)
-
-  prove amount >= 0
-  prove pays(coins, amount + coin - coin)
 }
 
 pub proof fn more_coins_pay(more: [Int], coins: [Int], amount: Int) {
@@ -147,7 +109,6 @@ pub proof fn more_coins_pay(more: [Int], coins: [Int], amount: Int) {
       and coins.first_where(coin => 1 <= coin <= amount and pays(coins, amount - coin))
         is some(coin) {
     more_coins_pay(more, coins, amount - coin)
-    pays_one_more(more, amount - coin, coin)
   }
 }
 
@@ -158,7 +119,6 @@ proof fn pays_sum(coins: [Int], a: Int, b: Int) {
 
   if b != 0 and coins.first_where(coin => 1 <= coin <= b and pays(coins, b - coin)) is some(coin) {
     pays_sum(coins, a, b - coin)
-    pays_one_more(coins, a + b - coin, coin)
   }
 }
 
@@ -181,12 +141,10 @@ pub proof fn has_what_coins_pay(words: [u64], coins: [Int], amount: Int) {
   decreases max(amount, 0)
   claim contains(words, amount)
 
-  has_zero(words)
   if amount != 0
       and coins.first_where(coin => 1 <= coin <= amount and pays(coins, amount - coin))
         is some(coin) {
     has_what_coins_pay(words, coins, amount - coin)
-    has_sum(words, amount - coin, coin)
   }
 }
 
@@ -207,7 +165,6 @@ proof fn reached_amount_is_paid(words: [u64], coins: [Int], coin: Int, amount: I
 
   if not contains(words, amount) {
     reached_amount_is_paid(words, coins, coin, amount - coin, limit)
-    pays_one_more(coins, amount - coin, coin)
   }
 }
 
@@ -220,8 +177,6 @@ pub proof fn closure_is_paid(after: [u64], words: [u64], coins: [Int], coin: Int
   prove every amount in 0..limit {
     if contains(after, amount) { pays(coins, amount) }
   } by {
-    same_set_has(after, closure(words, coin), amount)
-    closure_has(words, coin, amount)
     reached_amount_is_paid(words, coins, coin, amount, limit)
   }
 }
@@ -233,10 +188,7 @@ pub proof fn run_pays_the_rest(coins: [Int], coin: Int, end: Int, amount: Int) {
   decreases amount - (end - coin)
   claim pays(coins, amount)
 
-  if amount >= end {
-    run_pays_the_rest(coins, coin, end, amount - coin)
-    pays_one_more(coins, amount - coin, coin)
-  }
+  if amount >= end { run_pays_the_rest(coins, coin, end, amount - coin) }
 }
 
 pub proof fn paid_set_is_exact(words: [u64], coins: [Int]) {
@@ -265,13 +217,6 @@ pub proof fn closure_is_paid_by(after: [u64], words: [u64], coins: [Coin], coin:
 
   closure_is_paid(after, words, more, coin, limit)
   closure_is_position(words, coin)
-  same_set_is_position(closure(words, coin), after)
-  prove every earlier in coins { contains(after, earlier) } by {
-    pays_one_more(coins, 0, earlier)
-    closure_has(words, coin, earlier)
-    same_set_has(after, closure(words, coin), earlier)
-  }
 
-  same_set_has(after, closure(words, coin), coin)
   paid_set_is_exact(after, more)
 }

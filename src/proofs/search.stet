@@ -102,11 +102,6 @@ proof fn one_more_is_shared_out(search: Search, before: Search, count: Int, inde
   require every earlier in 0..count { search.workers[earlier] == before.workers[earlier] }
   require search.workers[count].line == before.lines[index]
   claim search.is_shared_out(count + 1)
-
-  prove search.workers[count].has_move(before.lines[index].move)
-  prove every at, line in before.lines {
-    at == index or search.lines[if at < index { at } else { at - 1 }] == line
-  }
 }
 
 proof fn one_more_is_recorded(search: Search, before: Search, done: Int, count: Int) {

@@ -30,20 +30,6 @@ spec fn keys_in(slots: [u8], slot_bytes: Int) -> [Key] {
 
 spec fn Shard.is_slot(self, at: Int) -> Bool { at >= 0 and at % @slot_bytes == 0 }
 
-proof fn slot_fits(size: Int, slot_bytes: Int, slot: Int) {
-  require slot_bytes >= 1, size >= 0, slot >= 0
-  claim slot * slot_bytes >= 0
-    and (slot < size / slot_bytes) == (slot * slot_bytes + slot_bytes <= size)
-
-  quotient_bound(size, slot_bytes, slot + 1)
-}
-
-proof fn slots_are_in_order(slot_bytes: Int, a: Int, b: Int) {
-  require slot_bytes >= 1
-  claim (a < b) == (a * slot_bytes + slot_bytes <= b * slot_bytes)
-  claim (b < a) == (b * slot_bytes + slot_bytes <= a * slot_bytes)
-}
-
 proof fn read_slot(slots: [u8], slot_bytes: Int, slot: Int) {
   require slot_bytes >= fingerprint_bytes, 0 <= slot < slots.size / slot_bytes
 
@@ -51,10 +37,6 @@ proof fn read_slot(slots: [u8], slot_bytes: Int, slot: Int) {
   claim 0 <= at and at + slot_bytes <= slots.size
   claim keys_in(slots, slot_bytes)[slot].fingerprint == slots.load_le64(at)
   claim keys_in(slots, slot_bytes)[slot].tail == slots[at + fingerprint_bytes..at + slot_bytes]
-
-  slot_fits(slots.size, slot_bytes, slot)
-  loads_64(slots, at)
-  unfold key_in(slots, slot_bytes, slot)
 }
 
 proof fn next_slot(shard: Shard, at: Int) {
@@ -67,35 +49,7 @@ proof fn next_slot(shard: Shard, at: Int) {
   claim shard.keys()[slot].fingerprint == shard.slots.load_le64(at)
   claim shard.keys()[slot].tail == shard.slots[at + fingerprint_bytes..at + shard.slot_bytes]
 
-  index_splits(slot + 1, 0, shard.slot_bytes)
-  quotient_bound(at, shard.slot_bytes, shard.slots.size / shard.slot_bytes)
   read_slot(shard.slots, shard.slot_bytes, slot)
-}
-
-proof fn same_bytes_are_same_key(a: [u8], b: [u8], slot_bytes: Int, a_slot: Int, b_slot: Int) {
-  spec a_at = a_slot * slot_bytes
-  spec b_at = b_slot * slot_bytes
-
-  require slot_bytes >= fingerprint_bytes,
-    0 <= a_at <= a.size - slot_bytes,
-    0 <= b_at <= b.size - slot_bytes
-  require every at in a_at..a_at + slot_bytes { a[at] == b[at - a_at + b_at] }
-
-  claim key_in(a, slot_bytes, a_slot) == key_in(b, slot_bytes, b_slot)
-
-  prove a[a_at..a_at + fingerprint_bytes] == b[b_at..b_at + fingerprint_bytes]
-  prove a[a_at + fingerprint_bytes..a_at + slot_bytes]
-    == b[b_at + fingerprint_bytes..b_at + slot_bytes]
-  unfold key_in(a, slot_bytes, a_slot)
-  unfold key_in(b, slot_bytes, b_slot)
-}
-
-proof fn clear_slot_is_empty(slots: [u8], slot_bytes: Int, slot: Int) {
-  require slot_bytes >= fingerprint_bytes, 0 <= slot < slots.size / slot_bytes
-  require every at in max(slot * slot_bytes, 0)..slots.size { slots[at] == 0 }
-  claim keys_in(slots, slot_bytes)[slot].fingerprint == empty
-
-  read_slot(slots, slot_bytes, slot)
 }
 
 proof fn clear_slots_are_empty(slots: [u8], slot_bytes: Int, count: Int) {
@@ -104,11 +58,6 @@ proof fn clear_slots_are_empty(slots: [u8], slot_bytes: Int, count: Int) {
     every byte in slots { byte == 0 }
   claim slots.size % slot_bytes == 0
     and every key in keys_in(slots, slot_bytes) { key.fingerprint == empty }
-
-  division_is_unique(slots.size, slot_bytes, count, 0)
-  prove every slot in 0..count { keys_in(slots, slot_bytes)[slot].fingerprint == empty } by {
-    clear_slot_is_empty(slots, slot_bytes, slot)
-  }
 }
 
 spec fn is_padded_from(keys: [Key], shorter: [Key]) -> Bool {
@@ -129,45 +78,6 @@ proof fn added_slots_are_empty(slots: [u8], before: [u8], slot_bytes: Int) {
   quotient_bound(slots.size, slot_bytes, count)
   prove every slot in 0..count {
     key_in(slots, slot_bytes, slot) == key_in(before, slot_bytes, slot)
-  } by {
-    slot_fits(before.size, slot_bytes, slot)
-    same_bytes_are_same_key(slots, before, slot_bytes, slot, slot)
-  }
-
-  prove every slot in count..slots.size / slot_bytes {
-    keys_in(slots, slot_bytes)[slot].fingerprint == empty
-  } by {
-    slots_are_in_order(slot_bytes, slot, count)
-    clear_slot_is_empty(slots, slot_bytes, slot)
-  }
-}
-
-proof fn slots_are_moved(slots: [u8], before: [u8], slot_bytes: Int, first: Int, free: Int) {
-  require slot_bytes >= fingerprint_bytes,
-    slots.size == before.size,
-    0 <= first <= free,
-    first * slot_bytes >= 0
-  require every at, byte in slots {
-    byte
-      == if first * slot_bytes <= at - slot_bytes < free * slot_bytes {
-        before[at - slot_bytes]
-      } else {
-        before[at]
-      }
-  }
-
-  claim every slot in 0..slots.size / slot_bytes {
-    key_in(slots, slot_bytes, slot)
-      == key_in(before, slot_bytes, if first < slot <= free { slot - 1 } else { slot })
-  } by {
-    slot_fits(slots.size, slot_bytes, slot)
-    slots_are_in_order(slot_bytes, slot, first)
-    slots_are_in_order(slot_bytes, slot, free)
-    if first < slot <= free {
-      same_bytes_are_same_key(slots, before, slot_bytes, slot, slot - 1)
-    } else {
-      same_bytes_are_same_key(slots, before, slot_bytes, slot, slot)
-    }
   }
 }
 
@@ -184,12 +94,6 @@ proof fn slot_is_stored(slots: [u8], before: [u8], slot_bytes: Int, stored: Int,
 
   claim every slot, found in keys_in(slots, slot_bytes) {
     found == if slot == stored { key } else { keys_in(before, slot_bytes)[slot] }
-  } by {
-    read_slot(slots, slot_bytes, slot)
-    slots_are_in_order(slot_bytes, slot, stored)
-    if slot != stored {
-      same_bytes_are_same_key(slots, before, slot_bytes, slot, slot)
-    }
   }
 }
 
@@ -206,13 +110,6 @@ pub proof fn short_tail_loses_nothing(a: u64, b: u64, size: Int) {
   prove (a & mask_for(size) == b & mask_for(size)) == (every index in 0..8 {
     index >= size or u8.wrap(a >> (8 * index)) == u8.wrap(b >> (8 * index))
   }) by bits
-
-  prove every index in 0..size {
-    short_tail(a, size)[index] == u8.wrap(a >> (8 * index))
-      and short_tail(b, size)[index] == u8.wrap(b >> (8 * index))
-  } by {
-    cases index
-  }
 }
 
 proof fn short_tail_is_compared(slots: [u8], at: Int, tail: u64, size: Int) {
@@ -222,9 +119,6 @@ proof fn short_tail_is_compared(slots: [u8], at: Int, tail: u64, size: Int) {
 
   word = slots.load_le64(at)
   short_tail_loses_nothing(word, tail, size)
-  prove every index in 0..size { short_tail(word, size)[index] == slots[at + index] } by {
-    cases index
-  }
 
   prove short_tail(word, size) == slots[at..at + size]
 }
@@ -243,10 +137,6 @@ proof fn larger_is_at_home_sooner(a: u64, b: u64, home_count: Int) {
 
   about home_slot(a, home_count), home_slot(b, home_count)
   claim home_slot(a, home_count) <= home_slot(b, home_count)
-
-  prove (u64.max_value() - a) * home_count <= (u64.max_value() - b) * home_count
-  unfold home_slot(a, home_count)
-  unfold home_slot(b, home_count)
 }
 
 // The keys go from the largest fingerprint down, and no empty slot lies between one and its home.
@@ -274,13 +164,6 @@ spec fn is_place(keys: [Key], home_count: Size, fingerprint: u64, slot: Int) -> 
     and keys[slot].fingerprint <= fingerprint
 }
 
-proof fn earlier_slots_are_larger(keys: [Key], home_count: Size, fingerprint: u64, slot: Int) {
-  require is_ordered(keys, home_count), is_place(keys, home_count, fingerprint, slot)
-  claim every earlier in 0..slot {
-    keys[earlier].fingerprint == empty or keys[earlier].fingerprint > fingerprint
-  }
-}
-
 spec fn Shard.is_absent_before(self, key: Key, at: Int) -> Bool {
   spec slot = at / @slot_bytes
   @is_slot(at)
@@ -302,8 +185,6 @@ proof fn probe(shard: Shard, key: Key, at: Int) {
         shard.is_absent_before(key, at + shard.slot_bytes)
       }
   }
-
-  if shard.is_slot(at) { next_slot(shard, at) }
 }
 
 proof fn insertion_keeps_order(
@@ -335,17 +216,6 @@ proof fn insertion_keeps_order(
   claim is_ordered(keys, home_count)
   claim every key: Key {
     key.fingerprint == empty or keys.has(key) == (key == added or before.has(key))
-  }
-
-  earlier_slots_are_larger(before, home_count, added.fingerprint, place)
-  prove every slot in place..before.size { before[slot].fingerprint <= added.fingerprint }
-  prove every slot in free..before.size {
-    before[slot].fingerprint == empty or home_slot(before[slot].fingerprint, home_count) > free
-  }
-
-  prove keys[place] == added
-  prove every slot, key in before {
-    slot == free or keys[if place <= slot < free { slot + 1 } else { slot }] == key
   }
 }
 
@@ -395,12 +265,4 @@ proof fn copying_keeps_order(
   claim is_ordered(keys, home_count) and is_copied(keys, place + 1, source, count + 1)
 
   prove keys[place] == source[count]
-  prove every slot in 0..free { keys[slot] == before[slot] }
-  if free > 0 {
-    prove before[free - 1].fingerprint >= source[count].fingerprint
-  }
-
-  prove every key: Key {
-    is_among(key, keys, keys.size) == (key == source[count] or is_among(key, before, before.size))
-  }
 }

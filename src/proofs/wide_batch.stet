@@ -128,9 +128,5 @@ proof fn lanes_are_outcomes(
     } by {
       amounts.earlier_word_is_kept(position, moves[later], index)
     }
-
-    prove every index in 0..position.size {
-      in_lane(starts, later - first)[index] == closure(position, moves[later])[index]
-    }
   }
 }

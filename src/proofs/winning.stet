@@ -6,11 +6,7 @@ proof fn closure_has_fewer_gaps(words: [u64], coin: Int, end: Int) {
   decreases max(end, 0)
   claim gap_count(closure(words, coin), 0, end) + Int(coin < end) <= gap_count(words, 0, end)
 
-  if end > 0 {
-    closure_has_fewer_gaps(words, coin, end - 1)
-    closure_has(words, coin, end - 1)
-    prove reaches(words, coin, 0)
-  }
+  if end > 0 { closure_has_fewer_gaps(words, coin, end - 1) }
 }
 
 proof fn every_move_fills_a_gap(words: [u64]) {
@@ -29,9 +25,6 @@ proof fn every_move_fills_a_gap(words: [u64]) {
 pub proof fn winning_move_wins(words: [u64], coin: Int) {
   require is_position(words), is_winning_move(words, coin)
   claim is_won(words)
-
-  has_zero(words)
-  unfold is_won(words)
 }
 
 pub spec fn some_winning_move(words: [u64]) -> Int {
@@ -55,15 +48,6 @@ spec fn winning_move_below(words: [u64], end: Int) -> Int {
   }
 }
 
-proof fn same_set_reaches(a: [u64], b: [u64], coin: Int, amount: Int) {
-  require is_same_set(a, b)
-  decreases max(amount + 1, 0)
-  claim reaches(a, coin, amount) == reaches(b, coin, amount)
-
-  same_set_has(a, b, amount)
-  if amount >= 0 and coin >= 1 { same_set_reaches(a, b, coin, amount - coin) }
-}
-
 pub proof fn same_set_has_same_closure(a: [u64], b: [u64], coin: Int) {
   require is_same_set(a, b)
   claim is_same_set(closure(a, coin), closure(b, coin))
@@ -73,7 +57,6 @@ pub proof fn same_set_has_same_closure(a: [u64], b: [u64], coin: Int) {
   } by {
     closure_has(a, coin, amount)
     closure_has(b, coin, amount)
-    same_set_reaches(a, b, coin, amount)
   }
 }
 
@@ -84,14 +67,10 @@ pub proof fn same_set_has_same_verdict(a: [u64], b: [u64]) {
   claim is_won(a) == is_won(b)
 
   coin = if is_won(a) { some_winning_move(a) } else { some_winning_move(b) }
-  same_set_has(a, b, 0)
-  same_set_has(a, b, coin)
   if contains(a, 0) and is_move(a, coin) {
     closure_has_fewer_gaps(a, coin, a.size * word_bits)
     same_set_has_same_closure(a, b, coin)
     same_set_has_same_verdict(closure(a, coin), closure(b, coin))
-    unfold is_won(a)
-    unfold is_won(b)
   }
 }
 
@@ -99,7 +78,6 @@ pub proof fn same_set_has_same_winners(a: [u64], b: [u64], coin: Int) {
   require is_same_set(a, b)
   claim is_winning_move(a, coin) == is_winning_move(b, coin)
 
-  same_set_has(a, b, coin)
   same_set_has_same_closure(a, b, coin)
   same_set_has_same_verdict(closure(a, coin), closure(b, coin))
 }
@@ -107,8 +85,6 @@ pub proof fn same_set_has_same_winners(a: [u64], b: [u64], coin: Int) {
 pub proof fn no_winner_is_lost(words: [u64]) {
   require every coin in 2..words.size * word_bits { not is_winning_move(words, coin) }
   claim not is_won(words)
-
-  unfold is_won(words)
 }
 
 // Minting a coin that's payable changes nothing.
@@ -116,7 +92,6 @@ pub proof fn payable_coin_adds_nothing(words: [u64], coin: Int) {
   require is_position(words), contains(words, coin), coin >= 1
   claim closure(words, coin) == words
 
-  closure_is_position(words, coin)
   closure_is_least(words, words, coin)
   amounts.same_amounts(closure(words, coin), words)
 }
@@ -126,10 +101,8 @@ proof fn either_order_pays(words: [u64], first: Int, second: Int) {
   claim follows(closure(closure(words, first), second), closure(closure(words, second), first))
 
   both = closure(closure(words, first), second)
-  closure_is_position(words, first)
   closure_is_position(closure(words, first), second)
   closure_is_least(both, words, second)
-  closure_is_least(both, closure(words, second), first)
 }
 
 pub proof fn order_of_coins_is_ignored(words: [u64], first: Int, second: Int) {
@@ -164,8 +137,6 @@ pub proof fn move_paid_by_winner_loses(words: [u64], winner: Int, move: Int) {
     reply_pays_move(words, move, winner)
     closure_has(words, winner, move)
     closure_has(words, move, winner)
-    closure_is_position(words, move)
-    winning_move_wins(closure(words, move), winner)
   }
 }
 
@@ -181,10 +152,9 @@ pub proof fn ender_is_won(words: [u64], last: Int) {
 
   if is_won(closure(words, last)) {
     reply = some_winning_move(closure(words, last))
-    closure_is_position(words, last)
     reply_pays_move(words, last, reply)
+
+    // The reply pays the last amount, so it leaves the same lost position if it's minted now.
     winning_move_wins(words, reply)
-  } else {
-    winning_move_wins(words, last)
   }
 }
