@@ -58,7 +58,6 @@ pub inline fn Batch.each_suspect(
     @sift(memos)
     suspect_count = @fetch_suspects(memos)
     for index in @suspects[..suspect_count] {
-      prove index < @size and @is_tagged(moves, index) and @is_hashed(index)
       visit(@tags[index] / tag_base, @tags[index] % tag_base, @position(index), @hashes[index])
     }
   }
@@ -80,53 +79,17 @@ inline fn Batch.add_pairs(edit self, position: Narrow, moves: Moves, first: Move
     invariant @size == start + moves.size - first - 1
     invariant @has_pairs(moves, min(start + second - first - 1, @size))
 
-    spec used = min(lane_count, moves.size - second)
+    spec pairing = Pairing { position, moves, first, second }
     var lows = [u64(0); lane_count], highs = [u64(0); lane_count], distance: Size = coin
     for lane in 0..lane_count {
       (lows[lane], highs[lane]) = (moves.lows[second + lane], moves.highs[second + lane])
     }
 
-    prove every lane in 0..used {
-      is_partly_paired(
-        moves.outcome(second + lane),
-        position,
-        moves.outcome(second + lane),
-        coin,
-        coin,
-      )
-    } by {
-      pairing_starts(position, moves.outcome(second + lane), moves.coins[second + lane], coin)
-    }
-
+    proof lanes_start(pairing, lows, highs)
     loop {
-      invariant every lane in 0..used {
-        is_partly_paired(
-          Narrow { low: lows[lane], high: highs[lane] },
-          position,
-          moves.outcome(second + lane),
-          coin,
-          distance,
-        )
-      }
+      invariant pairing.is_partly_done(lows, highs, distance)
 
-      prove every lane in 0..used {
-        is_partly_paired(
-          Narrow { low: lows[lane], high: highs[lane] }.or_shifted(u64(distance)),
-          position,
-          moves.outcome(second + lane),
-          coin,
-          2 * distance,
-        )
-      } by {
-        pairing_goes_on(
-          Narrow { low: lows[lane], high: highs[lane] },
-          position,
-          moves.outcome(second + lane),
-          coin,
-          u64(distance),
-        )
-      }
-
+      proof lanes_go_on(pairing, lows, highs, u64(distance))
       for lane in 0..lane_count {
         shifted = Narrow { low: lows[lane], high: highs[lane] }.or_shifted(u64(distance))
         (lows[lane], highs[lane]) = (shifted.low, shifted.high)
@@ -136,18 +99,7 @@ inline fn Batch.add_pairs(edit self, position: Narrow, moves: Moves, first: Move
       if distance >= narrow.width or position.has(distance) { break }
     }
 
-    prove every lane in 0..used {
-      is_pair(moves, first, second + lane, Narrow { low: lows[lane], high: highs[lane] })
-    } by {
-      pairing_ends(
-        Narrow { low: lows[lane], high: highs[lane] },
-        position,
-        moves.outcome(second + lane),
-        coin,
-        distance,
-      )
-    }
-
+    proof lanes_end(pairing, lows, highs, distance)
     at = BatchSize(start + second - first - 1)
     tag = u16(first * tag_base + second)
     for lane in 0..lane_count { @lows[at + lane] = lows[lane] }

@@ -336,31 +336,11 @@ fn Line.ascend(edit self, verdict: Verdict) -> Verdict {
   proof {
     frame_is_removed(self, old self)
     current_frame_is_sound(self)
-    endgame.same_set_has_same_verdict(
-      verdict,
-      (old self).current(),
-      closure(@current(), @frames[@depth].move),
-    )
+    verdict_is_passed_back(@frames[@depth], @frames[@depth + 1], verdict)
   }
 
   :wins_by(reply) = verdict else return :wins_by(@frames[@depth].move)
   @frames[@depth + 1].position.mint(reply)
-  prove refutes(@current(), @frames[@depth].move, reply, @frames[@depth + 1].position.payable) by {
-    two_moves_are_made(
-      @current(),
-      @frames[@depth].move,
-      reply,
-      (old self).current(),
-      @frames[@depth + 1].position.payable,
-    )
-    rules.smallest_move_is_refuted(
-      @current(),
-      @frames[@depth].move,
-      reply,
-      @frames[@depth + 1].position.payable,
-    )
-  }
-
   @refute(@frames[@depth].move, reply)
   :undecided
 }
@@ -399,7 +379,8 @@ fn Line.refute(edit self, move: Coin, reply: Coin) {
 }
 
 // Gets ready to search a position that a coin led to, with the refutations that still hold there.
-// Which ones do is hard to predict, so choosing them takes no branch.
+// Which ones do is hard to predict, so choosing them takes no branch. The parent is the position
+// before the coin.
 fn Frame.start(
   edit self,
   minted: Coin,

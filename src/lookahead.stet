@@ -87,27 +87,12 @@ pub inline fn Lookahead.fingerprints(
   var sums = [@shared_sum; lane_count], below = [u64(0); lane_count]
   whole_words = @shared_count
   edit closed = @closed[..]
-  prove every lane in 0..lane_count {
-    fingerprint.sum_of(in_lane(closed, lane), whole_words) == sums[lane]
-  } by {
-    fingerprint.same_words_have_same_sum(in_lane(closed, lane), in_lane(starts, lane), whole_words)
-  }
-
+  spec job = Job { starts, shifts, whole_words }
+  proof lanes_start(job, closed, sums[0])
   for index in whole_words..closed.size {
+    invariant job.is_done_up_to(index, closed, below, sums)
     invariant closed.size == starts.size
       and every earlier in 0..whole_words { closed[earlier] == (old @closed)[earlier] }
-    invariant every lane in 0..lane_count {
-      if is_in_use(shifts, lane, whole_words) {
-        is_lane_done(
-          in_lane(closed, lane),
-          in_lane(starts, lane),
-          coins + shifts[lane],
-          index,
-          below[lane],
-          sums[lane],
-        )
-      }
-    }
 
     spec before = (closed, below, sums)
     var words = words_at(index)
@@ -126,43 +111,10 @@ pub inline fn Lookahead.fingerprints(
     closed[index] = words
     weight = fingerprint.weight(index)
     for lane in 0..lane_count { sums[lane] = sums[lane] +% (~words[lane] *% weight) }
-    prove every lane in 0..lane_count {
-      if is_in_use(shifts, lane, whole_words) {
-        is_lane_done(
-          in_lane(closed, lane),
-          in_lane(starts, lane),
-          coins + shifts[lane],
-          index + 1,
-          below[lane],
-          sums[lane],
-        )
-      }
-    } by {
-      lane_goes_on(
-        in_lane(closed, lane),
-        in_lane(before.0, lane),
-        in_lane(starts, lane),
-        whole_words,
-        shifts[lane],
-        index,
-        before.1[lane],
-        before.2[lane],
-      )
-    }
+    proof lanes_go_on(job, index, closed, before.0, before.1, before.2)
   }
 
-  prove every lane in 0..lane_count {
-    if is_in_use(shifts, lane, whole_words) {
-      in_lane(closed, lane) == closure(in_lane(starts, lane), coins + shifts[lane])
-    }
-  } by {
-    amounts.closed_words_are_closure(
-      in_lane(closed, lane),
-      in_lane(starts, lane),
-      coins + shifts[lane],
-    )
-  }
-
+  proof lanes_end(job, closed, below, sums)
   for lane in 0..lane_count { sums[lane] = fingerprint.of_sum(sums[lane]) }
   sums
 }
@@ -177,29 +129,12 @@ inline fn close_words(edit words: Lanes, coins: Lanes) {
 
   var distances = coins, shortest = coins[0]
   while shortest < word_bits {
+    invariant are_partly_closed(words, old words, coins, distances)
     invariant every lane in 0..lane_count {
-      if is_in_use(coins, lane, 0) {
-        shortest <= distances[lane] <= word_bits * shortest
-          and is_partly_closed([words[lane]], [(old words)[lane]], coins[lane], distances[lane])
-      }
+      if is_in_use(coins, lane, 0) { shortest <= distances[lane] <= word_bits * shortest }
     }
 
-    prove every lane in 0..lane_count {
-      if is_in_use(coins, lane, 0) {
-        is_partly_closed(
-          [
-            words[lane]
-              | (if distances[lane] < word_bits { words[lane] <<% distances[lane] } else { 0 }),
-          ],
-          [(old words)[lane]],
-          coins[lane],
-          2 * distances[lane],
-        )
-      }
-    } by {
-      amounts.doubling_word(words[lane], (old words)[lane], coins[lane], distances[lane])
-    }
-
+    proof words_double(words, old words, coins, distances)
     for lane in 0..lane_count {
       words[lane] |= if distances[lane] < word_bits {
         words[lane] <<% as_shift(distances[lane])
@@ -213,13 +148,7 @@ inline fn close_words(edit words: Lanes, coins: Lanes) {
     shortest *= 2
   }
 
-  prove every lane in 0..lane_count {
-    if is_in_use(coins, lane, 0) {
-      words[lane] == (old words)[lane] | (words[lane] <<% coins[lane])
-    }
-  } by {
-    amounts.word_is_closed(words[lane], (old words)[lane], coins[lane], distances[lane])
-  }
+  proof words_are_closed(words, old words, coins, distances)
 }
 
 inline fn as_shift(distance: u64) -> Int { Int(distance % word_bits) }

@@ -1,5 +1,7 @@
 // Some moves of a narrow position, and where each leads. They're laid out for vector code, which
 // closes eight positions at once, one in each lane.
+part proofs/moves
+
 import ./amounts { closure, contains, is_partly_closed, word_bits }
 import ./narrow { Amount, Narrow }
 
@@ -28,18 +30,6 @@ pub inline fn Moves.outcome(self, index: Int) -> Narrow {
 // Says whether they're in order, none is skipped, and each outcome is just where its coin leads.
 pub spec fn Moves.are_from(self, position: Narrow, skipped: Narrow) -> Bool {
   are_open(@coins[..@size], skipped) and every index in 0..@size { @is_closed(index, position) }
-}
-
-spec fn are_open(coins: [u64], skipped: Narrow) -> Bool {
-  every index, coin in coins {
-    coin < narrow.width
-      and not contains(skipped.words(), coin)
-      and every earlier in 0..index { coins[earlier] < coin }
-  }
-}
-
-spec fn Moves.is_closed(self, index: Int, position: Narrow) -> Bool {
-  0 <= index < room and @outcome(index).words() == closure(position.words(), @coins[index])
 }
 
 // Lists the amounts that aren't skipped, from the smallest. All that are payable have to be.
@@ -81,34 +71,12 @@ inline fn Moves.close_lanes(edit self, first: MoveCount, position: Narrow, large
   var lows = [position.low; lane_count], highs = [position.high; lane_count]
   var distances = [u64(0); lane_count], shortest: Int = @coin(first)
   for lane in 0..lane_count { distances[lane] = @coins[first + lane] }
-  spec used = min(lane_count, @size - first)
+  spec coins = @coins[first..min(first + lane_count, @size)]
   while shortest <= largest_missing {
-    invariant shortest >= 1 and every lane in 0..used {
-      shortest <= distances[lane] <= narrow.width * shortest
-        and is_partly_closed(
-          [lows[lane], highs[lane]],
-          position.words(),
-          @coins[first + lane],
-          distances[lane],
-        )
-    }
+    invariant shortest >= 1 and are_partly_closed(lows, highs, position, coins, distances)
+    invariant every lane in 0..coins.size { shortest <= distances[lane] <= narrow.width * shortest }
 
-    prove every lane in 0..used {
-      is_partly_closed(
-        Narrow { low: lows[lane], high: highs[lane] }.or_shifted(distances[lane]).words(),
-        position.words(),
-        @coins[first + lane],
-        2 * distances[lane],
-      )
-    } by {
-      narrow.doubling(
-        Narrow { low: lows[lane], high: highs[lane] },
-        position,
-        @coins[first + lane],
-        distances[lane],
-      )
-    }
-
+    proof lanes_double(lows, highs, position, coins, distances)
     for lane in 0..lane_count {
       shifted = Narrow { low: lows[lane], high: highs[lane] }.or_shifted(distances[lane])
       (lows[lane], highs[lane]) = (shifted.low, shifted.high)
@@ -118,17 +86,7 @@ inline fn Moves.close_lanes(edit self, first: MoveCount, position: Narrow, large
     shortest *= 2
   }
 
-  prove every lane in 0..used {
-    [lows[lane], highs[lane]] == closure(position.words(), @coins[first + lane])
-  } by {
-    amounts.doubling_ends(
-      [lows[lane], highs[lane]],
-      position.words(),
-      @coins[first + lane],
-      distances[lane],
-    )
-  }
-
+  proof lanes_are_closed(lows, highs, position, coins, distances)
   for lane in 0..lane_count { @lows[first + lane] = lows[lane] }
   for lane in 0..lane_count { @highs[first + lane] = highs[lane] }
 }

@@ -12,7 +12,7 @@ pub data Refutation {
   start: Size,
   end: Size,
   is_from_root: Bool,
-  lost: ProofOnly<List<u64>>,
+  lost: ProofOnly<List<u64>>,  // This is a copy of those words.
 }
 
 // Says whether it's true of the position, and both of its moves are skipped.

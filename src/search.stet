@@ -37,7 +37,7 @@ pub type Search {
   pub readonly memo: Memo,
   core_count: Int,
   pub readonly root: Root,
-  pub readonly last_returned: ProofOnly<Int> = proof_only(1),
+  pub readonly last_returned: ProofOnly<Int> = proof_only(1),  // It's 1 until a winner has been.
   last_started: Coin = 1,  // Minting 1 loses, so it needs no line.
   started_count: Int = 0,
   lines: List<Line> = [],    // These are in order of their moves.

@@ -58,7 +58,6 @@ pub inline fn WideBatch.find_move(
     var passed = memos.may_have_each(hashes)
     while passed.trailing_zeros() < group.size {
       lane = passed.trailing_zeros()
-      prove hashes[lane] == fingerprint.hash(closure(position.payable, group.move(lane)))
       if accepts(group.move(lane), hashes[lane]) { return group.move(lane) }
       passed &= passed - 1
     }

@@ -146,16 +146,6 @@ pub proof fn words_are_or_shifted(words: [u64], before: [u64], distance: Int) {
   claim is_or_shifted(words, before, distance)
 }
 
-pub proof fn doubling_starts(start: [u64], coin: Int) {
-  require coin >= 1
-  claim is_partly_closed(start, start, coin, coin)
-}
-
-pub proof fn doubling_goes_on(words: [u64], before: [u64], start: [u64], coin: Int, distance: Int) {
-  require is_partly_closed(before, start, coin, distance), is_or_shifted(words, before, distance)
-  claim is_partly_closed(words, start, coin, 2 * distance)
-}
-
 pub proof fn doubling_ends(words: [u64], start: [u64], coin: Int, distance: Int) {
   require is_partly_closed(words, start, coin, distance)
   require every amount in distance..start.size * word_bits { contains(start, amount) }

@@ -130,3 +130,99 @@ proof fn pairing_ends(
 
   amounts.same_amounts(partial.words(), closure(outcome.words(), coin))
 }
+
+// The move at `first`, with a later move in each lane, from the one at `second`.
+spec data Pairing { position: Narrow, moves: Moves, first: Int, second: Int }
+
+spec fn Pairing.is_valid(self) -> Bool {
+  can_pair(@position, @moves) and 0 <= @first < @second < @moves.size
+}
+
+spec fn Pairing.lanes_in_use(self) -> Int { min(lane_count, @moves.size - @second) }
+
+spec fn Pairing.has_partial(self, lane: Int, partial: Narrow, distance: Int) -> Bool {
+  0 <= @first < @second + lane < @moves.size
+    and is_partly_paired(
+      partial,
+      @position,
+      @moves.outcome(@second + lane),
+      @moves.coins[@first],
+      distance,
+    )
+}
+
+spec fn Pairing.is_partly_done(
+  self,
+  lows: [u64; lane_count],
+  highs: [u64; lane_count],
+  distance: Int,
+) -> Bool {
+  every lane in 0..@lanes_in_use() {
+    @has_partial(lane, Narrow { low: lows[lane], high: highs[lane] }, distance)
+  }
+}
+
+proof fn lanes_start(pairing: Pairing, lows: [u64; lane_count], highs: [u64; lane_count]) {
+  spec moves = pairing.moves
+
+  require pairing.is_valid()
+  require every lane in 0..pairing.lanes_in_use() {
+    Narrow { low: lows[lane], high: highs[lane] } == moves.outcome(pairing.second + lane)
+  }
+
+  claim pairing.is_partly_done(lows, highs, moves.coins[pairing.first])
+
+  coin = moves.coins[pairing.first]
+  prove every lane in 0..pairing.lanes_in_use() {
+    pairing.has_partial(lane, moves.outcome(pairing.second + lane), coin)
+  } by {
+    later = pairing.second + lane
+    pairing_starts(pairing.position, moves.outcome(later), moves.coins[later], coin)
+  }
+}
+
+proof fn lanes_go_on(
+  pairing: Pairing,
+  lows: [u64; lane_count],
+  highs: [u64; lane_count],
+  distance: u64,
+) {
+  require pairing.is_partly_done(lows, highs, distance)
+  claim every lane in 0..pairing.lanes_in_use() {
+    pairing.has_partial(
+      lane,
+      Narrow { low: lows[lane], high: highs[lane] }.or_shifted(distance),
+      2 * distance,
+    )
+  } by {
+    partial = Narrow { low: lows[lane], high: highs[lane] }
+    outcome = pairing.moves.outcome(pairing.second + lane)
+    pairing_goes_on(
+      partial,
+      pairing.position,
+      outcome,
+      pairing.moves.coins[pairing.first],
+      distance,
+    )
+  }
+}
+
+proof fn lanes_end(
+  pairing: Pairing,
+  lows: [u64; lane_count],
+  highs: [u64; lane_count],
+  distance: Int,
+) {
+  require pairing.is_partly_done(lows, highs, distance),
+    contains(pairing.position.words(), distance)
+  claim every lane in 0..pairing.lanes_in_use() {
+    is_pair(pairing.moves, pairing.first, pairing.second + lane, Narrow {
+      low: lows[lane],
+      high: highs[lane],
+    })
+  } by {
+    partial = Narrow { low: lows[lane], high: highs[lane] }
+    outcome = pairing.moves.outcome(pairing.second + lane)
+    pairing_ends(partial, pairing.position, outcome, pairing.moves.coins[pairing.first], distance)
+  }
+}

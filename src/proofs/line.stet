@@ -305,3 +305,34 @@ proof fn pair_is_looked_up(
     rules.lost_pair_wins_or_refutes(words, move, reply, left.payable)
   }
 }
+
+// If the next position is lost, the frame's move wins. Otherwise the reply refutes that move.
+proof fn verdict_is_passed_back(frame: Frame, next: Frame, verdict: Verdict) {
+  spec words = frame.position.payable
+
+  require frame.is_sound(), frame.leads_to(next), verdict.is_right(next.position.payable)
+
+  claim if verdict is :loses { is_winning_move(words, frame.move) }
+  claim if verdict is :wins_by(reply) {
+    every left: Position {
+      if is_same_set(left.payable, closure(next.position.payable, reply)) {
+        refutes(words, frame.move, reply, left.payable)
+      }
+    }
+  }
+
+  endgame.same_set_has_same_verdict(verdict, next.position.payable, closure(words, frame.move))
+  if verdict is :wins_by(reply) {
+    rules.closure_is_position(words, frame.move)
+    prove reply != frame.move
+    prove reply > frame.move or not is_winning_move(words, reply)
+    prove every left: Position {
+      if is_same_set(left.payable, closure(next.position.payable, reply)) {
+        refutes(words, frame.move, reply, left.payable)
+      }
+    } by {
+      two_moves_are_made(words, frame.move, reply, next.position.payable, left.payable)
+      rules.smallest_move_is_refuted(words, frame.move, reply, left.payable)
+    }
+  }
+}

@@ -76,3 +76,146 @@ proof fn lane_goes_on(
     == (words[index - whole_words] <<% shift) | amounts.carry(below, shift)
   amounts.one_more_word_is_closed(words, before, start, coin, index)
 }
+
+// Eight positions, and the coins to close them under.
+spec data Job { starts: [Lanes], shifts: Lanes, whole_words: Int }
+
+spec fn Job.uses_lane(self, lane: Int) -> Bool { is_in_use(@shifts, lane, @whole_words) }
+
+spec fn Job.has_lane_done(
+  self,
+  lane: Int,
+  count: Int,
+  closed: [Lanes],
+  below: u64,
+  sum: u64,
+) -> Bool {
+  @uses_lane(lane)
+    and is_lane_done(
+      in_lane(closed, lane),
+      in_lane(@starts, lane),
+      @whole_words * word_bits + @shifts[lane],
+      count,
+      below,
+      sum,
+    )
+}
+
+spec fn Job.is_done_up_to(self, count: Int, closed: [Lanes], below: Lanes, sums: Lanes) -> Bool {
+  every lane in 0..lane_count {
+    if @uses_lane(lane) { @has_lane_done(lane, count, closed, below[lane], sums[lane]) }
+  }
+}
+
+proof fn lanes_start(job: Job, closed: [Lanes], sum: u64) {
+  spec count = job.whole_words
+
+  require count <= closed.size == job.starts.size,
+    every index in 0..count { job.starts[index] == closed[index] }
+  require every lane in 0..lane_count {
+    sum == fingerprint.sum_of(in_lane(job.starts, lane), count)
+  }
+
+  claim every lane in 0..lane_count { fingerprint.sum_of(in_lane(closed, lane), count) == sum } by {
+    fingerprint.same_words_have_same_sum(in_lane(closed, lane), in_lane(job.starts, lane), count)
+  }
+}
+
+proof fn lanes_go_on(
+  job: Job,
+  index: Int,
+  closed: [Lanes],
+  before: [Lanes],
+  below: Lanes,
+  sums: Lanes,
+) {
+  require 0 <= job.whole_words <= index < closed.size, closed.size == before.size == job.starts.size
+  require job.is_done_up_to(index, before, below, sums),
+    every earlier in 0..index { closed[earlier] == before[earlier] }
+
+  spec source = closed[index - job.whole_words]
+
+  require every lane in 0..lane_count {
+    if job.uses_lane(lane) {
+      closed[index][lane]
+        == job.starts[index][lane]
+          | amounts.carry(below[lane], job.shifts[lane])
+          | (source[lane] <<% job.shifts[lane])
+    }
+  }
+
+  claim every lane in 0..lane_count {
+    if job.uses_lane(lane) {
+      job.has_lane_done(
+        lane,
+        index + 1,
+        closed,
+        source[lane],
+        fingerprint.sum_of(in_lane(closed, lane), index + 1),
+      ) and fingerprint.sum_of(in_lane(closed, lane), index) == sums[lane]
+    }
+  } by {
+    lane_goes_on(
+      in_lane(closed, lane),
+      in_lane(before, lane),
+      in_lane(job.starts, lane),
+      job.whole_words,
+      job.shifts[lane],
+      index,
+      below[lane],
+      sums[lane],
+    )
+  }
+}
+
+proof fn lanes_end(job: Job, closed: [Lanes], below: Lanes, sums: Lanes) {
+  require job.is_done_up_to(closed.size, closed, below, sums)
+
+  spec coins = job.whole_words * word_bits
+  claim every lane in 0..lane_count {
+    if job.uses_lane(lane) {
+      in_lane(closed, lane) == closure(in_lane(job.starts, lane), coins + job.shifts[lane])
+    }
+  } by {
+    amounts.closed_words_are_closure(
+      in_lane(closed, lane),
+      in_lane(job.starts, lane),
+      coins + job.shifts[lane],
+    )
+  }
+}
+
+spec fn are_partly_closed(words: Lanes, starts: Lanes, coins: Lanes, distances: Lanes) -> Bool {
+  every lane in 0..lane_count {
+    if is_in_use(coins, lane, 0) {
+      is_partly_closed([words[lane]], [starts[lane]], coins[lane], distances[lane])
+    }
+  }
+}
+
+proof fn words_double(words: Lanes, starts: Lanes, coins: Lanes, distances: Lanes) {
+  require are_partly_closed(words, starts, coins, distances)
+  claim every lane in 0..lane_count {
+    shifted = if distances[lane] < word_bits { words[lane] <<% distances[lane] } else { 0 }
+    if is_in_use(coins, lane, 0) {
+      is_partly_closed([words[lane] | shifted], [starts[lane]], coins[lane], 2 * distances[lane])
+    }
+  } by {
+    if is_in_use(coins, lane, 0) {
+      amounts.doubling_word(words[lane], starts[lane], coins[lane], distances[lane])
+    }
+  }
+}
+
+proof fn words_are_closed(words: Lanes, starts: Lanes, coins: Lanes, distances: Lanes) {
+  require are_partly_closed(words, starts, coins, distances)
+  require every lane in 0..lane_count {
+    if is_in_use(coins, lane, 0) { distances[lane] >= word_bits }
+  }
+
+  claim every lane in 0..lane_count {
+    if is_in_use(coins, lane, 0) { words[lane] == starts[lane] | (words[lane] <<% coins[lane]) }
+  } by {
+    amounts.word_is_closed(words[lane], starts[lane], coins[lane], distances[lane])
+  }
+}

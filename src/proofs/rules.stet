@@ -67,11 +67,6 @@ pub proof fn closure_is_least(later: [u64], words: [u64], coin: Int) {
   }
 }
 
-pub proof fn same_set_has(a: [u64], b: [u64], amount: Int) {
-  require is_same_set(a, b)
-  claim contains(a, amount) == contains(b, amount)
-}
-
 pub proof fn follows_is_transitive(last: [u64], middle: [u64], first: [u64]) {
   require follows(last, middle), follows(middle, first)
   claim follows(last, first)

@@ -74,14 +74,6 @@ pub proof fn same_set_has_same_verdict(a: [u64], b: [u64]) {
   }
 }
 
-pub proof fn same_set_has_same_winners(a: [u64], b: [u64], coin: Int) {
-  require is_same_set(a, b)
-  claim is_winning_move(a, coin) == is_winning_move(b, coin)
-
-  same_set_has_same_closure(a, b, coin)
-  same_set_has_same_verdict(closure(a, coin), closure(b, coin))
-}
-
 pub proof fn no_winner_is_lost(words: [u64]) {
   require every coin in 2..words.size * word_bits { not is_winning_move(words, coin) }
   claim not is_won(words)
