@@ -58,18 +58,37 @@ The work grows exponentially, and `solve` never guesses: on an opening such as `
 | payment.stet, opening.stet | Exact payments, and the rejection of opening coins |
 | game.stet, computer.stet, play.stet | The rules of a match, the computer's choices, and the turns at the terminal |
 | main.stet, wording.stet | The command line, and what's printed |
+| rules.stet | The game as the claims define it: which amounts are payable, and which positions are won |
+| proofs/ | The lemmas and longer invariants of each module. Like rules.stet, they aren't compiled |
 
 ## What's proved
 
-- An opening is refused for a shared factor exactly if its coins have one above 1, and the factor that it's refused with divides them all.
-- A payment adds up to its amount exactly, from positive counts of the coins on offer. The proof rests on a check, made on every call, that no count is below 1.
-- In a match, a rejected coin comes with such a payment from earlier coins, and leaves the game and the turn as they were. An accepted coin passes the turn, and loses on the spot exactly if it's 1.
+To judge these, read `pays` and `is_won` in src/rules.stet, and `closure` in src/amounts.stet.
+
+- **The winning moves.** Each move that `solve` calls winning really wins, and none is left out, at any width and on any number of cores. That covers each shortcut: the closure by shifts and ORs in all its forms, the memo, the skipping of refuted moves, and the giving up on a move that leaves an ender.
+- **Payable amounts.** After an opening, and after each coin of a match, the bit vector has just the amounts that the coins can pay.
+- **Rejection.** In an opening or a match, a coin is rejected exactly if the coins before it can pay it. It comes with a payment that adds up to it exactly, from positive counts of those coins.
+- **Refusal.** An opening is refused for a shared factor exactly if its coins have one above 1, and the factor that it's refused with divides them all. Any other is refused only if it's over the size limit in NOTES.md.
+- **The same verdict.** Coin lists that leave the same amounts make the very same position, and so get the same winning moves, or else they're both refused.
+- **Turns.** A rejected coin leaves the game and the turn as they were. An accepted coin passes the turn, and loses on the spot exactly if it's 1.
+- **The computer.** Its coin is never rejected, and is 1 only if nothing else is left. Unless it guesses, it mints the smallest winning coin if there is one. A guess passes over no smaller coin that wins, and never comes on the turn after it has found a win.
+- **The memo.** No two positions that follow an opening have the same key. A lookup finds just the positions that were put in, however the tables have grown or been merged.
+
+The proofs stop at the values that are handed to src/wording.stet, and begin with the coins that were read. They're about calls that return, so they don't say that a search ends, or that it never panics. Only minting a coin in a match and finding a payment are proved not to panic. Work on several cores is taken to give a plain loop's result, which is Stet's own promise.
+
+## What's checked as it runs
+
+These would end the program with a panic, and not with a wrong answer.
+
+- Each index, shift and sum that the compiler couldn't show to be in range. `stet check -v` lists them.
+- That each position which the computer is given follows the last, and that no coin is minted once the game is over.
 
 ## What's only tested
 
-- Which amounts are payable, which coins are rejected, and that a payment is found whenever there is one. These are compared with a plain model of the game, in src/model.tests.
-- The winning moves. They're compared with the model in all 477 positions that have one to ten unpayable amounts, and in generated larger ones. Longer games are compared with the plain search in src/plain_search.tests, on one worker and on several.
-- That coin lists which leave the same amounts get the same verdict. The search is never told the coins.
-- That an opening's coin is paid only from the coins before it.
-- That no two positions have the same key, that the memo loses none, and that millions fit compactly.
-- The computer's play, the command line, and all that's printed, including the winner's name.
+- That a search ends, and how fast. That includes whether the shortcuts are taken at all, such as that a batch finds every pair of moves that's in the memo.
+- That millions of positions fit compactly, and the counts in `--stats`.
+- The command line and all that's printed. Printed payments, amounts and winning moves are compared with a plain model of the game, in src/model.tests.
+- Which player is asked for each coin, and the winner's name.
+- When the computer's time is up, and that it stalls with the largest amount when it's losing.
+
+The tests also go over what's proved, in case a definition is wrong. They compare the winning moves with published results, with the model in all 477 positions that have one to ten unpayable amounts, and with the plain search in src/plain_search.tests in longer games. test/match.sh checks each coin of some whole matches against a new search.
