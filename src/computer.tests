@@ -40,6 +40,21 @@ test "once it has found a win, it doesn't guess" {
   expect unsure.outlook == :winning
 }
 
+// Its time is up at its first look at the clock. It's given a search, so that the number of cores
+// doesn't depend on the machine.
+fn hurried(position: Position, outlook: Outlook, core_count: Int) -> Computer {
+  Computer { thinking_time: 0s, outlook, search: Search.new(position, core_count) }
+}
+
+test "when its time is up, it mints a winner that another core has found" {
+  // 5 wins at once. It takes far longer to find that 4 loses.
+  position = Position.of([14, 18, 10_001])
+  var computer = hurried(position, :losing, 4)
+  choice = computer.choose(position)
+  expect computer.search?.root.is_decided(5) == true
+  expect choice == Choice { coin: 5, outlook: :winning }
+}
+
 test "it keeps its verdicts from one turn to the next" {
   var computer = Computer.new(1h)
   expect computer.choose(Position.of([13, 14])).coin == 155
