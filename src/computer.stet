@@ -40,6 +40,11 @@ pub fn Computer.choose(edit self, position: Position) -> Choice {
   claim result.is_right(position.payable) and @outlook == result.outlook
   claim if old @outlook is :winning { result.outlook is not :unknown }
 
+  // It never guesses when its search has found a win.
+  claim if result.outlook is :unknown {
+    @search is some(kept) and kept.root.position == position and not kept.root.knows_a_win()
+  }
+
   // A search that reached a verdict has most of the answers for the rest of the match. After a
   // guess, a new one is better, since it packs positions into fewer bytes.
   if @outlook is :unknown { @search = none }
@@ -57,6 +62,9 @@ fn think(edit search: Search, position: Position, time_limit: Duration?) -> Choi
   proved require search.is_sound(), search.is_starting_on(position)
   claim search.is_sound() and result.is_right(position.payable)
   claim if time_limit is none { result.outlook is not :unknown }
+  claim if result.outlook is :unknown {
+    search.root.position == position and not search.root.knows_a_win()
+  }
 
   largest = position.largest_unpayable() else panic("the game is over")
   started = Clock.monotonic()

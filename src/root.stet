@@ -41,6 +41,11 @@ pub spec fn Root.has_decided(self, move: Int) -> Bool { contains(@decided, move)
 
 pub spec fn Root.wins_by(self, move: Int) -> Bool { is_winning_move(@position.payable, move) }
 
+// Says whether some move has been found to win, whatever is known of the smaller ones.
+pub spec fn Root.knows_a_win(self) -> Bool {
+  any move: Int { @has_decided(move) and @wins_by(move) }
+}
+
 // Says whether it knows all that the earlier root did.
 pub spec fn Root.grows_from(self, earlier: Root) -> Bool {
   @position == earlier.position
