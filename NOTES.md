@@ -21,5 +21,5 @@
 - In `--stats`, a move counts as tried once it's looked up in a batch, and the bytes are those of the memo that the cores share.
 - When only 1 is left, it's minted without asking.
 - An answer that isn't a coin gets the question again. The end of the input counts as quitting.
-- The computer mints its smallest winning coin. If it has none, it mints the largest amount left. If its time runs out, it mints the smallest coin that it hasn't refuted.
+- The computer mints its smallest winning coin. If it has none, it mints the largest amount left. If its time runs out, it mints the smallest winning coin that it has found, or else guesses the smallest that it hasn't refuted.
 - Once the computer has found a win, it takes the time that it needs to keep it, whatever `--think` says.

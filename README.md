@@ -25,7 +25,7 @@ Two players take turns minting a coin whose value no combination of earlier coin
 
     Player wins.
 
-Enter a coin, or `quit`. The computer moves second, unless you pass `--computer first`, `both` or `neither`. If it can't solve a position in ten seconds, it guesses and says so. `--think 2m` gives it longer.
+Enter a coin, or `quit`. The computer moves second, unless you pass `--computer first`, `both` or `neither`. If ten seconds aren't enough to find a win or to rule one out, it guesses and says so. `--think 2m` gives it longer.
 
 The exit code is 1 for a refused opening, 2 for a wrong command line, and 3 for an unfinished match.
 
@@ -71,7 +71,7 @@ To judge these, read `pays` and `is_won` in src/rules.stet, and `closure` in src
 - **Refusal.** An opening is refused for a shared factor exactly if its coins have one above 1, and the factor that it's refused with divides them all. Any other is refused only if it's over the size limit in NOTES.md.
 - **The same verdict.** Coin lists that leave the same amounts make the very same position, and so get the same winning moves, or else they're both refused.
 - **Turns.** A rejected coin leaves the game and the turn as they were. An accepted coin passes the turn, and loses on the spot exactly if it's 1.
-- **The computer.** Its coin is never rejected, and is 1 only if nothing else is left. Unless it guesses, it mints the smallest winning coin if there is one. A guess passes over no smaller coin that wins, and never comes on the turn after it has found a win.
+- **The computer.** Its coin is never rejected, and is 1 only if nothing else is left. Unless it guesses, it mints a winning coin if there is one, and that's the smallest unless its time is up. It guesses only when its time is up, and never if it has found a win on this turn or its last. A guess passes over no smaller coin that wins.
 - **The memo.** No two positions that follow an opening have the same key. A lookup finds just the positions that were put in, however the tables have grown or been merged.
 
 The proofs stop at the values that are handed to src/wording.stet, and begin with the coins that were read. They're about calls that return, so they don't say that a search ends, or that it never panics. Only minting a coin in a match and finding a payment are proved not to panic. Work on several cores is taken to give a plain loop's result, which is Stet's own promise.
@@ -89,6 +89,6 @@ These would end the program with a panic, and not with a wrong answer.
 - That millions of positions fit compactly, and the counts in `--stats`.
 - The command line and all that's printed. Printed payments, amounts and winning moves are compared with a plain model of the game, in src/model.tests.
 - Which player is asked for each coin, and the winner's name.
-- When the computer's time is up, and that it stalls with the largest amount when it's losing.
+- How the computer tells that its time is up, which winner it then mints, and that it stalls with the largest amount when it's losing.
 
 The tests also go over what's proved, in case a definition is wrong. They compare the winning moves with published results, with the model in all 477 positions that have one to ten unpayable amounts, and with the plain search in src/plain_search.tests in longer games. test/match.sh checks each coin of some whole matches against a new search.

@@ -13,17 +13,20 @@ pub type Outlook = winning | losing | unknown
 
 pub data Choice { coin: Coin, outlook: Outlook }
 
-// The coin can be minted, and is 1 only if nothing else can. It's the smallest winning move if the
-// outlook says so, and there's none if the outlook is losing. A guess passes over no winning move.
+// The coin can be minted, and is 1 only if nothing else can. It wins if the outlook says so, and no
+// coin does if the outlook is losing.
 pub spec fn Choice.is_right(self, words: [u64]) -> Bool {
   not contains(words, @coin)
     and (@coin > 1 or every coin: Coin { coin == 1 or contains(words, coin) })
     and match @outlook {
       :winning => is_winning_move(words, @coin)
-        and every smaller in 0..@coin { not is_winning_move(words, smaller) }
       :losing => not is_won(words)
-      :unknown => every smaller in 0..@coin { not is_winning_move(words, smaller) }
+      :unknown => @skips_no_winner(words)
     }
+}
+
+pub spec fn Choice.skips_no_winner(self, words: [u64]) -> Bool {
+  every smaller in 0..@coin { not is_winning_move(words, smaller) }
 }
 
 pub type Computer {
@@ -40,6 +43,10 @@ pub fn Computer.choose(edit self, position: Position) -> Choice {
   claim result.is_right(position.payable) and @outlook == result.outlook
   claim if old @outlook is :winning { result.outlook is not :unknown }
 
+  // Until its time is up, it settles for neither a guess nor a larger winner.
+  claim (result.outlook is not :unknown and result.skips_no_winner(position.payable))
+    or last has_passed(limit: old @thinking_time) returned true
+
   // It never guesses when its search has found a win.
   claim if result.outlook is :unknown {
     @search is some(kept) and kept.root.position == position and not kept.root.knows_a_win()
@@ -51,19 +58,20 @@ pub fn Computer.choose(edit self, position: Position) -> Choice {
   var search = @search.take() else Search.new(position, cores.count())
   search.move_to(position)  // allow(slow-guard): it reads the position once a turn.
 
-  // Once it has found a win, it ignores the clock, since a guess could throw the win away.
-  choice = think(edit search, position, if @outlook is :winning { none } else { @thinking_time })
+  // A guess could throw away the win that it found on its last turn.
+  choice = think(edit search, position, @thinking_time, may_guess: @outlook is not :winning)
   @outlook = choice.outlook
   @search = search
   choice
 }
 
-fn think(edit search: Search, position: Position, time_limit: Duration?) -> Choice {
+fn think(edit search: Search, position: Position, time_limit: Duration, may_guess: Bool) -> Choice {
   proved require search.is_sound(), search.is_starting_on(position)
   claim search.is_sound() and result.is_right(position.payable)
-  claim if time_limit is none { result.outlook is not :unknown }
+  claim (result.outlook is not :unknown and result.skips_no_winner(position.payable))
+    or last has_passed(limit: time_limit) returned true
   claim if result.outlook is :unknown {
-    search.root.position == position and not search.root.knows_a_win()
+    may_guess and search.root.position == position and not search.root.knows_a_win()
   }
 
   largest = position.largest_unpayable() else panic("the game is over")
@@ -77,9 +85,16 @@ fn think(edit search: Search, position: Position, time_limit: Duration?) -> Choi
       // The largest amount pays no other, so it leaves the opponent the most room to go wrong.
       :finished => return Choice { coin: largest, outlook: :losing }
 
-      :paused_at(coin) => if time_limit is some(limit) and Clock.monotonic() - started >= limit {
-        return Choice { coin, outlook: :unknown }
+      :paused_at(coin) => if has_passed(time_limit, started) {
+        // Waiting for the smaller moves could take hours, and any winner will do.
+        if search.waiting_winner() is some(winner) {
+          return Choice { coin: winner, outlook: :winning }
+        }
+
+        if may_guess { return Choice { coin, outlook: :unknown } }
       }
     }
   }
 }
+
+fn has_passed(limit: Duration, since: MonotonicTime) -> Bool { Clock.monotonic() - since >= limit }

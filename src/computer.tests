@@ -49,10 +49,20 @@ fn hurried(position: Position, outlook: Outlook, core_count: Int) -> Computer {
 test "when its time is up, it mints a winner that another core has found" {
   // 5 wins at once. It takes far longer to find that 4 loses.
   position = Position.of([14, 18, 10_001])
-  var computer = hurried(position, :losing, 4)
+  var computer = hurried(position, each(Outlook.losing, Outlook.winning), 4)
   choice = computer.choose(position)
   expect computer.search?.root.is_decided(5) == true
+  expect computer.search?.root.is_decided(4) == false
   expect choice == Choice { coin: 5, outlook: :winning }
+}
+
+test "while it has time, it waits for a smaller winner" {
+  // Both 4 and 5 win, and 5 is found first.
+  position = Position.of([14, 18, 2001, 2007])
+  var patient = Computer { ..hurried(position, :losing, 4), thinking_time: 1h }
+  var hasty = hurried(position, :losing, 4)
+  expect patient.choose(position) == Choice { coin: 4, outlook: :winning }
+  expect hasty.choose(position) == Choice { coin: 5, outlook: :winning }
 }
 
 test "it keeps its verdicts from one turn to the next" {

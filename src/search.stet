@@ -144,6 +144,16 @@ pub fn Search.advance(edit self, max_words: Int) -> Progress {
   }
 }
 
+// Returns the smallest move that's been found to win, of those that `advance` is holding back until
+// the smaller moves are decided.
+pub fn Search.waiting_winner(self) -> Coin? {
+  proved require @is_sound()
+  claim if result is some(winner) { @root.wins_by(winner) }
+  claim if result is none and @last_returned == 1 { not @root.knows_a_win() }
+
+  @winners.min()
+}
+
 // Returns the most words that any line went through.
 fn Search.run_round(edit self, max_words: Int) -> Int {
   proved require @is_sound()
