@@ -71,7 +71,7 @@ To judge these, read `pays` and `is_won` in src/rules.stet, and `closure` in src
 - **Refusal.** An opening is refused for a shared factor exactly if its coins have one above 1, and the factor that it's refused with divides them all. Any other is refused only if it's over the size limit in NOTES.md.
 - **The same verdict.** Coin lists that leave the same amounts make the very same position, and so get the same winning moves, or else they're both refused.
 - **Turns.** A rejected coin leaves the game and the turn as they were. An accepted coin passes the turn, and loses on the spot exactly if it's 1.
-- **The computer.** Its coin is never rejected, and is 1 only if nothing else is left. Unless it guesses, it mints a winning coin if there is one, and that's the smallest unless its time is up. It guesses only when its time is up, and never if it has found a win on this turn or its last. A guess passes over no smaller coin that wins.
+- **The computer.** Its coin is never rejected, and is 1 only if nothing else is left. Unless it guesses, it mints a winning coin if there is one, and that's the smallest unless its time is up. It guesses only when its time is up, and never if it has found a win on this turn or its last. A guess is never a coin that it has refuted on this turn, and passes over no smaller coin that wins.
 - **The memo.** No two positions that follow an opening have the same key. A lookup finds just the positions that were put in, however the tables have grown or been merged.
 
 The proofs stop at the values that are handed to src/wording.stet, and begin with the coins that were read. They're about calls that return, so they don't say that a search ends, or that it never panics. Only minting a coin in a match and finding a payment are proved not to panic. Work on several cores is taken to give a plain loop's result, which is Stet's own promise.

@@ -29,6 +29,13 @@ pub spec fn Choice.skips_no_winner(self, words: [u64]) -> Bool {
   every smaller in 0..@coin { not is_winning_move(words, smaller) }
 }
 
+// Says whether a search of the position has found no win, and hasn't decided the coin.
+spec fn is_open_guess(search: Search, position: Position, coin: Coin) -> Bool {
+  search.root.position == position
+    and not search.root.knows_a_win()
+    and not search.root.has_decided(coin)
+}
+
 pub type Computer {
   thinking_time: Duration,
   outlook: Outlook = :unknown,  // This and the search are from its last turn.
@@ -47,9 +54,9 @@ pub fn Computer.choose(edit self, position: Position) -> Choice {
   claim (result.outlook is not :unknown and result.skips_no_winner(position.payable))
     or last has_passed(limit: old @thinking_time) returned true
 
-  // It never guesses when its search has found a win.
+  // It never guesses when its search has found a win, and never guesses a coin that it has refuted.
   claim if result.outlook is :unknown {
-    @search is some(kept) and kept.root.position == position and not kept.root.knows_a_win()
+    @search is some(kept) and is_open_guess(kept, position, result.coin)
   }
 
   // A search that reached a verdict has most of the answers for the rest of the match. After a
@@ -70,9 +77,7 @@ fn think(edit search: Search, position: Position, time_limit: Duration, may_gues
   claim search.is_sound() and result.is_right(position.payable)
   claim (result.outlook is not :unknown and result.skips_no_winner(position.payable))
     or last has_passed(limit: time_limit) returned true
-  claim if result.outlook is :unknown {
-    may_guess and search.root.position == position and not search.root.knows_a_win()
-  }
+  claim if result.outlook is :unknown { may_guess and is_open_guess(search, position, result.coin) }
 
   largest = position.largest_unpayable() else panic("the game is over")
   started = Clock.monotonic()

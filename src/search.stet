@@ -120,8 +120,9 @@ pub fn Search.advance(edit self, max_words: Int) -> Progress {
     :winning_move(winner) => winner > old @last_returned
       and @root.wins_by(winner)
       and @has_no_winner(old @last_returned, winner)
-    :paused_at(move) =>
-      is_move(@root.position.payable, move) and @has_no_winner(old @last_returned, move)
+    :paused_at(move) => is_move(@root.position.payable, move)
+      and not @root.has_decided(move)
+      and @has_no_winner(old @last_returned, move)
     :finished => @has_no_winner(old @last_returned, Int.max_value() + 1)
   }
 
