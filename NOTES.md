@@ -4,6 +4,7 @@
 - Does an opening coin that earlier ones can pay, as the 9 in `4 5 9`, spoil the opening? We take it that it doesn't. The coin is rejected with its payment and the rest is solved, since `4 5 9` and `4 5` have to get the same verdict.
 - Who plays a match? We take it to be a person against the computer, unless an option says otherwise.
 - How large may an opening be? The spec gives no limit, but a bit vector needs one. An opening is refused if its largest unpayable amount plus its smallest coin reaches 2^32, where one position takes 512 MB. A coin itself may be up to 2^63 − 1.
+- Should the search for a payment have a limit? It has none, so `solve 1000000007 1000000009 9223372036854775807 4 5` takes gigabytes and prints nothing for as long as it was tried, though `4 5` followed by the same coins is solved at once. Whether huge coins pay an amount is a knapsack problem, with no quick method for every list. We keep rules 2 and 3 exact. The alternative is to give up after some amount of work, say that the coin wasn't checked, and go on to the verdict, which doesn't depend on it.
 
 ## Rules that must always hold
 1. A move that's called winning really wins, and no winning move is left out.

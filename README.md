@@ -45,12 +45,14 @@ Only lost positions are held, since a won one is known by its move to one of tho
 
 The work grows exponentially, and `solve` never guesses: on an opening such as `100 101`, it runs until you stop it or memory runs out.
 
+Enter huge coins after the small ones. Each coin is checked against those before it, which can take time and memory in proportion to the smallest of them: `solve 100000000 100000001 9999999999999999 4 5` needs 16 s and 4 GB, and larger coins need more.
+
 ## How it works
 
 | In src/ | What it has |
 |-|-|
 | amounts.stet, position.stet, narrow.stet | A position as a bit vector, closed under each new coin by shifts and ORs. A narrow one fits in 128 bits |
-| memo.stet, shard.stet, filter.stet | The lost positions, in hash tables behind a Bloom filter, at 14 to 25 bytes each |
+| memo.stet, shard.stet, filter.stet | The lost positions, in hash tables behind a Bloom filter, at 14 to 25 bytes each in the openings above. A wide one takes more after a larger opening |
 | fingerprint.stet, packing.stet | A position's key, which loses nothing |
 | search.stet, root.stet | The opening's moves, shared out among the cores in rounds |
 | line.stet, wide_batch.stet, lookahead.stet | The search of one such move. It skips a later move for as long as the same reply still refutes it, and looks up the others eight at a time |
@@ -74,7 +76,7 @@ To judge these, read `pays` and `is_won` in src/rules.stet, and `closure` in src
 - **The computer.** Its coin is never rejected, and is 1 only if nothing else is left. Unless it guesses, it mints a winning coin if there is one, and that's the smallest unless its time is up. It guesses only when its time is up, and never if it has found a win on this turn or its last. A guess is never a coin that it has refuted on this turn, and passes over no smaller coin that wins.
 - **The memo.** No two positions that follow an opening have the same key. A lookup finds just the positions that were put in, however the tables have grown or been merged.
 
-The proofs stop at the values that are handed to src/wording.stet, and begin with the coins that were read. They're about calls that return, so they don't say that a search ends, or that it never panics. Only minting a coin in a match and finding a payment are proved not to panic. Work on several cores is taken to give a plain loop's result, which is Stet's own promise.
+The proofs stop at the values that are handed to src/wording.stet, and begin with the coins that were read. They're about calls that return, so they don't say that a search ends, or that it never panics. Only minting a coin in a match and finding a payment are proved not to panic, and even those can run out of memory. Work on several cores is taken to give a plain loop's result, which is Stet's own promise.
 
 ## What's checked as it runs
 

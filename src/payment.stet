@@ -61,9 +61,9 @@ pub fn find(amount: Coin, coins: [Coin]) -> Payment? {
   payment
 }
 
-// This is Dijkstra's search over the remainders by the smallest coin, so a huge amount costs no
-// more than a middling one. It tries no total above the amount, and stops at the amount's own
-// remainder.
+// This is Dijkstra's search over the remainders by the smallest coin, so however huge the amount
+// is, it holds no more remainders than that coin's value. It tries no total above the amount, and
+// stops at the amount's own remainder.
 fn cheapest_by_remainder(amount: Coin, coins: [Coin], smallest: Coin) -> Map<Int, Cheapest> {
   claim every remainder, step in result {
     is_step(result, step, amount, coins, smallest) and step.total % smallest == remainder
