@@ -25,7 +25,7 @@ Two players take turns minting a coin whose value no combination of earlier coin
 
     Player wins.
 
-Enter a coin, or `quit`. The computer moves second, unless you pass `--computer first`, `both` or `neither`. If ten seconds aren't enough to find a win or to rule one out, it guesses and says so. `--think 2m` gives it longer.
+Enter a coin, or `quit`. The computer moves second, unless you pass `--computer first`, `both` or `neither`. If ten seconds aren't enough to find a win or to rule one out, it guesses and says so. If they're enough to find a winning coin, but not to rule out the smaller ones, it says `Computer runs out of thinking time, and mints 5.` `--think 2m` gives it longer.
 
 The exit code is 1 for a refused opening, 2 for a wrong command line, and 3 for an unfinished match.
 

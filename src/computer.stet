@@ -9,17 +9,22 @@ import ./search { Search }
 const words_between_clock_checks = 200_000
 
 // What the computer knows about the coin that it chose.
-pub type Outlook = winning | losing | unknown
+pub type Outlook =
+  | winning
+  | winning_in_haste  // Its time ran out before it could tell whether a smaller coin wins too.
+  | losing
+  | unknown
 
 pub data Choice { coin: Coin, outlook: Outlook }
 
 // The coin can be minted, and is 1 only if nothing else can. It wins if the outlook says so, and no
-// coin does if the outlook is losing.
+// coin does if the outlook is losing. No smaller coin wins, unless it was chosen in haste.
 pub spec fn Choice.is_right(self, words: [u64]) -> Bool {
   not contains(words, @coin)
     and (@coin > 1 or every coin: Coin { coin == 1 or contains(words, coin) })
     and match @outlook {
-      :winning => is_winning_move(words, @coin)
+      :winning => is_winning_move(words, @coin) and @skips_no_winner(words)
+      :winning_in_haste => is_winning_move(words, @coin)
       :losing => not is_won(words)
       :unknown => @skips_no_winner(words)
     }
@@ -48,10 +53,10 @@ pub fn Computer.new(thinking_time: Duration) -> Computer { Computer { thinking_t
 // Each position has to follow the one before it.
 pub fn Computer.choose(edit self, position: Position) -> Choice {
   claim result.is_right(position.payable) and @outlook == result.outlook
-  claim if old @outlook is :winning { result.outlook is not :unknown }
+  claim if old @outlook is :winning | :winning_in_haste { result.outlook is not :unknown }
 
   // Until its time is up, it settles for neither a guess nor a larger winner.
-  claim (result.outlook is not :unknown and result.skips_no_winner(position.payable))
+  claim (result.outlook is :winning | :losing and result.skips_no_winner(position.payable))
     or last has_passed(limit: old @thinking_time) returned true
 
   // It never guesses when its search has found a win, and never guesses a coin that it has refuted.
@@ -66,7 +71,7 @@ pub fn Computer.choose(edit self, position: Position) -> Choice {
   search.move_to(position)  // allow(slow-guard): it reads the position once a turn.
 
   // A guess could throw away the win that it found on its last turn.
-  choice = think(edit search, position, @thinking_time, may_guess: @outlook is not :winning)
+  choice = think(edit search, position, @thinking_time, may_guess: @outlook is :losing | :unknown)
   @outlook = choice.outlook
   @search = search
   choice
@@ -75,7 +80,7 @@ pub fn Computer.choose(edit self, position: Position) -> Choice {
 fn think(edit search: Search, position: Position, time_limit: Duration, may_guess: Bool) -> Choice {
   proved require search.is_sound(), search.is_starting_on(position)
   claim search.is_sound() and result.is_right(position.payable)
-  claim (result.outlook is not :unknown and result.skips_no_winner(position.payable))
+  claim (result.outlook is :winning | :losing and result.skips_no_winner(position.payable))
     or last has_passed(limit: time_limit) returned true
   claim if result.outlook is :unknown { may_guess and is_open_guess(search, position, result.coin) }
 
@@ -93,7 +98,7 @@ fn think(edit search: Search, position: Position, time_limit: Duration, may_gues
       :paused_at(coin) => if has_passed(time_limit, started) {
         // Waiting for the smaller moves could take hours, and any winner will do.
         if search.waiting_winner() is some(winner) {
-          return Choice { coin: winner, outlook: :winning }
+          return Choice { coin: winner, outlook: :winning_in_haste }
         }
 
         if may_guess { return Choice { coin, outlook: :unknown } }

@@ -1,4 +1,5 @@
 import ./model
+import ./wording
 
 test "from a winning position, it beats any opponent" (picks: [u8; 24]) {
   coins: List<Coin> = each([4, 5], [5, 7], [7, 9], [4, 15])
@@ -32,7 +33,8 @@ test "when its time is up, it guesses a coin that it hasn't refuted" {
 
 test "once it has found a win, it doesn't guess" {
   slow = Position.of([13, 14])
-  var unsure = Computer.new(0s), sure = Computer { thinking_time: 0s, outlook: :winning }
+  outlook = each(Outlook.winning, Outlook.winning_in_haste)
+  var unsure = Computer.new(0s), sure = Computer { thinking_time: 0s, outlook }
   expect unsure.choose(slow).outlook == :unknown
   expect sure.choose(slow) == Choice { coin: 155, outlook: :winning }
 
@@ -53,7 +55,9 @@ test "when its time is up, it mints a winner that another core has found" {
   choice = computer.choose(position)
   expect computer.search?.root.is_decided(5) == true
   expect computer.search?.root.is_decided(4) == false
-  expect choice == Choice { coin: 5, outlook: :winning }
+  expect choice == Choice { coin: 5, outlook: :winning_in_haste }
+  expect wording.computer_move("Computer", choice)
+    == "Computer runs out of thinking time, and mints 5."
 }
 
 test "while it has time, it waits for a smaller winner" {
@@ -62,7 +66,7 @@ test "while it has time, it waits for a smaller winner" {
   var patient = Computer { ..hurried(position, :losing, 4), thinking_time: 1h }
   var hasty = hurried(position, :losing, 4)
   expect patient.choose(position) == Choice { coin: 4, outlook: :winning }
-  expect hasty.choose(position) == Choice { coin: 5, outlook: :winning }
+  expect hasty.choose(position) == Choice { coin: 5, outlook: :winning_in_haste }
 }
 
 test "it keeps its verdicts from one turn to the next" {

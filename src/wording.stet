@@ -55,6 +55,7 @@ pub fn not_a_coin() -> Text { "Enter a whole number from 1 to {Int.max_value()},
 pub fn computer_move(name: Str, choice: Choice) -> Text {
   match choice.outlook {
     :winning | :losing => "{name} mints {choice.coin}."
+    :winning_in_haste => "{name} runs out of thinking time, and mints {choice.coin}."
     :unknown => "{name} runs out of thinking time, and mints {choice.coin} as a guess."
   }
 }
