@@ -14,6 +14,19 @@ Two players take turns minting a coin whose value no combination of earlier coin
 
 `--stats` adds how much work and memory the search took. An opening such as `4 6`, whose coins share a factor, is refused with an explanation.
 
+`--why` goes on to judge each unpayable amount. A coin that loses comes with the opponent's smallest winning reply. One search serves them all, so `16 19` takes little longer with `--why` than without.
+
+    $ tmp/last-new-coin solve 4 5 --why
+    Unpayable (6 amounts): 1 2 3 6 7 11
+    The player to move wins.
+    Winning moves: 11
+    1 loses at once.
+    2 loses to 3.
+    3 loses to 2.
+    6 loses to 7.
+    7 loses to 6.
+    11 wins.
+
 ## Play a match
 
     $ tmp/last-new-coin play 2 5
@@ -59,6 +72,7 @@ Enter huge coins after the small ones. Each coin is checked against those before
 | endgame.stet, batch.stet, moves.stet, refutations.stet | The same search for narrow positions, where most of the time goes |
 | payment.stet, opening.stet | Exact payments, and the rejection of opening coins |
 | game.stet, computer.stet, play.stet | The rules of a match, the computer's choices, and the turns at the terminal |
+| judgement.stet, thinking_time.stet | Whether a coin wins or what it loses to, and the time limit on a search |
 | main.stet, wording.stet | The command line, and what's printed |
 | rules.stet | The game as the claims define it: which amounts are payable, and which positions are won |
 | proofs/ | The lemmas and longer invariants of each module. Like rules.stet, they aren't compiled |

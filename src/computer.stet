@@ -4,9 +4,7 @@ import ./amounts { Coin, contains }
 import ./position { Position }
 import ./rules { is_winning_move, is_won }
 import ./search { Search }
-
-// This much searching takes a few milliseconds.
-const words_between_clock_checks = 200_000
+import ./thinking_time { has_passed, words_between_clock_checks }
 
 // What the computer knows about the coin that it chose.
 pub type Outlook =
@@ -106,5 +104,3 @@ fn think(edit search: Search, position: Position, time_limit: Duration, may_gues
     }
   }
 }
-
-fn has_passed(limit: Duration, since: MonotonicTime) -> Bool { Clock.monotonic() - since >= limit }

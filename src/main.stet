@@ -4,11 +4,12 @@ import cli
 import cores
 import io
 import system
-import ./amounts { Coin }
+import ./amounts { Coin, closure }
 import ./game { Game }
+import ./judgement { judge }
 import ./opening { Opening }
 import ./play { Abandoned, ComputerSeats }
-import ./position { Refusal }
+import ./position { Position, Refusal }
 import ./rules { is_paid_by, is_winning_move }
 import ./search { Search }
 import ./wording
@@ -24,6 +25,7 @@ type Command =
 type Coins = List<Coin> where it.size > 0
 
 data Solve {
+  why: Bool,    // also say whether each coin wins, or what it loses to
   stats: Bool,  // also print how much work and memory the search took
 }
 
@@ -77,7 +79,30 @@ fn solve(opening: Opening, options: Solve) {
 
   var search = Search.new(opening.position, cores.count())
   Console.print(wording.verdict(search.winning_moves()))
+  if options.why { judge_each_coin(opening.position, edit search) }
   if options.stats { Console.print(wording.statistics(search)) }
+}
+
+// The search that solved the position already has most of the answers.
+fn judge_each_coin(position: Position, edit search: Search) {
+  proved require search.is_sound(), search.memo.layout.start == position.payable
+
+  // Each judgement is true and complete, and agrees with the winning moves.
+  claim before wording.judgement(coin, judged) {
+    judged.is_true(closure(position.payable, coin))
+      and judged.is_complete()
+      and (judged is :wins) == is_winning_move(position.payable, coin)
+  }
+
+  var next = 1
+  while amounts.first_missing(position.payable, next) is some(coin) {
+    invariant search.is_sound() and search.memo.layout.start == position.payable
+
+    _ = Stdout.flush()  // Any one coin may take a long time.
+    search.start_over((copy position).after(coin))
+    Console.print(wording.judgement(coin, judge(edit search, none)))
+    next = coin + 1
+  }
 }
 
 fn play_match(opening: Opening, options: Play) {

@@ -91,6 +91,62 @@ fn last_lines_of_solve(coins: [Int]) -> List<Text> {
   output.lines().last_items(3).map(line => "{line}")
 }
 
+test "--why judges each amount that's left" with scenarios {
+  won = """
+    17 is rejected, since earlier coins pay it: 17 = 2×5 + 7
+    Unpayable (12 amounts): 1 2 3 4 6 8 9 11 13 16 18 23
+    The player to move wins.
+    Winning moves: 8
+    1 loses at once.
+    2 loses to 3.
+    3 loses to 2.
+    4 loses to 6.
+    6 loses to 4.
+    8 wins.
+    9 loses to 13.
+    11 loses to 13.
+    13 loses to 8.
+    16 loses to 8.
+    18 loses to 8.
+    23 loses to 8.
+
+    """
+  lost = """
+    Unpayable (5 amounts): 1 2 3 6 7
+    The player to move loses.
+    Winning moves: none
+    1 loses at once.
+    2 loses to 3.
+    3 loses to 2.
+    6 loses to 7.
+    7 loses to 6.
+
+    """
+  with_tool(() => {
+    expect run_command("solve 5 7 17 --why") == CommandResult { stdout: won }
+    expect run_command("solve 11 5 4 --why") == CommandResult { stdout: lost }
+    expect run_command("solve 4 1 --why") == run_command("solve 4 1")
+  })
+}
+
+test "--why goes beyond the amounts that are listed, and --stats stays last" with scenarios {
+  with_tool(() => {
+    output = run_command("solve 2 501 --stats --why").stdout
+    expect output.count(" loses to 3.\n") == 248
+    expect output.contains("\n499 loses to 3.\nMoves tried: ")
+  })
+}
+
+test "the judgements of --why are the model's" (others: List<SmallCoin>) with scenarios {
+  coins = others.map(coin => Int(coin)) + [7, 9]
+  judgements = model.unpayable(coins).map(coin => model.judgement(coins + [coin]) + "\n").join("")
+  arguments = coins.map(coin => "{coin}").join(" ")
+  with_tool(() => {
+    solved = run_command("solve {arguments}").stdout
+    expect run_command("solve {arguments} --why") == CommandResult { stdout: solved + judgements }
+  })
+}
+
 test "an opening with a shared factor is refused, with the reason" with scenarios {
   with_tool(() => {
     reason = "last-new-coin: every coin is a multiple of 6, so they pay only multiples of 6, and "

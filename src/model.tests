@@ -45,6 +45,25 @@ pub fn winning_moves(coins: [Int]) -> List<Int> {
   left.filter(coin => coin != 1 and not can_win(after(left, coin), edit known))
 }
 
+// Returns the opponent's smallest winning move, once these coins have been minted.
+pub fn smallest_reply(coins: [Int]) -> Int? {
+  left = unpayable(coins)
+  var known = Map<List<Int>, Bool>()
+  for coin in left {
+    if coin != 1 and not can_win(after(left, coin), edit known) { return coin }
+  }
+
+  none
+}
+
+// Judges the last of the coins.
+pub fn judgement(coins: [Int]) -> Text {
+  coin = coins[coins.size - 1]
+  if coin == 1 { return "1 loses at once." }
+  reply = smallest_reply(coins) else return "{coin} wins."
+  "{coin} loses to {reply}."
+}
+
 fn can_win(left: List<Int>, edit known: Map<List<Int>, Bool>) -> Bool {
   if known.get(left) is some(answer) { return answer }
   wins = left.any(coin => coin != 1 and not can_win(after(left, coin), edit known))

@@ -53,6 +53,7 @@ pub spec fn Search.is_starting_on(self, position: Position) -> Bool {
 pub fn Search.new(start: Position, core_count: Int) -> Search {
   require core_count >= 1
   claim result.is_sound() and result.is_starting_on(start)
+  claim result.memo.layout.start == start.payable
 
   Search { memo: Memo.new(start), core_count, root: Root.new(start) }
 }
@@ -61,11 +62,19 @@ pub fn Search.tried_count(self) -> Int {
   @started_count + @workers.sum(worker => worker.workspace.tried_count)
 }
 
-// Starts again from a position that follows the start, and keeps the verdicts that it knows.
+// Goes on to a position that follows the current one.
 pub fn Search.move_to(edit self, later: Position) {
   require later.follows(@root.position)
   proved require @is_sound()
   claim @is_sound() and @is_starting_on(later)
+
+  @start_over(later)
+}
+
+// Starts again from any position that follows the very first, and keeps the verdicts that it knows.
+pub fn Search.start_over(edit self, later: Position) {
+  proved require @is_sound(), follows(later.payable, @memo.layout.start)
+  claim @is_sound() and @is_starting_on(later) and @memo.layout == old @memo.layout
 
   @root = Root.new(later)
   @last_returned = proof_only(1)
@@ -84,12 +93,13 @@ pub fn Search.winning_moves(edit self) -> List<Coin> {
   }
 
   claim every index in 1..result.size { result[index - 1] < result[index] }
-  claim @is_sound()
+  claim @is_sound() and @memo.layout == old @memo.layout
 
   var moves = List<Coin>()
   loop {
     invariant @is_sound()
       and @root.position == old @root.position
+      and @memo.layout == old @memo.layout
       and @last_returned >= old @last_returned
     invariant every move: Coin {
       moves.has(move) == (old @last_returned < move <= @last_returned and @root.wins_by(move))
@@ -114,7 +124,7 @@ pub spec fn Search.has_no_winner(self, after: Int, before: Int) -> Bool {
 // vectors.
 pub fn Search.advance(edit self, max_words: Int) -> Progress {
   proved require @is_sound()
-  claim @is_sound() and @root.position == old @root.position
+  claim @is_sound() and @root.position == old @root.position and @memo.layout == old @memo.layout
   claim @last_returned == if result is :winning_move(winner) { winner } else { old @last_returned }
   claim match result {
     :winning_move(winner) => winner > old @last_returned

@@ -1,6 +1,7 @@
 // The sentences that the command prints.
 import ./amounts { Coin }
 import ./computer { Choice }
+import ./judgement { Judgement }
 import ./payment { Payment }
 import ./position { Position, Refusal, max_amounts }
 import ./search { Search }
@@ -40,6 +41,16 @@ pub const already_over = "The game is over: whoever minted 1 has lost."
 pub fn verdict(winning_moves: [Coin]) -> Text {
   if winning_moves.is_empty() { return "The player to move loses.\nWinning moves: none" }
   "The player to move wins.\nWinning moves: {coins(winning_moves)}"
+}
+
+pub fn judgement(coin: Coin, judged: Judgement) -> Text {
+  match judged {
+    :wins => "{coin} wins."
+    :loses_at_once => "{coin} loses at once."
+    :loses_to(reply) => "{coin} loses to {reply}."
+    :loses_to_or_less(reply) => "{coin} loses to {reply}, and perhaps to less."
+    :undecided => "{coin} is undecided."
+  }
 }
 
 pub fn statistics(search: Search) -> Text {

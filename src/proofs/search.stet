@@ -8,7 +8,9 @@ pub spec fn Search.is_sound(self) -> Bool {
 }
 
 spec fn Search.is_about(self, earlier: Search) -> Bool {
-  @root.position == earlier.root.position and @last_returned == earlier.last_returned
+  @root.position == earlier.root.position
+    and @last_returned == earlier.last_returned
+    and @memo.layout == earlier.memo.layout
 }
 
 spec fn Search.has_sound_memos(self) -> Bool {
