@@ -1,6 +1,6 @@
 # The Last New Coin
 
-Two players take turns minting a coin whose value no combination of earlier coins can pay, and whoever mints 1 loses. This is Conway's game of Sylver Coinage. Give the command some opening coins, and it prints every winning move, or plays a match.
+Two players take turns minting a coin whose value no combination of earlier coins can pay, and whoever mints 1 loses. This is Conway's game of Sylver Coinage. Give the command some opening coins, and it prints every winning move, or plays a match. Give it a whole game, and it shows where that was thrown away.
 
     stet build -o tmp/last-new-coin
 
@@ -40,6 +40,20 @@ Two players take turns minting a coin whose value no combination of earlier coin
 
 Enter a coin, or `quit`. The computer moves second, unless you pass `--computer first`, `both` or `neither`. If ten seconds aren't enough to find a win or to rule one out, it guesses and says so. If they're enough to find a winning coin, but not to rule out the smaller ones, it says `Computer runs out of thinking time, and mints 5.` `--think 2m` gives it longer.
 
+## Review a game
+
+    $ tmp/last-new-coin review 4 5 6 7 2
+    Player 1: 4 isn't judged: the coins share the factor 4.
+    Player 2: 5 loses to 11.
+    Player 1: 6 loses to 7. Mistake: 11 wins.
+    Player 2: 7 wins.
+    Player 1: 2 loses to 3.
+    Player 2 is to move.
+
+Give it the coins from the very first. Each gets ten seconds of search, or what `--think` says. If that isn't enough, the line is `37 is undecided.`, or `37 loses to 9, and perhaps to less.` if smaller replies were still open.
+
+## Exit codes
+
 The exit code is 1 for a refused opening, 2 for a wrong command line, and 3 for an unfinished match.
 
 ## How far it goes
@@ -73,6 +87,7 @@ Enter huge coins after the small ones. Each coin is checked against those before
 | payment.stet, opening.stet | Exact payments, and the rejection of opening coins |
 | game.stet, computer.stet, play.stet | The rules of a match, the computer's choices, and the turns at the terminal |
 | judgement.stet, thinking_time.stet | Whether a coin wins or what it loses to, and the time limit on a search |
+| review.stet | The remark on each coin of a game, and which are mistakes |
 | main.stet, wording.stet | The command line, and what's printed |
 | rules.stet | The game as the claims define it: which amounts are payable, and which positions are won |
 | proofs/ | The lemmas and longer invariants of each module. Like rules.stet, they aren't compiled |

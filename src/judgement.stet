@@ -26,6 +26,13 @@ pub spec fn Judgement.is_true(self, left: [u64]) -> Bool {
 // Says whether more time would have made no difference.
 pub spec fn Judgement.is_complete(self) -> Bool { self is :wins | :loses_at_once | :loses_to(_) }
 
+pub fn Judgement.reply(self) -> Coin? {
+  match self {
+    :loses_to(reply) | :loses_to_or_less(reply) => reply
+    :wins | :loses_at_once | :undecided => none
+  }
+}
+
 // The search has to be starting on the position that the coin leaves.
 pub fn judge(edit search: Search, time_limit: Duration?) -> Judgement {
   proved require search.is_sound(), search.last_returned == 1

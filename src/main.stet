@@ -1,15 +1,17 @@
 // last-new-coin solve COIN...
 // last-new-coin play COIN...
+// last-new-coin review COIN...
 import cli
 import cores
 import io
 import system
 import ./amounts { Coin, closure }
-import ./game { Game }
+import ./game { Game, Seat }
 import ./judgement { judge }
 import ./opening { Opening }
 import ./play { Abandoned, ComputerSeats }
 import ./position { Position, Refusal }
+import ./review { Review }
 import ./rules { is_paid_by, is_winning_move }
 import ./search { Search }
 import ./wording
@@ -19,8 +21,9 @@ const exit_unfinished: u8 = 3
 
 // Two players take turns minting a coin that earlier coins can't pay, and whoever mints 1 loses.
 type Command =
-  | solve(coins: Coins, Solve)  // print every winning move after the opening coins
-  | play(coins: Coins, Play)    // play a match from the opening coins
+  | solve(coins: Coins, Solve)           // print every winning move after the opening coins
+  | play(coins: Coins, Play)             // play a match from the opening coins
+  | review(coins: Coins, ReviewOptions)  // judge each coin of a game, from its very first
 
 type Coins = List<Coin> where it.size > 0
 
@@ -32,6 +35,10 @@ data Solve {
 data Play {
   computer: ComputerSeats = :second,  // which player the computer is
   think: Duration = 10s,              // how long it searches for a win before it guesses
+}
+
+data ReviewOptions {
+  think: Duration = 10s,  // how long it searches for each coin
 }
 
 Command is cli.Cli
@@ -54,6 +61,7 @@ fn run(command: Command) {
   match command {
     :solve(coins, options) => solve(open(coins), options)
     :play(coins, options) => play_match(open(coins), options)
+    :review(coins, options) => review_game(coins, options)
   }
 }
 
@@ -108,6 +116,17 @@ fn judge_each_coin(position: Position, edit search: Search) {
 fn play_match(opening: Opening, options: Play) {
   if opening.position.can_pay(1) { return Console.print(wording.already_over) }
   play.run(Game.new(opening), options.computer, options.think)
+}
+
+fn review_game(coins: Coins, options: ReviewOptions) {
+  _ = Position.of(coins)  // This refuses what `solve` would, before any line is printed.
+  names = Seat.all.map(seat => "Player {Int(seat) + 1}")
+  var review = Review.new(options.think)
+  review.print_lines(coins, names)
+
+  // No coin is accepted after 1, so the turn stays with the winner.
+  name = names[Int(review.to_move)]
+  Console.print(if review.coins.has(1) { wording.winner(name) } else { wording.to_move(name) })
 }
 
 fn report(exit_code: u8, message: Str) -> u8 {

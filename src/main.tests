@@ -153,6 +153,8 @@ test "an opening with a shared factor is refused, with the reason" with scenario
       + "infinitely many amounts stay unpayable. Add a coin that shares no factor with 6.\n"
     expect run_command("solve 12 18") == CommandResult { exit_code: 1, stderr: reason }
     expect run_command("play 12 18") == CommandResult { exit_code: 1, stderr: reason }
+    expect run_command("review 12 18") == CommandResult { exit_code: 1, stderr: reason }
+    expect run_command("review 6 10 4") == run_command("solve 6 10 4")
     expect run_command("solve 6") == CommandResult { exit_code: 1, stderr: reason }
   })
 }
@@ -161,6 +163,7 @@ test "anything but whole numbers from 1 up is a wrong command line" with scenari
   with_tool(() => {
     for coins in ["", "0 5", "4 -5", "4 five", "4 5.5", "4 9223372036854775808"] {
       expect run_command("solve {coins}") is CommandResult { exit_code: 2, stdout: "", .. }
+      expect run_command("review {coins}") is CommandResult { exit_code: 2, stdout: "", .. }
     }
   })
 }
@@ -223,6 +226,50 @@ test "a match that's left has no winner" with scenarios {
       outcome = run_command("play 4 5", input: input)
       expect outcome.exit_code == 3 and not outcome.stdout.contains("wins")
       expect outcome.stderr == "last-new-coin: the match was left unfinished\n"
+    }
+  })
+}
+
+test "review judges each coin, and points out the mistakes" with scenarios {
+  lines = """
+    Player 1: 8 isn't judged: the coins share the factor 8.
+    Player 2: 12 isn't judged: the coins share the factor 4.
+    20 is rejected, since earlier coins pay it: 20 = 8 + 12
+    Player 1: 7 loses to 5.
+    Player 2: 13 loses to 4. Mistake: 5 wins.
+    Player 1: 5 wins.
+    Player 2: 9 loses to 11.
+    Player 1: 6 loses to 4. Mistake: 11 wins.
+    Player 2: 4 wins.
+    Player 1: 3 loses to 2.
+    Player 2: 1 loses at once. Mistake: 2 wins.
+    2 is rejected, since earlier coins pay it: 2 = 2×1
+    Player 1 wins.
+
+    """
+  with_tool(() => {
+    expect run_command("review 8 12 20 7 13 5 9 6 4 3 1 2") == CommandResult { stdout: lines }
+    expect run_command("review 1").stdout == "Player 1: 1 loses at once.\nPlayer 2 wins.\n"
+  })
+}
+
+type AnyCoin = Int where 1 <= it <= 30
+type FirstCoin = Int where 1 <= it <= 9
+
+test "a review is the model's" (first: FirstCoin, second: FirstCoin, later: List<AnyCoin>)
+    with scenarios {
+  coins: List<Int> = [first, second] + later.map(coin => Int(coin))
+  arguments = coins.map(coin => "{coin}").join(" ")
+  with_tool(() => {
+    outcome = run_command("review {arguments}")
+    if model.shared_factor(coins) > 1 {
+      expect outcome.exit_code == 1 and outcome == run_command("solve {arguments}")
+    } else {
+      lines = model.review(coins)
+      next = lines.count(line => line.starts_with("Player")) % 2 + 1
+      last = if coins.has(1) { "Player {next} wins." } else { "Player {next} is to move." }
+      expect outcome.stdout.lines().map(line => "{line.cut_text(", since").0}") == lines + [last]
+      expect outcome.exit_code == 0
     }
   })
 }

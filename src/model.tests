@@ -64,6 +64,37 @@ pub fn judgement(coins: [Int]) -> Text {
   "{coin} loses to {reply}."
 }
 
+// Returns a review's line for each coin, given all the time that it needs. A rejection is cut off
+// before its payment.
+pub fn review(coins: [Int]) -> List<Text> {
+  var lines = List<Text>(), accepted = List<Int>(), last_reply: Int? = none
+  for coin in coins {
+    if payable_up_to(coin, accepted)[coin] {
+      lines.push("{coin} is rejected")
+      continue
+    }
+
+    player = "Player {accepted.size % 2 + 1}"
+    accepted.push(coin)
+    factor = shared_factor(accepted)
+    if factor > 1 {
+      lines.push("{player}: {coin} isn't judged: the coins share the factor {factor}.")
+      continue
+    }
+
+    reply = smallest_reply(accepted)
+    var line = "{player}: {judgement(accepted)}"
+    if (coin == 1 or reply is not none) and last_reply is some(better) {
+      line.add(" Mistake: {better} wins.")
+    }
+
+    lines.push(line)
+    last_reply = reply
+  }
+
+  lines
+}
+
 fn can_win(left: List<Int>, edit known: Map<List<Int>, Bool>) -> Bool {
   if known.get(left) is some(answer) { return answer }
   wins = left.any(coin => coin != 1 and not can_win(after(left, coin), edit known))

@@ -28,7 +28,7 @@ pub fn Position.of(coins: [Coin]) -> Position {
     if factor > 1 and divides_all(factor, coins) { fails Refusal.shared_factor(_) }
   }
 
-  claim if fails Refusal.shared_factor(factor) { factor > 1 and divides_all(factor, coins) }
+  claim if fails Refusal.shared_factor(factor) { is_greatest_factor(factor, coins) and factor > 1 }
 
   // Any other is accepted if it fits, and leaves just the amounts that its coins can't pay.
   claim if succeeds {
@@ -148,6 +148,12 @@ pub fn Position.is_ender(self) -> Bool {
 
 spec fn divides_all(factor: Int, coins: [Coin]) -> Bool {
   factor > 0 and every coin in coins { coin % factor == 0 }
+}
+
+pub spec fn is_greatest_factor(factor: Int, coins: [Coin]) -> Bool {
+  divides_all(factor, coins) and every other: Int {
+    if divides_all(other, coins) { other <= factor }
+  }
 }
 
 // Says whether each amount that the coins can't pay is below the limit, even with the smallest coin

@@ -4,6 +4,7 @@ import ./computer { Choice }
 import ./judgement { Judgement }
 import ./payment { Payment }
 import ./position { Position, Refusal, max_amounts }
+import ./review { Remark }
 import ./search { Search }
 
 // A longer list would bury the rest of the output.
@@ -53,6 +54,14 @@ pub fn judgement(coin: Coin, judged: Judgement) -> Text {
   }
 }
 
+pub fn remark(name: Str, coin: Coin, said: Remark) -> Text {
+  match said {
+    :shared_factor(factor) => "{name}: {coin} isn't judged: the coins share the factor {factor}."
+    :judged(judged, none) => "{name}: {judgement(coin, judged)}"
+    :judged(judged, some(missed)) => "{name}: {judgement(coin, judged)} Mistake: {missed} wins."
+  }
+}
+
 pub fn statistics(search: Search) -> Text {
   "Moves tried: {search.tried_count().with_commas()}\n"
     + "Positions held: {search.memo.position_count.with_commas()}\n"
@@ -74,5 +83,7 @@ pub fn computer_move(name: Str, choice: Choice) -> Text {
 pub fn forced_move(name: Str) -> Text { "{name} has to mint 1." }
 
 pub fn winner(name: Str) -> Text { "{name} wins." }
+
+pub fn to_move(name: Str) -> Text { "{name} is to move." }
 
 fn coins(values: [Coin]) -> Text { values.map(coin => "{coin}").join(" ") }

@@ -1,0 +1,120 @@
+// Goes through a game a coin at a time, to judge each and to find the mistakes.
+import cores
+import ./amounts { Coin }
+import ./game { Seat }
+import ./judgement { Judgement, judge }
+import ./payment { Payment }
+import ./position { Position, is_greatest_factor }
+import ./rules { is_paid_by, is_winning_move, pays }
+import ./search { Search }
+import ./wording
+
+// What a review says of a coin that's accepted.
+pub type Remark =
+  | shared_factor(Int)
+  | judged(Judgement, missed_win: Coin?)  // A coin with a missed win is a mistake.
+
+pub type Review {
+  time_limit: Duration,
+  pub readonly coins: List<Coin> = [],
+  pub readonly to_move: Seat = :first,
+  position: Position? = none,  // There's none while the coins would be refused as an opening.
+  known_win: Coin? = none,     // This has been found to win for the player to move.
+  search: Search? = none,
+}
+  claim if @position is some(position) { is_paid_by(position.payable, @coins) }
+  claim if @known_win is some(coin) { @wins_by(coin) }
+  claim if @search is some(search) { search.is_sound() }
+
+spec fn Review.wins_by(self, coin: Coin) -> Bool {
+  @position is some(position) and is_winning_move(position.payable, coin)
+}
+
+// Starts before the very first coin. The time limit is on the search for each.
+pub fn Review.new(time_limit: Duration) -> Review { Review { time_limit } }
+
+// Prints a line for each coin. There's a name for each seat.
+pub fn Review.print_lines(edit self, coins: [Coin], names: [Text]) {
+  for coin in coins {
+    _ = Stdout.flush()  // Any one coin may take a long time.
+    name = names[Int(@to_move)]
+    remark = @mint(coin) catch payment {
+      Console.print(wording.rejection(payment))
+      continue
+    }
+
+    Console.print(wording.remark(name, coin, remark))
+  }
+}
+
+// Fails with a Payment if earlier coins can pay this one.
+fn Review.mint(edit self, coin: Coin) -> Remark {
+  // Coins are rejected, and turns taken, as in a match.
+  claim fails == pays(old @coins, coin)
+  claim if fails Payment(paid) { paid.pays(coin, @coins) and identical(self, old self) }
+  claim if succeeds { @coins == old @coins + [coin] and @to_move != old @to_move }
+
+  // A factor that's named is the greatest that the coins share.
+  claim if succeeds and result is :shared_factor(factor) {
+    factor > 1 and is_greatest_factor(factor, @coins)
+  }
+
+  // Every judgement is true, and a reply that was just named is known to win.
+  claim if succeeds and result is :judged(judged, _) {
+    @known_win == judged.reply()
+      and (judged is :undecided or @position is some(left) and judged.is_true(left.payable))
+  }
+
+  claim if old @known_win == coin { succeeds and result == :judged(:wins, none) }
+
+  // A coin is a mistake exactly if it's judged to lose where a win was known.
+  claim if succeeds and result is :judged(judged, missed_win) {
+    missed_win == if judged is :wins | :undecided { none } else { old @known_win }
+  }
+
+  // Nobody is blamed for a coin that wins, or told of a win that they didn't have.
+  claim if succeeds and result is :judged(_, some(missed_win)) {
+    (old self).wins_by(missed_win) and not (old self).wins_by(coin)
+  }
+
+  if @payment_of(coin) is some(paid) { fail paid }
+  @coins.push(coin)
+  @to_move = @to_move.other()
+  known_win = @known_win.take()
+  left = match @position.take() {
+    some(before) => before.after(coin)
+    none => Position.of(@coins) catch refusal {
+      return match refusal {
+        :shared_factor(factor) => :shared_factor(factor)
+        :too_large => :judged(:undecided, none)
+      }
+    }
+  }
+
+  judged = if known_win == coin { Judgement.wins } else { think(edit @search, left, @time_limit) }
+  @position = left
+  @known_win = judged.reply()
+  :judged(judged, if judged is :wins | :undecided { none } else { known_win })
+}
+
+fn Review.payment_of(self, coin: Coin) -> Payment? {
+  claim (result is not none) == pays(@coins, coin)
+  claim if result is some(paid) { paid.pays(coin, @coins) }
+
+  // It can take a long search to find that there's no payment.
+  if @position is some(position) and not position.can_pay(coin) { return none }
+  payment.find(coin, @coins)
+}
+
+// As the computer does, this keeps a search for the next position only if it came to something.
+fn think(edit kept: Search?, left: Position, time_limit: Duration) -> Judgement {
+  proved require if kept is some(search) { search.is_sound() }
+  claim if kept is some(search) { search.is_sound() }
+  claim result.is_true(left.payable)
+
+  var search = kept.take() else Search.new(left, cores.count())
+  search.move_to(left)  // allow(slow-guard): it reads the position once for each coin.
+  judged = judge(edit search, time_limit)
+  if judged is not :undecided { kept = search }
+  judged
+}
