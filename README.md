@@ -52,6 +52,8 @@ Enter a coin, or `quit`. The computer moves second, unless you pass `--computer 
 
 Give it the coins from the very first. Each gets ten seconds of search, or what `--think` says. If that isn't enough, the line is `37 is undecided.`, or `37 loses to 9, and perhaps to less.` if smaller replies were still open.
 
+`play --review` ends a match with the same lines for its coins, even if it's quit.
+
 ## Exit codes
 
 The exit code is 1 for a refused opening, 2 for a wrong command line, and 3 for an unfinished match.

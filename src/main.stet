@@ -6,7 +6,7 @@ import cores
 import io
 import system
 import ./amounts { Coin, closure }
-import ./game { Game, Seat }
+import ./game { Game }
 import ./judgement { judge }
 import ./opening { Opening }
 import ./play { Abandoned, ComputerSeats }
@@ -35,6 +35,7 @@ data Solve {
 data Play {
   computer: ComputerSeats = :second,  // which player the computer is
   think: Duration = 10s,              // how long it searches for a win before it guesses
+  review: Bool,                       // end by judging each coin of the match
 }
 
 data ReviewOptions {
@@ -115,12 +116,18 @@ fn judge_each_coin(position: Position, edit search: Search) {
 
 fn play_match(opening: Opening, options: Play) {
   if opening.position.can_pay(1) { return Console.print(wording.already_over) }
-  play.run(Game.new(opening), options.computer, options.think)
+  var game = Game.new(opening)
+  play.run(edit game, options.computer, options.think) catch Abandoned(_) {}
+  if options.review {
+    play.print_review(game, opening, options.computer, options.think)
+  }
+
+  if game.loser is none { fail Abandoned {} }
 }
 
 fn review_game(coins: Coins, options: ReviewOptions) {
   _ = Position.of(coins)  // This refuses what `solve` would, before any line is printed.
-  names = Seat.all.map(seat => "Player {Int(seat) + 1}")
+  names = play.names(:neither)
   var review = Review.new(options.think)
   review.print_lines(coins, names)
 

@@ -4,6 +4,8 @@ import system
 import ./amounts { Coin }
 import ./computer { Computer }
 import ./game { Game, Seat }
+import ./opening { Opening }
+import ./review { Review }
 import ./rules { pays }
 import ./wording
 
@@ -15,7 +17,7 @@ pub data Abandoned {}
 
 type Player { name: Text, computer: Computer? }
 
-pub fn run(take game: Game, computer_seats: ComputerSeats, thinking_time: Duration) {
+pub fn run(edit game: Game, computer_seats: ComputerSeats, thinking_time: Duration) {
   var players = Seat.all.map(seat => Player.new(seat, computer_seats, thinking_time))
   loop {
     if game.loser is some(loser) {
@@ -28,18 +30,41 @@ pub fn run(take game: Game, computer_seats: ComputerSeats, thinking_time: Durati
   }
 }
 
+// Reviews the game as far as it has gone from the opening.
+pub fn print_review(
+  game: Game,
+  opening: Opening,
+  computer_seats: ComputerSeats,
+  thinking_time: Duration,
+) {
+  Console.print(wording.review_heading)
+  coins = game.coins[opening.accepted.size..]
+  if coins.is_empty() { return }
+  _ = Stdout.flush()  // It may think about the opening for a long time.
+
+  var review = Review.after(opening, thinking_time)
+  review.print_lines(coins, names(computer_seats))
+}
+
 table is_computer(seats: ComputerSeats, seat: Seat) -> Bool {
   :first or :both  | :first  => true
   :second or :both | :second => true
   _                | _       => false
 }
 
-fn Player.new(seat: Seat, computer_seats: ComputerSeats, thinking_time: Duration) -> Player {
+pub fn names(computer_seats: ComputerSeats) -> List<Text> {
+  Seat.all.map(seat => name_of(seat, computer_seats))
+}
+
+fn name_of(seat: Seat, computer_seats: ComputerSeats) -> Text {
   number = if computer_seats is :both | :neither { " {Int(seat) + 1}" } else { "" }
-  if is_computer(computer_seats, seat) {
-    Player { name: "Computer{number}", computer: Computer.new(thinking_time) }
-  } else {
-    Player { name: "Player{number}", computer: none }
+  if is_computer(computer_seats, seat) { "Computer{number}" } else { "Player{number}" }
+}
+
+fn Player.new(seat: Seat, computer_seats: ComputerSeats, thinking_time: Duration) -> Player {
+  Player {
+    name: name_of(seat, computer_seats),
+    computer: if is_computer(computer_seats, seat) { Computer.new(thinking_time) } else { none },
   }
 }
 

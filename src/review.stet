@@ -3,6 +3,7 @@ import cores
 import ./amounts { Coin }
 import ./game { Seat }
 import ./judgement { Judgement, judge }
+import ./opening { Opening }
 import ./payment { Payment }
 import ./position { Position, is_greatest_factor }
 import ./rules { is_paid_by, is_winning_move, pays }
@@ -32,6 +33,15 @@ spec fn Review.wins_by(self, coin: Coin) -> Bool {
 
 // Starts before the very first coin. The time limit is on the search for each.
 pub fn Review.new(time_limit: Duration) -> Review { Review { time_limit } }
+
+// Starts where a match does. It searches the opening, in case the first coin missed a win there.
+pub fn Review.after(opening: Opening, time_limit: Duration) -> Review {
+  claim result.coins == opening.accepted and result.to_move == :first
+
+  var search: Search? = none
+  known_win = think(edit search, opening.position, time_limit).reply()
+  Review { time_limit, coins: opening.accepted, position: opening.position, known_win, search }
+}
 
 // Prints a line for each coin. There's a name for each seat.
 pub fn Review.print_lines(edit self, coins: [Coin], names: [Text]) {

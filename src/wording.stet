@@ -54,6 +54,8 @@ pub fn judgement(coin: Coin, judged: Judgement) -> Text {
   }
 }
 
+pub const review_heading = "\nReview:"
+
 pub fn remark(name: Str, coin: Coin, said: Remark) -> Text {
   match said {
     :shared_factor(factor) => "{name}: {coin} isn't judged: the coins share the factor {factor}."
