@@ -1,6 +1,8 @@
 // Judges a coin by the position that it leaves.
-import ./amounts { Coin, contains }
-import ./rules { is_winning_move, is_won }
+part proofs/judgement
+
+import ./amounts { Coin, closure, contains }
+import ./rules { is_position, is_same_set, is_winning_move, is_won }
 import ./search { Search }
 import ./thinking_time { has_passed, words_between_clock_checks }
 

@@ -108,8 +108,12 @@ fn judge_each_coin(position: Position, edit search: Search) {
     invariant search.is_sound() and search.memo.layout.start == position.payable
 
     _ = Stdout.flush()  // Any one coin may take a long time.
-    search.start_over((copy position).after(coin))
-    Console.print(wording.judgement(coin, judge(edit search, none)))
+    left = (copy position).after(coin)
+    spec words = left.payable
+    search.start_over(left)
+    judged = judge(edit search, none)
+    proof judgement.is_true_of_the_coin(judged, position.payable, coin, words)
+    Console.print(wording.judgement(coin, judged))
     next = coin + 1
   }
 }

@@ -5,9 +5,10 @@ import ./game { Seat }
 import ./judgement { Judgement, judge }
 import ./opening { Opening }
 import ./payment { Payment }
-import ./position { Position, is_greatest_factor }
+import ./position { Position, Refusal, is_greatest_factor }
 import ./rules { is_paid_by, is_winning_move, pays }
 import ./search { Search }
+import ./thinking_time { has_passed }
 import ./wording
 
 // What a review says of a coin that's accepted.
@@ -75,6 +76,11 @@ fn Review.mint(edit self, coin: Coin) -> Remark {
       and (judged is :undecided or @position is some(left) and judged.is_true(left.payable))
   }
 
+  claim if succeeds and result is :judged(judged, _) and not judged.is_complete() {
+    Position.of(@coins) fails Refusal.too_large
+      or last has_passed(limit: old @time_limit) returned true
+  }
+
   claim if old @known_win == coin { succeeds and result == :judged(:wins, none) }
 
   // A coin is a mistake exactly if it's judged to lose where a win was known.
@@ -102,6 +108,15 @@ fn Review.mint(edit self, coin: Coin) -> Remark {
   }
 
   judged = if known_win == coin { Judgement.wins } else { think(edit @search, left, @time_limit) }
+  proof if old @position is some(before) {
+    rules.closure_is_paid_by(left.payable, before.payable, old @coins, coin)
+    if known_win == coin {
+      judgement.winning_coin_is_judged_to_win(before.payable, coin, left.payable)
+    }
+
+    judgement.is_true_of_the_coin(judged, before.payable, coin, left.payable)
+  }
+
   @position = left
   @known_win = judged.reply()
   :judged(judged, if judged is :wins | :undecided { none } else { known_win })
@@ -121,6 +136,7 @@ fn think(edit kept: Search?, left: Position, time_limit: Duration) -> Judgement 
   proved require if kept is some(search) { search.is_sound() }
   claim if kept is some(search) { search.is_sound() }
   claim result.is_true(left.payable)
+  claim result.is_complete() or last has_passed(limit: time_limit) returned true
 
   var search = kept.take() else Search.new(left, cores.count())
   search.move_to(left)  // allow(slow-guard): it reads the position once for each coin.

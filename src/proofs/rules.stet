@@ -11,6 +11,17 @@ pub proof fn has_sum(words: [u64], a: Int, b: Int) {
   claim contains(words, a + b)
 }
 
+pub proof fn one_pays_everything(words: [u64], amount: Int) {
+  require is_position(words), contains(words, 1), amount >= 1
+  decreases amount
+  claim contains(words, amount)
+
+  if amount > 1 {
+    one_pays_everything(words, amount - 1)
+    has_sum(words, amount - 1, 1)
+  }
+}
+
 pub proof fn closure_has(words: [u64], coin: Int, amount: Int) {
   claim contains(closure(words, coin), amount) == reaches(words, coin, amount)
 }
