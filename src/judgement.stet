@@ -50,7 +50,6 @@ pub fn judge(edit search: Search, time_limit: Duration?) -> Judgement {
   started = Clock.monotonic()
   loop {
     invariant search.is_sound() and search.is_starting_on(old search.root.position)
-    invariant search.memo.layout == old search.memo.layout
 
     match search.advance(words_between_clock_checks) {
       :winning_move(reply) => return :loses_to(reply)

@@ -7,11 +7,12 @@ pub proof fn is_true_of_the_coin(judged: Judgement, words: [u64], coin: Coin, le
   claim judged.is_true(closure(words, coin))
   claim judged is :undecided or (judged is :wins) == is_winning_move(words, coin)
 
-  after = closure(words, coin)
-  rules.next_position(left, words, coin)
+  // Only minting 1 makes 1 payable.
   if contains(words, 1) { rules.one_pays_everything(words, coin) }
   if coin > 1 { rules.coin_pays_nothing_smaller(words, coin, 1) }
-  if judged.reply() is some(reply) { rules.winning_move_wins(left, reply) }
+
+  // The two sets differ only in how many words hold them.
+  after = closure(words, coin)
   prove every move: Int { is_winning_move(left, move) == is_winning_move(after, move) } by {
     rules.same_set_has_same_closure(left, after, move)
     rules.same_set_has_same_verdict(closure(left, move), closure(after, move))
@@ -24,5 +25,4 @@ pub proof fn winning_coin_is_judged_to_win(words: [u64], coin: Coin, left: [u64]
 
   rules.next_position(left, words, coin)
   if contains(words, 1) { rules.one_pays_everything(words, coin) }
-  rules.coin_pays_nothing_smaller(words, coin, 1)
 }

@@ -16,10 +16,7 @@ pub proof fn one_pays_everything(words: [u64], amount: Int) {
   decreases amount
   claim contains(words, amount)
 
-  if amount > 1 {
-    one_pays_everything(words, amount - 1)
-    has_sum(words, amount - 1, 1)
-  }
+  if amount > 1 { one_pays_everything(words, amount - 1) }
 }
 
 pub proof fn closure_has(words: [u64], coin: Int, amount: Int) {
