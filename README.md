@@ -74,7 +74,7 @@ Only lost positions are held, since a won one is known by its move to one of tho
 
 The work grows exponentially, and `solve` never guesses: on an opening such as `100 101`, it runs until you stop it or memory runs out.
 
-Enter huge coins after the small ones. Each coin is checked against those before it, which can take time and memory in proportion to the smallest of them: `solve 100000000 100000001 9999999999999999 4 5` needs 16 s and 4 GB, and larger coins need more.
+Enter huge coins after the small ones. Each coin is checked against those before it, in a review too, which can take time and memory in proportion to the smallest of them: `solve 100000000 100000001 9999999999999999 4 5` needs 16 s and 4 GB, and larger coins need more.
 
 ## How it works
 
@@ -100,11 +100,13 @@ To judge these, read `pays` and `is_won` in src/rules.stet, and `closure` in src
 
 - **The winning moves.** Each move that `solve` calls winning really wins, and none is left out, at any width and on any number of cores. That covers each shortcut: the closure by shifts and ORs in all its forms, the memo, the skipping of refuted moves, and the giving up on a move that leaves an ender.
 - **Payable amounts.** After an opening, and after each coin of a match, the bit vector has just the amounts that the coins can pay.
-- **Rejection.** In an opening or a match, a coin is rejected exactly if the coins before it can pay it. It comes with a payment that adds up to it exactly, from positive counts of those coins.
-- **Refusal.** An opening is refused for a shared factor exactly if its coins have one above 1, and the factor that it's refused with divides them all. Any other is refused only if it's over the size limit in NOTES.md.
+- **Rejection.** In an opening, a match or a review, a coin is rejected exactly if the coins before it can pay it. It comes with a payment that adds up to it exactly, from positive counts of those coins.
+- **Refusal.** An opening is refused for a shared factor exactly if its coins have one above 1, and the factor that it's refused with is the greatest that they share. Any other is refused only if it's over the size limit in NOTES.md.
 - **The same verdict.** Coin lists that leave the same amounts make the very same position, and so get the same winning moves, or else they're both refused.
 - **Turns.** A rejected coin leaves the game and the turn as they were. An accepted coin passes the turn, and loses on the spot exactly if it's 1.
-- **The computer.** Its coin is never rejected, and is 1 only if nothing else is left. Unless it guesses, it mints a winning coin if there is one, and that's the smallest unless its time is up. It guesses only when its time is up, and never if it has found a win on this turn or its last. A guess is never a coin that it has refuted on this turn, and passes over no smaller coin that wins.
+- **The computer.** Its coin is never rejected, and is 1 only if nothing else is left. Unless it guesses, it mints a winning coin if there is one, and that's the smallest unless it reports that its time ran out. It reports that, or guesses, only when its time is up. It never guesses if it has found a win on this turn or its last. A guess is never a coin that it has refuted on this turn, and passes over no smaller coin that wins.
+- **Judgements.** However short the time, a coin that's said to win does, and so does a named reply. That reply is the smallest, unless it comes with "perhaps". Each judgement of `--why` is complete. A review leaves one incomplete only if its time is up or the position is over the size limit, and never for the reply that it has just named. A factor that it names is the greatest.
+- **Mistakes.** A coin is called a mistake only if it loses, and the coin that's named would have won in its place. It always is, if it's judged to lose just after a reply was named.
 - **The memo.** No two positions that follow an opening have the same key. A lookup finds just the positions that were put in, however the tables have grown or been merged.
 
 The proofs stop at the values that are handed to src/wording.stet, and begin with the coins that were read. They're about calls that return, so they don't say that a search ends, or that it never panics. Only minting a coin in a match and finding a payment are proved not to panic, and even those can run out of memory. Work on several cores is taken to give a plain loop's result, which is Stet's own promise.
@@ -114,14 +116,16 @@ The proofs stop at the values that are handed to src/wording.stet, and begin wit
 These would end the program with a panic, and not with a wrong answer.
 
 - Each index, shift and sum that the compiler couldn't show to be in range. `stet check -v` lists them.
-- That each position which the computer is given follows the last, and that no coin is minted once the game is over.
+- That each position which the computer or a review searches follows the last, and that no coin is minted once the game is over.
 
 ## What's only tested
 
 - That a search ends, and how fast. That includes whether the shortcuts are taken at all, such as that a batch finds every pair of moves that's in the memo.
 - That millions of positions fit compactly, and the counts in `--stats`.
-- The command line and all that's printed. Printed payments, amounts and winning moves are compared with a plain model of the game, in src/model.tests.
-- Which player is asked for each coin, and the winner's name.
-- How the computer tells that its time is up, which winner it then mints, and that it stalls with the largest amount when it's losing.
+- The command line and all that's printed. Printed payments, amounts, winning moves, judgements and reviews are compared with a plain model of the game, in src/model.tests.
+- Which player is asked for each coin, the names in a review, and the winner's name.
+- That `--why` has a line for each amount, in order, and shows it at once.
+- That `review` refuses what `solve` does, and that a match's review has just its coins and finds a win in the opening.
+- How a search tells that its time is up, which winner the computer then mints or a review names, and that the computer stalls with the largest amount when it's losing.
 
-The tests also go over what's proved, in case a definition is wrong. They compare the winning moves with published results, with the model in all 477 positions that have one to ten unpayable amounts, and with the plain search in src/plain_search.tests in longer games. test/match.sh checks each coin of some whole matches against a new search.
+The tests also go over what's proved, in case a definition is wrong. They compare the winning moves with published results, with the model in all 477 positions that have one to ten unpayable amounts, and with the plain search in src/plain_search.tests in longer games. test/match.sh checks each coin of some whole matches against a new search, and test/judge.sh does the same for `--why`.
