@@ -14,6 +14,8 @@ None.
 8. Every judgement is true, however short the time. A coin that's said to win does, and so does a named reply, which is the smallest unless the line says "perhaps".
 9. My coin is called a mistake only if it loses, and the coin that's named would have won in its place.
 10. After a plain `Computer mints 5.`, no smaller coin wins.
+11. `undo` never takes back a coin of the opening, or one that the computer minted before any person had moved.
+12. A match without `undo` pays nothing for it: it goes the same way, and is no slower.
 
 ## Other rules
 - An opening coin that earlier ones can pay, as the 9 in `4 5 9`, is rejected with its payment, and the rest is solved.
@@ -24,9 +26,11 @@ None.
 - Up to 200 unpayable amounts are listed. Beyond that, the list has the first 199 and the largest. `--why` judges them all.
 - In `--stats`, a move counts as tried once it's looked up in a batch, and the bytes are those of the memo that the cores share. With `--why`, the counts include the work of judging.
 - When only 1 is left, it's minted without asking.
-- An answer that isn't a coin gets the question again. The end of the input counts as quitting.
+- An answer that isn't a coin, `undo` or `quit` gets the question again. Spaces around an answer are ignored. The end of the input counts as quitting.
 - The computer mints its smallest winning coin. If it has none, it mints the largest amount left. If its time runs out, it says so, and mints the smallest winning coin that it has found, or else guesses the smallest that it hasn't refuted.
-- Once the computer has found a win, it takes the time that it needs to keep it, whatever `--think` says.
+- Once the computer has found a win, it takes the time that it needs to keep it, whatever `--think` says. That ends if the coin that it found is taken back.
+- `undo` is only an answer to the question, so a coin that ends the match, or leaves only 1, can't be taken back.
+- After an `undo`, the computer still has what it had worked out, so a coin that's tried again may get a better answer than a guess. As in any match, it starts afresh once play goes on from a guess.
 - A review calls a losing coin a mistake if the accepted coin before it was judged to lose to a reply, even with "perhaps". A coin that's that very reply is never undecided.
 - `review` refuses a whole list that `solve` would, and prints no line for it. A position on the way that's over the size limit is just undecided.
 - `play --review` searches the opening for one more `--think`, to tell whether the first coin was a mistake. A match that's quit before any coin gets just the heading, and one that's ended by an error of input or output gets no review.
