@@ -23,3 +23,18 @@ test "a coin is rejected exactly if the model can pay it" (offered: List<SmallCo
     if coin == 1 { break }
   }
 }
+
+test "taking coins back leaves the game as it was before them" (offered: List<SmallCoin>) {
+  var game = Game.new(Opening.new([14, 28, 17])), earlier = List<Game>()
+  for coin in offered {
+    if coin == 1 or game.position.can_pay(coin) { continue }
+    earlier.push(game)
+    game.mint(coin)
+  }
+
+  for turn, before in earlier {
+    var undone = copy game
+    expect undone.take_back(earlier.size - turn) == game.coins[2 + turn..]
+    expect undone == before
+  }
+}

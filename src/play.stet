@@ -38,7 +38,7 @@ pub fn print_review(
   thinking_time: Duration,
 ) {
   Console.print(wording.review_heading)
-  coins = game.coins[opening.accepted.size..]
+  coins = game.played()
   if coins.is_empty() { return }
   _ = Stdout.flush()  // It may think about the opening for a long time.
 
