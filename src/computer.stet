@@ -1,8 +1,9 @@
 // The computer as a player in one match.
 import cores
 import ./amounts { Coin, contains }
+import ./game { Game }
 import ./position { Position }
-import ./rules { is_winning_move, is_won }
+import ./rules { is_paid_by, is_winning_move, is_won }
 import ./search { Search }
 import ./thinking_time { has_passed, words_between_clock_checks }
 
@@ -41,16 +42,21 @@ spec fn is_open_guess(search: Search, position: Position, coin: Coin) -> Bool {
 
 pub type Computer {
   thinking_time: Duration,
-  outlook: Outlook = :unknown,  // This and the search are from its last turn.
+  outlook: Outlook = :unknown,           // This is from its last turn that hasn't been taken back.
+  earlier_outlooks: List<Outlook> = [],  // It had one of these before each such turn.
   search: Search? = none,
+  search_coins: List<Coin> = [],  // The search's memo is for the positions that follow these.
 }
-  claim if @search is some(search) { search.is_sound() }
+  claim if @search is some(search) {
+    search.is_sound() and is_paid_by(search.memo.layout.start, @search_coins)
+  }
 
 pub fn Computer.new(thinking_time: Duration) -> Computer { Computer { thinking_time } }
 
-// Each position has to follow the one before it.
-pub fn Computer.choose(edit self, position: Position) -> Choice {
+pub fn Computer.choose(edit self, game: Game) -> Choice {
+  spec position = game.position
   claim result.is_right(position.payable) and @outlook == result.outlook
+  claim @earlier_outlooks == old @earlier_outlooks + [old @outlook]
   claim if old @outlook is :winning | :winning_in_haste { result.outlook is not :unknown }
 
   // Until its time is up, it settles for neither a guess nor a larger winner.
@@ -62,17 +68,41 @@ pub fn Computer.choose(edit self, position: Position) -> Choice {
     @search is some(kept) and is_open_guess(kept, position, result.coin)
   }
 
-  // A search that reached a verdict has most of the answers for the rest of the match. After a
-  // guess, a new one is better, since it packs positions into fewer bytes.
-  if @outlook is :unknown { @search = none }
-  var search = @search.take() else Search.new(position, cores.count())
-  search.move_to(position)  // allow(slow-guard): it reads the position once a turn.
+  var search = @take_search_for(game)
 
   // A guess could throw away the win that it found on its last turn.
-  choice = think(edit search, position, @thinking_time, may_guess: @outlook is :losing | :unknown)
+  may_guess = @outlook is :losing | :unknown
+  choice = think(edit search, game.position, @thinking_time, may_guess)
+  @earlier_outlooks.push(@outlook)
   @outlook = choice.outlook
   @search = search
   choice
+}
+
+// Forgets how its last turn came out, but not what it worked out. A win that's been taken back is
+// no reason to go on thinking once its time is up.
+pub fn Computer.take_back(edit self) {
+  claim @earlier_outlooks + [@outlook] == old @earlier_outlooks
+
+  @outlook = @earlier_outlooks.pop() else panic("the computer has had no turn")
+}
+
+fn Computer.take_search_for(edit self, game: Game) -> Search {
+  claim result.is_sound() and result.is_starting_on(game.position)
+  claim is_paid_by(result.memo.layout.start, @search_coins)
+  claim identical(self, Computer { ..old self, search: none, search_coins: @search_coins })
+
+  // A search that reached a verdict has most of the answers for the rest of the match. When play
+  // goes on from a guess, a new one is better, since it packs positions into fewer bytes.
+  later_coins = game.coins.strip_prefix(@search_coins)
+  if later_coins is none or @outlook is :unknown and later_coins is some([_, ..]) { @search = none }
+  var search = @search.take() else {
+    @search_coins = game.coins
+    return Search.new(game.position, cores.count())
+  }
+
+  search.start_over(game.position)
+  search
 }
 
 fn think(edit search: Search, position: Position, time_limit: Duration, may_guess: Bool) -> Choice {

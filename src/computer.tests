@@ -1,18 +1,21 @@
 import ./model
+import ./opening { Opening }
 import ./wording
+
+fn game_after(coins: [Coin]) -> Game { Game.new(Opening.new(coins)) }
 
 test "from a winning position, it beats any opponent" (picks: [u8; 24]) {
   coins: List<Coin> = each([4, 5], [5, 7], [7, 9], [4, 15])
-  var computer = Computer.new(1h), position = Position.of(coins), left = model.unpayable(coins)
+  var computer = Computer.new(1h), game = game_after(coins), left = model.unpayable(coins)
   for pick in picks {
-    choice = computer.choose(position)
+    choice = computer.choose(game)
     expect choice.outlook == :winning and choice.coin != 1 and left.has(choice.coin)
-    position.mint(choice.coin)
+    game.mint(choice.coin)
     left = model.after(left, choice.coin)
     if left == [1] { break }
 
     reply = left[1 + Int(pick) % (left.size - 1)]
-    position.mint(reply)
+    game.mint(reply)
     left = model.after(left, reply)
   }
 
@@ -21,38 +24,39 @@ test "from a winning position, it beats any opponent" (picks: [u8; 24]) {
 
 test "when it's losing it stalls, and mints 1 only if nothing else is left" {
   var computer = Computer.new(1h)
-  expect computer.choose(Position.of([4, 5, 11])) == Choice { coin: 7, outlook: :losing }
-  expect computer.choose(Position.of([2, 3])) == Choice { coin: 1, outlook: :losing }
+  expect computer.choose(game_after([4, 5, 11])) == Choice { coin: 7, outlook: :losing }
+  expect computer.choose(game_after([4, 5, 11, 3, 2])) == Choice { coin: 1, outlook: :losing }
 }
 
 test "when its time is up, it guesses a coin that it hasn't refuted" {
   var computer = Computer.new(0s)
-  choice = computer.choose(Position.of([100, 101]))
+  choice = computer.choose(game_after([100, 101]))
   expect choice.outlook == :unknown and 3 < choice.coin < 100
 }
 
 test "once it has found a win, it doesn't guess" {
-  slow = Position.of([13, 14])
+  slow = game_after([13, 14])
   outlook = each(Outlook.winning, Outlook.winning_in_haste)
   var unsure = Computer.new(0s), sure = Computer { thinking_time: 0s, outlook }
   expect unsure.choose(slow).outlook == :unknown
   expect sure.choose(slow) == Choice { coin: 155, outlook: :winning }
 
-  expect unsure.choose(Position.of([4, 5])).outlook == :winning
+  expect unsure.choose(game_after([13, 14, 4, 5])).outlook == :winning
   expect unsure.outlook == :winning
 }
 
 // Its time is up at its first look at the clock. It's given a search, so that the number of cores
 // doesn't depend on the machine.
-fn hurried(position: Position, outlook: Outlook, core_count: Int) -> Computer {
-  Computer { thinking_time: 0s, outlook, search: Search.new(position, core_count) }
+fn hurried(game: Game, outlook: Outlook, core_count: Int) -> Computer {
+  search = Search.new(game.position, core_count)
+  Computer { thinking_time: 0s, outlook, search, search_coins: game.coins }
 }
 
 test "when its time is up, it mints a winner that another core has found" {
   // 5 wins at once. It takes far longer to find that 4 loses.
-  position = Position.of([14, 18, 10_001])
-  var computer = hurried(position, each(Outlook.losing, Outlook.winning), 4)
-  choice = computer.choose(position)
+  game = game_after([14, 18, 10_001])
+  var computer = hurried(game, each(Outlook.losing, Outlook.winning), 4)
+  choice = computer.choose(game)
   expect computer.search?.root.is_decided(5) == true
   expect computer.search?.root.is_decided(4) == false
   expect choice == Choice { coin: 5, outlook: :winning_in_haste }
@@ -62,17 +66,68 @@ test "when its time is up, it mints a winner that another core has found" {
 
 test "while it has time, it waits for a smaller winner" {
   // Both 4 and 5 win, and 5 is found first.
-  position = Position.of([14, 18, 2001, 2007])
-  var patient = Computer { ..hurried(position, :losing, 4), thinking_time: 1h }
-  var hasty = hurried(position, :losing, 4)
-  expect patient.choose(position) == Choice { coin: 4, outlook: :winning }
-  expect hasty.choose(position) == Choice { coin: 5, outlook: :winning_in_haste }
+  game = game_after([14, 18, 2001, 2007])
+  var patient = Computer { ..hurried(game, :losing, 4), thinking_time: 1h }
+  var hasty = hurried(game, :losing, 4)
+  expect patient.choose(game) == Choice { coin: 4, outlook: :winning }
+  expect hasty.choose(game) == Choice { coin: 5, outlook: :winning_in_haste }
 }
 
 test "it keeps its verdicts from one turn to the next" {
   var computer = Computer.new(1h)
-  expect computer.choose(Position.of([13, 14])).coin == 155
+  expect computer.choose(game_after([13, 14])).coin == 155
   held = computer.search?.memo.position_count else 0
-  expect computer.choose(Position.of([13, 14, 155, 3])).coin == 2
+  expect computer.choose(game_after([13, 14, 155, 3])).coin == 2
   expect (computer.search?.memo.position_count else 0) >= held > 5000
+}
+
+fn Computer.tried_count(self) -> Int { @search?.tried_count() else 0 }
+
+test "after a turn is taken back, it still has the verdicts from before that" {
+  var computer = Computer.new(1h), newcomer = Computer.new(1h)
+  expect computer.choose(game_after([14, 15])).coin == 62
+  _ = computer.choose(game_after([14, 15, 62, 3]))
+  computer.take_back()
+
+  before = computer.tried_count()
+  retried = game_after([14, 15, 62, 125])
+  expect computer.choose(retried) == newcomer.choose(retried)
+  expect 10 * (computer.tried_count() - before) < newcomer.tried_count()
+}
+
+test "it goes on with its search if its first turn is taken back, and comes again" {
+  game = game_after([13, 14])
+  var patient = Computer.new(1h), hasty = Computer.new(0s), guess_count = 0
+  while hasty.choose(game).outlook == :unknown {
+    hasty.take_back()
+    guess_count += 1
+    expect guess_count < 100
+  }
+
+  expect guess_count > 0 and patient.choose(game).coin == 155
+  before = patient.tried_count()
+  patient.take_back()
+  expect patient.choose(game).coin == 155
+  expect 10 * (patient.tried_count() - before) < before
+}
+
+test "it starts afresh when play goes on from a guess" {
+  var computer = Computer.new(0s)
+  expect computer.choose(game_after([100, 101])).outlook == :unknown
+  _ = computer.choose(game_after([100, 101, 4, 5]))
+  expect computer.search_coins == [100, 101, 4, 5] and computer.tried_count() < 100
+}
+
+test "a win that's taken back doesn't keep it from guessing" {
+  var computer = Computer.new(0s)
+  expect computer.choose(game_after([100, 101, 3])) == Choice { coin: 2, outlook: :winning }
+  computer.take_back()
+  expect computer.choose(game_after([100, 101, 99])).outlook == :unknown
+}
+
+test "a win that still stands does keep it from guessing" {
+  var computer = Computer { thinking_time: 0s, outlook: :winning }
+  _ = computer.choose(game_after([2, 3]))
+  computer.take_back()
+  expect computer.choose(game_after([13, 14])) == Choice { coin: 155, outlook: :winning }
 }

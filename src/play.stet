@@ -74,7 +74,7 @@ fn Player.take_turn(edit self, edit game: Game) {
     Console.print(wording.forced_move(@name))
   } else if edit @computer is some(computer) {
     _ = Stdout.flush()  // It may think for a long time.
-    choice = computer.choose(game.position)
+    choice = computer.choose(game)
     mint_unpayable(edit game, choice.coin)
     Console.print(wording.computer_move(@name, choice))
   } else {
