@@ -16,6 +16,7 @@ pub type ComputerSeats = first | second | both | neither
 pub data Abandoned {}
 
 type Player { name: Text, computer: Computer? }
+type Answer = coin(Coin) | undo
 
 pub fn run(edit game: Game, computer_seats: ComputerSeats, thinking_time: Duration) {
   var players = Seat.all.map(seat => Player.new(seat, computer_seats, thinking_time))
@@ -25,7 +26,11 @@ pub fn run(edit game: Game, computer_seats: ComputerSeats, thinking_time: Durati
     }
 
     Console.print(wording.unpayable(game.position))
-    players[Int(game.to_move)].take_turn(edit game)
+    seat = game.to_move
+    players.edit_two(Int(seat), Int(seat.other()), (player, opponent) => {
+      player.take_turn(edit game, edit opponent)
+    })
+
     Console.print("")
   }
 }
@@ -68,7 +73,7 @@ fn Player.new(seat: Seat, computer_seats: ComputerSeats, thinking_time: Duration
   }
 }
 
-fn Player.take_turn(edit self, edit game: Game) {
+fn Player.take_turn(edit self, edit game: Game, edit opponent: Player) {
   if game.position.largest_unpayable() == 1 {
     mint_unpayable(edit game, 1)
     Console.print(wording.forced_move(@name))
@@ -79,15 +84,29 @@ fn Player.take_turn(edit self, edit game: Game) {
     Console.print(wording.computer_move(@name, choice))
   } else {
     loop {
-      coin = ask_for_coin(@name)
-      game.mint(coin) catch payment {
-        Console.print(wording.rejection(payment))
-        continue
+      match ask(@name) {
+        :coin(coin) => return game.mint(coin) catch payment {
+          Console.print(wording.rejection(payment))
+          continue
+        }
+        :undo => match undo(edit game, edit opponent.computer) {
+          some(coins) => return Console.print(wording.taken_back(coins))
+          none => Console.print(wording.nothing_to_take_back)
+        }
       }
-
-      return
     }
   }
+}
+
+// Takes back the last coin that a person entered, and the computer's answer if it's the opponent.
+// It has to be a person's turn. Returns none if no person has moved.
+fn undo(edit game: Game, edit opponent: Computer?) -> List<Coin>? {
+  proved require game.loser is none
+
+  count = if opponent is none { 1 } else { 2 }
+  if game.played().size < count { return none }
+  if edit opponent is some(computer) { computer.take_back() }
+  game.take_back(count)
 }
 
 fn mint_unpayable(edit game: Game, coin: Coin) {
@@ -96,13 +115,14 @@ fn mint_unpayable(edit game: Game, coin: Coin) {
   game.mint(coin) catch _ { panic("a coin that can't be paid was rejected") }
 }
 
-fn ask_for_coin(name: Str) -> Coin {
+fn ask(name: Str) -> Answer {
   loop {
     io.write_stdout(wording.prompt(name))
     line = io.read_stdin_line(system.no_limit) else fail Abandoned {}
     answer = line.trim()
     if answer == "quit".bytes { fail Abandoned {} }
-    if answer.to_int() is some(number) and Coin.of(number) is some(coin) { return coin }
+    if answer == "undo".bytes { return :undo }
+    if answer.to_int() is some(number) and Coin.of(number) is some(coin) { return :coin(coin) }
     Console.print(wording.not_a_coin())
   }
 }

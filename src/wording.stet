@@ -72,7 +72,13 @@ pub fn statistics(search: Search) -> Text {
 
 pub fn prompt(name: Str) -> Text { "{name}, your coin: " }
 
-pub fn not_a_coin() -> Text { "Enter a whole number from 1 to {Int.max_value()}, or quit." }
+pub fn not_a_coin() -> Text {
+  "Enter a whole number from 1 to {Int.max_value()}, undo, or quit."
+}
+
+pub fn taken_back(taken: [Coin]) -> Text { "Taken back: {coins(taken)}" }
+
+pub const nothing_to_take_back = "There's no coin to take back."
 
 pub fn computer_move(name: Str, choice: Choice) -> Text {
   match choice.outlook {
