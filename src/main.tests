@@ -548,3 +548,24 @@ test "a match that has ended stays ended" with scenarios {
     }
   })
 }
+
+test "a match with undos, and its review, are the model's" (offered: List<SmallCoin?>)
+    with scenarios {
+  (seats, is_computer) =
+    each(("first", [true, false]), ("second", [false, true]), ("neither", [false, false]))
+  answers = offered.map(answer => answer.map(coin => Int(coin)))
+  input = answers.map(answer => if answer is some(coin) { "{coin}\n" } else { "undo\n" }).join("")
+  played = model.play([7, 9], is_computer, answers)
+  remarks = model.review([7, 9] + played.coins)[2..].map(without_name)
+  with_tool(() => {
+    outcome = run_command("play 7 14 9 --computer {seats} --review", input: input)
+    (turns, some(review)) = outcome.stdout.cut_text("\nReview:\n") else panic("there's no review")
+    replies = turns.lines().map(without_name)
+    expect replies.filter(reply => reply.contains(" back")) == played.undo_lines
+    expect review.lines().map(without_name) == remarks
+    expect outcome.exit_code == if played.coins.has(1) { 0 } else { 3 }
+  })
+}
+
+// Leaves out the question or the name that a line begins with.
+fn without_name(line: Str) -> Text { line.cut_text(": ").1 else "" }

@@ -95,6 +95,35 @@ pub fn review(coins: [Int]) -> List<Text> {
   lines
 }
 
+pub data Played { coins: List<Int>, undo_lines: List<Text> }
+
+// Plays a match until it or the answers end, and returns the coins that stand after the opening,
+// and what each undo prints. There's a Bool for each seat, and an answer that's none is an undo.
+pub fn play(opening: [Int], is_computer: [Bool], answers: [Int?]) -> Played {
+  var coins = List<Int>(), entered_turns = List<Int>(), undo_lines = List<Text>(), answer_count = 0
+  while unpayable(opening + coins).last() is some(largest) {
+    if largest == 1 or is_computer[coins.size % 2] {
+      coins.push(smallest_reply(opening + coins) else largest)
+      continue
+    }
+
+    if answer_count == answers.size { break }
+    answer = answers[answer_count]
+    answer_count += 1
+    if answer is some(coin) {
+      if not unpayable(opening + coins).has(coin) { continue }
+      entered_turns.push(coins.size)
+      coins.push(coin)
+    } else if entered_turns.pop() is some(turn) {
+      undo_lines.push("Taken back: {coins.split_off(turn).map(coin => "{coin}").join(" ")}")
+    } else {
+      undo_lines.push("There's no coin to take back.")
+    }
+  }
+
+  Played { coins, undo_lines }
+}
+
 fn can_win(left: List<Int>, edit known: Map<List<Int>, Bool>) -> Bool {
   if known.get(left) is some(answer) { return answer }
   wins = left.any(coin => coin != 1 and not can_win(after(left, coin), edit known))
