@@ -95,10 +95,16 @@ fn Computer.take_search_for(edit self, game: Game) -> Search {
   // A search that reached a verdict has most of the answers for the rest of the match. When play
   // goes on from a guess, a new one is better, since it packs positions into fewer bytes.
   later_coins = game.coins.strip_prefix(@search_coins)
-  if later_coins is none or @outlook is :unknown and later_coins is some([_, ..]) { @search = none }
+  if @outlook is :unknown and later_coins is some([_, ..]) { @search = none }
   var search = @search.take() else {
     @search_coins = game.coins
     return Search.new(game.position, cores.count())
+  }
+
+  // A coin that the search began with has been taken back, and another is in its place.
+  if later_coins is none {
+    @search_coins = game.coins
+    return search.with_start(game.position)
   }
 
   search.start_over(game.position)

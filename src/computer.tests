@@ -111,6 +111,16 @@ test "it goes on with its search if its first turn is taken back, and comes agai
   expect 10 * (patient.tried_count() - before) < before
 }
 
+test "it still has most of its verdicts when the coin before its first turn is changed" {
+  var computer = Computer.new(1h), newcomer = Computer.new(1h)
+  _ = computer.choose(game_after([14, 15, 181]))
+  computer.take_back()
+
+  changed = game_after([14, 15, 167])
+  expect computer.choose(changed) == newcomer.choose(changed)
+  expect 4 * computer.tried_count() < newcomer.tried_count()
+}
+
 test "it starts afresh when play goes on from a guess" {
   var computer = Computer.new(0s)
   expect computer.choose(game_after([100, 101])).outlook == :unknown

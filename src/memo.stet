@@ -89,6 +89,22 @@ fn Memo.with_layout(take layout: Layout) -> Memo {
   Memo { filter: Filter.new(initial_capacity), layout, shards }
 }
 
+// Returns a memo for any other start, with this one's narrow positions. Their keys are the same
+// after every start, and a wider one's isn't.
+pub fn Memo.with_start(take self, start: Position) -> Memo {
+  claim result.layout.start == start.payable
+  claim if @is_sound() { result.is_sound() }
+
+  layout = Layout.new(start)
+  var shards = take @shards
+  for index in min_packed_bytes * shards_per_tail_size..shards.size {
+    shards[index] = Shard.new(packed_bytes(layout))
+  }
+
+  position_count = shards.sum(shard => shard.size)
+  Memo { filter: filter_for(shards, position_count), position_count, layout, shards }
+}
+
 pub fn Memo.byte_count(self) -> Int {
   @filter.byte_count() + @shards.sum(shard => shard.byte_count())
 }

@@ -60,3 +60,21 @@ test "it takes in what several workers found, and counts each position once" {
 
   expect model.size > initial_capacity and added.all(position => settled.has(position))
 }
+
+test "with another start, it has just its narrow positions, and takes new wide ones" {
+  (first, second) = (Position.of([41, 43]), Position.of(each([41, 47], [20, 21], [200, 201])))
+  var memo = Memo.new(first), added = List<Position>()
+  for coin in 2..100 {
+    added.push(first.after(coin).after(coin + 1))
+    memo.add(added[added.size - 1])
+  }
+
+  var moved = memo.with_start(second)
+  narrow_count = added.count(position => position.is_narrow())
+  expect moved.position_count == narrow_count and 0 < narrow_count < added.size
+  expect added.filter(position => position.is_narrow()).all(position => moved.has(position))
+
+  expect not moved.has(second)
+  moved.add(second)
+  expect moved.has(second) and moved.position_count == narrow_count + 1
+}

@@ -83,6 +83,15 @@ pub fn Search.start_over(edit self, later: Position) {
   @lines.clear()
 }
 
+// Returns a search of any other position, which keeps the verdicts of the narrow ones.
+pub fn Search.with_start(take self, start: Position) -> Search {
+  proved require @is_sound()
+  claim result.is_sound() and result.is_starting_on(start)
+  claim result.memo.layout.start == start.payable
+
+  Search { memo: @memo.with_start(start), core_count: @core_count, root: Root.new(start) }
+}
+
 // Returns the winning moves that haven't been found yet, from the smallest.
 pub fn Search.winning_moves(edit self) -> List<Coin> {
   proved require @is_sound()

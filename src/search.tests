@@ -175,3 +175,15 @@ test "a position that's too wide for batches is searched a move at a time" {
   var search = Search.new(Position.of([4, 6, 1_100_001]), 1)
   expect search.advance(300_000) is :paused_at(move) and move > 3
 }
+
+test "a search that's given other starts, even in a pause, finds the plain search's moves" (
+  thirds: [LaterCoin; 3],
+) {
+  var search = Search.new(Position.of([6, 37]), 4)
+  _ = search.advance(5000)
+  for third in thirds {
+    start = Position.of([6, 37, 2 * third])
+    search = search.with_start(start)
+    expect search.winning_moves() == plain_search.winning_moves(start)
+  }
+}
