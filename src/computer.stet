@@ -3,7 +3,7 @@ import cores
 import ./amounts { Coin, contains }
 import ./game { Game }
 import ./position { Position }
-import ./rules { is_paid_by, is_winning_move, is_won }
+import ./rules { is_paid_by, is_winning_move, is_won, pays }
 import ./search { Search }
 import ./thinking_time { has_passed, words_between_clock_checks }
 
@@ -105,6 +105,13 @@ fn Computer.take_search_for(edit self, game: Game) -> Search {
   if later_coins is none {
     @search_coins = game.coins
     return search.with_start(game.position)
+  }
+
+  prove every coin in @search_coins { game.coins.has(coin) }
+  prove every amount: Int {
+    if pays(@search_coins, amount) { pays(game.coins, amount) }
+  } by {
+    rules.more_coins_pay(game.coins, @search_coins, amount)
   }
 
   search.start_over(game.position)

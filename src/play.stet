@@ -3,7 +3,7 @@ import io
 import system
 import ./amounts { Coin }
 import ./computer { Computer }
-import ./game { Game, Seat }
+import ./game { Game, Seat, seat_of_turn }
 import ./opening { Opening }
 import ./review { Review }
 import ./rules { pays }
@@ -74,6 +74,8 @@ fn Player.new(seat: Seat, computer_seats: ComputerSeats, thinking_time: Duration
 }
 
 fn Player.take_turn(edit self, edit game: Game, edit opponent: Player) {
+  proved require game.loser is none
+
   if game.position.largest_unpayable() == 1 {
     mint_unpayable(edit game, 1)
     Console.print(wording.forced_move(@name))
@@ -84,6 +86,8 @@ fn Player.take_turn(edit self, edit game: Game, edit opponent: Player) {
     Console.print(wording.computer_move(@name, choice))
   } else {
     loop {
+      invariant game.loser is none
+
       match ask(@name) {
         :coin(coin) => return game.mint(coin) catch payment {
           Console.print(wording.rejection(payment))
@@ -102,11 +106,36 @@ fn Player.take_turn(edit self, edit game: Game, edit opponent: Player) {
 // It has to be a person's turn. Returns none if no person has moved.
 fn undo(edit game: Game, edit opponent: Computer?) -> List<Coin>? {
   proved require game.loser is none
+  spec turn_count = (old game).played().size
+
+  // The opening stays, and so do the computer's coins before any person's.
+  claim game.opening_size == old game.opening_size and game.loser is none
+  claim (result is none) == every earlier in 0..turn_count {
+    not is_persons_turn(earlier, old game.to_move, old opponent)
+  }
+
+  claim if result is none {
+    identical(game, old game) and identical(opponent, old opponent)
+  }
+
+  // The first of the coins is the last that a person entered.
+  claim if result is some(coins) {
+    game.coins + coins == old game.coins
+      and 0 < coins.size <= turn_count
+      and every index in 0..coins.size {
+        is_persons_turn(turn_count - coins.size + index, old game.to_move, old opponent)
+          == (index == 0)
+      }
+  }
 
   count = if opponent is none { 1 } else { 2 }
   if game.played().size < count { return none }
   if edit opponent is some(computer) { computer.take_back() }
   game.take_back(count)
+}
+
+spec fn is_persons_turn(turn: Int, asked: Seat, opponent: Computer?) -> Bool {
+  seat_of_turn(turn) == asked or opponent is none
 }
 
 fn mint_unpayable(edit game: Game, coin: Coin) {
