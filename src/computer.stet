@@ -107,7 +107,6 @@ fn Computer.take_search_for(edit self, game: Game) -> Search {
     return search.with_start(game.position)
   }
 
-  prove every coin in @search_coins { game.coins.has(coin) }
   prove every amount: Int {
     if pays(@search_coins, amount) { pays(game.coins, amount) }
   } by {

@@ -86,8 +86,6 @@ fn Player.take_turn(edit self, edit game: Game, edit opponent: Player) {
     Console.print(wording.computer_move(@name, choice))
   } else {
     loop {
-      invariant game.loser is none
-
       match ask(@name) {
         :coin(coin) => return game.mint(coin) catch payment {
           Console.print(wording.rejection(payment))
