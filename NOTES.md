@@ -30,7 +30,7 @@ None.
 - The computer mints its smallest winning coin. If it has none, it mints the largest amount left. If its time runs out, it says so, and mints the smallest winning coin that it has found, or else guesses the smallest that it hasn't refuted.
 - Once the computer has found a win, it takes the time that it needs to keep it, whatever `--think` says. That ends if the coin that it found is taken back.
 - `undo` is only an answer to the question, so a coin that ends the match, or leaves only 1, can't be taken back.
-- After an `undo`, the computer still has what it had worked out, so a coin that's tried again may get a better answer than a guess. As in any match, it starts afresh once play goes on from a guess.
+- After an `undo`, the computer goes on from what it had worked out, so a coin that's tried again may get a better answer than a guess. As in any match, it starts afresh once play goes on from a guess.
 - A review calls a losing coin a mistake if the accepted coin before it was judged to lose to a reply, even with "perhaps". A coin that's that very reply is never undecided.
 - `review` refuses a whole list that `solve` would, and prints no line for it. A position on the way that's over the size limit is just undecided.
 - `play --review` searches the opening for one more `--think`, to tell whether the first coin was a mistake. A match that's quit before any coin gets just the heading, and one that's ended by an error of input or output gets no review.

@@ -38,7 +38,9 @@ Two players take turns minting a coin whose value no combination of earlier coin
 
     Player wins.
 
-Enter a coin, or `quit`. The computer moves second, unless you pass `--computer first`, `both` or `neither`. If ten seconds aren't enough to find a win or to rule one out, it guesses and says so. If they're enough to find a winning coin, but not to rule out the smaller ones, it says `Computer runs out of thinking time, and mints 5.` `--think 2m` gives it longer.
+Enter a coin, `undo` or `quit`. The computer moves second, unless you pass `--computer first`, `both` or `neither`. If ten seconds aren't enough to find a win or to rule one out, it guesses and says so. If they're enough to find a winning coin, but not to rule out the smaller ones, it says `Computer runs out of thinking time, and mints 5.` `--think 2m` gives it longer.
+
+`undo` takes back the last coin that a person entered, and the computer's answer to it, as in `Taken back: 6 7`. Each further one goes a step further back, as far as the first coin that a person entered. The computer keeps what it has worked out, so trying one coin after another is quick. If you change the very coin that its search began with, such as your first when it moves second, it keeps only the positions whose unpayable amounts are all below 128. That's most of the work in `play 18 19`, but little of it in `play 6 131`.
 
 ## Review a game
 
@@ -52,7 +54,7 @@ Enter a coin, or `quit`. The computer moves second, unless you pass `--computer 
 
 Give it the coins from the very first. Each gets ten seconds of search, or what `--think` says. If that isn't enough, the line is `37 is undecided.`, or `37 loses to 9, and perhaps to less.` if smaller replies were still open.
 
-`play --review` ends a match with the same lines for its coins, even if it's quit.
+`play --review` ends a match with the same lines for its coins, even if it's quit. Coins that were taken back are left out.
 
 ## Exit codes
 
@@ -99,15 +101,16 @@ Enter huge coins after the small ones. Each coin is checked against those before
 To judge these, read `pays` and `is_won` in src/rules.stet, and `closure` in src/amounts.stet.
 
 - **The winning moves.** Each move that `solve` calls winning really wins, and none is left out, at any width and on any number of cores. That covers each shortcut: the closure by shifts and ORs in all its forms, the memo, the skipping of refuted moves, and the giving up on a move that leaves an ender.
-- **Payable amounts.** After an opening, and after each coin of a match, the bit vector has just the amounts that the coins can pay.
+- **Payable amounts.** After an opening, and after each coin or `undo` of a match, the bit vector has just the amounts that the coins can pay.
 - **Rejection.** In an opening, a match or a review, a coin is rejected exactly if the coins before it can pay it. It comes with a payment that adds up to it exactly, from positive counts of those coins.
 - **Refusal.** An opening is refused for a shared factor exactly if its coins have one above 1, and the factor that it's refused with is the greatest that they share. Any other is refused only if it's over the size limit in NOTES.md.
 - **The same verdict.** Coin lists that leave the same amounts make the very same position, and so get the same winning moves, or else they're both refused.
 - **Turns.** A rejected coin leaves the game and the turn as they were. An accepted coin passes the turn, and loses on the spot exactly if it's 1.
-- **The computer.** Its coin is never rejected, and is 1 only if nothing else is left. Unless it guesses, it mints a winning coin if there is one, and that's the smallest unless it reports that its time ran out. It reports that, or guesses, only when its time is up. It never guesses if it has found a win on this turn or its last. A guess is never a coin that it has refuted on this turn, and passes over no smaller coin that wins.
+- **Undo.** It takes back just the last coin that a person entered and the computer's coins since, and gives the turn back to that person. It never takes a coin of the opening, or one that the computer minted before any person had moved. It does nothing exactly if no person's coin stands.
+- **The computer.** Its coin is never rejected, and is 1 only if nothing else is left. Unless it guesses, it mints a winning coin if there is one, and that's the smallest unless it reports that its time ran out. It reports that, or guesses, only when its time is up. It never guesses if it has found a win on this turn, or on its last that wasn't taken back. A guess is never a coin that it has refuted on this turn, and passes over no smaller coin that wins.
 - **Judgements.** However short the time, a coin that's said to win does, and so does a named reply. That reply is the smallest, unless it comes with "perhaps". Each judgement of `--why` is complete. A review leaves one incomplete only if its time is up or the position is over the size limit, and never for the reply that it has just named. A factor that it names is the greatest.
 - **Mistakes.** A coin is called a mistake only if it loses, and the coin that's named would have won in its place. It always is, if it's judged to lose just after a reply was named.
-- **The memo.** No two positions that follow an opening have the same key. A lookup finds just the positions that were put in, however the tables have grown or been merged.
+- **The memo.** No two positions that follow an opening have the same key. A lookup finds just the positions that were put in, however the tables have grown or been merged. A memo that's kept after an `undo` still holds only lost positions.
 
 The proofs stop at the values that are handed to src/wording.stet, and begin with the coins that were read. They're about calls that return, so they don't say that a search ends, or that it never panics. Only minting a coin in a match and finding a payment are proved not to panic, and even those can run out of memory. Work on several cores is taken to give a plain loop's result, which is Stet's own promise.
 
@@ -116,14 +119,16 @@ The proofs stop at the values that are handed to src/wording.stet, and begin wit
 These would end the program with a panic, and not with a wrong answer.
 
 - Each index, shift and sum that the compiler couldn't show to be in range. `stet check -v` lists them.
-- That each position which the computer or a review searches follows the last, and that no coin is minted once the game is over.
+- That each position which a review searches follows the last, and that no coin is minted once the game is over.
+- That the coins left by an `undo` make a position, and that the computer has had the turn that's taken back.
 
 ## What's only tested
 
 - That a search ends, and how fast. That includes whether the shortcuts are taken at all, such as that a batch finds every pair of moves that's in the memo.
 - That millions of positions fit compactly, and the counts in `--stats`.
-- The command line and all that's printed. Printed payments, amounts, winning moves, judgements and reviews are compared with a plain model of the game, in src/model.tests.
+- The command line and all that's printed. Printed payments, amounts, winning moves, judgements, reviews and undos are compared with a plain model of the game, in src/model.tests.
 - Which player is asked for each coin, the names in a review, and the winner's name.
+- That `undo` tells the computer to forget how its turn came out, and how much of its work it keeps.
 - That `--why` has a line for each amount, in order, and shows it at once.
 - That `review` refuses what `solve` does, and that a match's review has just its coins and finds a win in the opening.
 - How a search tells that its time is up, which winner the computer then mints or a review names, and that the computer stalls with the largest amount when it's losing.
