@@ -106,13 +106,17 @@ To judge these, read `pays` and `is_won` in src/rules.stet, and `closure` in src
 - **Refusal.** An opening is refused for a shared factor exactly if its coins have one above 1, and the factor that it's refused with is the greatest that they share. Any other is refused only if it's over the size limit in NOTES.md.
 - **The same verdict.** Coin lists that leave the same amounts make the very same position, and so get the same winning moves, or else they're both refused.
 - **Turns.** A rejected coin leaves the game and the turn as they were. An accepted coin passes the turn, and loses on the spot exactly if it's 1.
-- **Undo.** It takes back just the last coin that a person entered and the computer's coins since, and gives the turn back to that person. It never takes a coin of the opening, or one that the computer minted before any person had moved. It does nothing exactly if no person's coin stands.
-- **The computer.** Its coin is never rejected, and is 1 only if nothing else is left. Unless it guesses, it mints a winning coin if there is one, and that's the smallest unless it reports that its time ran out. It reports that, or guesses, only when its time is up. It never guesses if it has found a win on this turn, or on its last that wasn't taken back. A guess is never a coin that it has refuted on this turn, and passes over no smaller coin that wins.
-- **Judgements.** However short the time, a coin that's said to win does, and so does a named reply. That reply is the smallest, unless it comes with "perhaps". Each judgement of `--why` is complete. A review leaves one incomplete only if its time is up or the position is over the size limit, and never for the reply that it has just named. A factor that it names is the greatest.
-- **Mistakes.** A coin is called a mistake only if it loses, and the coin that's named would have won in its place. It always is, if it's judged to lose just after a reply was named.
+- **Undo.** It takes back just the last coin that a person entered and the computer's answer, and gives the turn back to that person. If there's no such coin, it changes nothing. It never takes back a coin of the opening, or one that the computer minted before any person had moved. That a match counts the opening's coins correctly at the start is only tested.
+- **The computer's coin.** The coin that it chooses is never rejected, and is 1 only if nothing else is left. Unless it guesses, it chooses a winning coin if there is one. That's the smallest winner, unless it reports that its time ran out.
+- **The computer's guesses.** It guesses, or settles for a winner that may not be the smallest, only when its time is up. It never guesses if it found a win on this turn or the one before, not counting turns that were taken back. It never guesses a coin that it has refuted on this turn, and no coin smaller than its guess wins.
+- **Judgements.** However short the time, a coin that's said to win does, and so does a named reply. That reply is the smallest, unless it comes with "perhaps". Each judgement of `--why` is complete. A review says "undecided" or "perhaps" only if its time is up or the position is over the size limit. A shared factor that it names is the greatest.
+- **Mistakes.** A coin is called a mistake only if it loses, and the coin that's named would have won in its place.
+- **A reply that was just named.** If a review's next coin is that reply, it's judged to win. If it's another, and is judged to lose, it's called a mistake. That the review remembers each reply that it names is only tested.
 - **The memo.** No two positions that follow an opening have the same key. A lookup finds just the positions that were put in, however the tables have grown or been merged. A memo that's kept after an `undo` still holds only lost positions.
 
-The proofs stop at the values that are handed to src/wording.stet, and begin with the coins that were read. They're about calls that return, so they don't say that a search ends, or that it never panics. Only minting a coin in a match and finding a payment are proved not to panic, and even those can run out of memory. Work on several cores is taken to give a plain loop's result, which is Stet's own promise.
+The proofs begin with the coins that were read. For the winning moves and `--why`, they reach as far as the values that are handed over for printing. In a match or a review, they cover each step by itself: minting a coin, choosing one, taking one back or judging one. The loop that runs those steps and prints their results is only tested.
+
+The proofs don't say that a search ends, or that it never panics. Only minting a coin in a match and finding a payment are proved not to panic, and even those can run out of memory. Work on several cores is taken to give a plain loop's result, which is Stet's own promise.
 
 ## What's checked as it runs
 
@@ -127,7 +131,8 @@ These would end the program with a panic, and not with a wrong answer.
 - That a search ends, and how fast. That includes whether the shortcuts are taken at all, such as that a batch finds every pair of moves that's in the memo.
 - That millions of positions fit compactly, and the counts in `--stats`.
 - The command line and all that's printed. Printed payments, amounts, winning moves, judgements, reviews and undos are compared with a plain model of the game, in src/model.tests.
-- Which player is asked for each coin, the names in a review, and the winner's name.
+- The loop of a match: who is asked for each coin, that the coin which was entered or chosen is the one minted, and that 1 is forced only when nothing else is left.
+- The names in a review, and the winner's name.
 - That `undo` tells the computer to forget how its turn came out, and how much of its work it keeps.
 - That `--why` has a line for each amount, in order, and shows it at once.
 - That `review` refuses what `solve` does, and that a match's review has just its coins and finds a win in the opening.
