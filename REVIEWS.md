@@ -1,5 +1,25 @@
 # Reviews
 
+## 2027-01-09, at 62fd4b6 (a second look, where the review below didn't go)
+
+**No bug was found.**
+
+### What was tried
+- `solve --why` on 1,700 middling openings, against a plain search written separately in C. Over 1,000 had an unpayable amount of 128 or more, up to 1,393, and some ended near a word's edge. Each ran on one to four cores, in a build without AVX-512, and with `STET_CORES` from 8 to 256. Every winning move and judgement agreed.
+- `--why` on 19 openings with up to 100,000 amounts. It was always quicker than the separate runs, as estimated from about 40 of them each, and agreed with those.
+- 156 openings with coins of up to eight digits, which the build before the tuning (981b344) solves within 1.5 s. The output was the same, and none took much more time or memory.
+- The computer keeping a win, which has no time limit: up to six replies in each of 978 won matches, at `--think 1s`. No answer took more than 1.3 s, or twice its first search if that was longer.
+- The computer's first turn at `--think 1s`, on 950 openings with huge coins or very many. None panicked. The slowest took 4.4 s, apart from the long lists in 1 below.
+- Whole matches of up to 1,011 turns between two computers, with `--review`. None had a guess, a mistake or an undecided coin.
+- A reader that stalls for two minutes, an answer that stalls halfway, non-blocking pipes, stopping and resuming, Ctrl-C, a byte-order mark, a line of 30 MB, a small stack, and odd spellings of coins and times.
+- README.md's table. Its moves, counts and memory held, and its times roughly did.
+
+### For the owner to decide
+Both give right answers, and need an opening that a club is unlikely to enter, so neither is counted as a bug.
+
+1. **A long list of rising coins takes minutes to check.** `solve $(seq 10000 19999) 4 5` is silent for 115 s, though no coin is rejected. With the run of coins reversed, it gives the same answer in 0.05 s. Twice the coins take about eight times as long, and `play $(seq 1000 5000)` waits 7 s before its first question. The search for a payment was settled to have no limit, but README.md warns only of huge coins, and not of many. Do long lists matter?
+2. **The same coin, tried again after `undo`, can take as long as it first did,** even when the computer has found its win and has kept its search. In `play 4 6 100001 --computer first`, after its 100003, the answers `99999`, `undo`, `99999` take 2.5 s for each coin. README.md says that trying one coin after another is quick, unless the search's first coin is changed. With 10001 in the opening it is, at 0.02 s. These openings also got slower with the tuning: `solve 4 6 300001` takes 39 s, where it took 14 s, and 1.4 GB in both builds. Do openings this wide matter?
+
 ## 2027-01-09, at 31404ae (after `undo`)
 
 **No bug was found.**
