@@ -141,3 +141,30 @@ test "a win that still stands does keep it from guessing" {
   computer.take_back()
   expect computer.choose(game_after([13, 14])) == Choice { coin: 155, outlook: :winning }
 }
+
+type Distance = Int where 0 <= it <= 400
+
+test "once it has won a long, thin opening, no reply works through the chain of moves again" (
+  answers: [Distance?; 5],
+) {
+  // Each of these has some 500 pairs of odd coins that refute each other.
+  coins: List<Coin> = each([4, 6, 2001], [4, 10, 2001], [4, 14, 2001], [6, 8, 2001, 2003])
+  var game = game_after(coins), computer = hurried(game, :winning, 4)
+  computer.thinking_time = 1h
+  game.mint(computer.choose(game).coin)
+  for answer in answers {
+    distance = answer else {
+      if game.played().size == 1 { continue }
+      _ = game.take_back(2)
+      computer.take_back()
+      continue
+    }
+
+    largest = game.position.largest_unpayable() else break
+    game.mint(amounts.first_missing(game.position.payable, max(largest - distance, 2)) else break)
+    before = computer.tried_count()
+    choice = computer.choose(game)
+    expect choice.outlook == :winning and computer.tried_count() - before < 250
+    game.mint(choice.coin)
+  }
+}
