@@ -24,7 +24,7 @@ None.
 - "First" means first to move after the opening, however many coins the opening has.
 - An opening with a 1 in it is a finished game. `solve` and `play` say so, judge nothing, and exit with 0.
 - Up to 200 unpayable amounts are listed. Beyond that, the list has the first 199 and the largest. `--why` judges them all.
-- In `--stats`, a move counts as tried once it's looked up in a batch, and the bytes are those of the memo that the cores share. With `--why`, the counts include the work of judging.
+- In `--stats`, a move counts as tried once it's looked up in a batch, unless it's refuted straight from the memo, and the bytes are those of the memo that the cores share. With `--why`, the counts include the work of judging.
 - When only 1 is left, it's minted without asking.
 - An answer that isn't a coin, `undo` or `quit` gets the question again. Spaces around an answer are ignored. The end of the input counts as quitting.
 - The computer mints its smallest winning coin. If it has none, it mints the largest amount left. If its time runs out, it says so, and mints the smallest winning coin that it has found, or else guesses the smallest that it hasn't refuted.

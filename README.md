@@ -86,7 +86,8 @@ Enter huge coins after the small ones. Each coin is checked against those before
 | memo.stet, shard.stet, filter.stet | The lost positions, in hash tables behind a Bloom filter, at 14 to 25 bytes each in the openings above. A wide one takes more after a larger opening |
 | fingerprint.stet, packing.stet | A position's key, which loses nothing |
 | search.stet, root.stet | The opening's moves, shared out among the cores in rounds |
-| line.stet, wide_batch.stet, lookahead.stet | The search of one such move. It skips a later move for as long as the same reply still refutes it, and looks up the others eight at a time |
+| recall.stet | A look in the memo for the reply to such a move, which saves searching it in a long, thin game |
+| line.stet, wide_batch.stet, lookahead.stet | The search of one move of the opening. It skips a later move for as long as the same reply still refutes it, and looks up the others eight at a time |
 | endgame.stet, batch.stet, moves.stet, refutations.stet | The same search for narrow positions, where most of the time goes |
 | payment.stet, opening.stet | Exact payments, and the rejection of opening coins |
 | game.stet, computer.stet, play.stet | The rules of a match, the computer's choices, and the turns at the terminal |

@@ -120,6 +120,7 @@ pub fn Line.advance(
   claim fresh.is_sound() and fresh.layout == old fresh.layout
 
   work.words_left = max_words
+  if @pause_count == 0 and @is_known_to_be_lost(Memos { settled, fresh }) { return :loses }
   while work.words_left > 0 {
     var verdict = @step(root, settled, edit fresh, edit work)
     while verdict is not :undecided {
@@ -143,6 +144,22 @@ pub fn Line.advance(
 // Says whether both lines paused inside the same position.
 pub fn Line.overlaps(self, other: Line) -> Bool {
   @unfinished.any(hash => other.unfinished.has(hash))
+}
+
+// An earlier search may have been through the position that the line begins with.
+fn Line.is_known_to_be_lost(self, memos: Memos) -> Bool {
+  proved require @is_sound(), memos.cover(@origin)
+  claim if result { not is_won(closure(@origin, @move)) }
+
+  position = @position()
+  hash = fingerprint.of(position.payable)
+  proof {
+    prove @path()[0].fits(@origin, @root_words, @lost_words)
+    rules.same_set_has_same_verdict(position.payable, closure(@origin, @move))
+    if memos.hold(position.payable) { memo.found_wide_position_is_lost(memos, position, @origin) }
+  }
+
+  memos.may_have(hash) and memos.has(position, hash)
 }
 
 // Does the next piece of work on the current position, and returns its verdict if that settles it.

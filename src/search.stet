@@ -12,9 +12,10 @@ import ./endgame { Verdict }
 import ./line { Line, Workspace }
 import ./memo { Memo, Memos }
 import ./position { Position }
+import ./recall
 import ./root { Root }
 import ./rules { follows, is_move, is_winning_move }
-import ./wide_batch
+import ./wide_batch { WideBatch }
 
 // A line runs for this many words at a time, which takes about two milliseconds.
 const words_per_round = 120_000
@@ -26,6 +27,10 @@ pub type Progress =
 
 // Some lines wait for others, so more are kept than can run.
 const max_lines_per_core = 4
+
+// While the root has fewer refutations than this, it's as quick to start a line as to recall a
+// reply.
+const min_refutations_to_recall = 64
 
 type Worker {
   line: Line? = none,
@@ -43,7 +48,8 @@ pub type Search {
   lines: List<Line> = [],    // These are in order of their moves.
   winners: List<Coin> = [],  // These haven't been returned yet.
   workers: List<Worker> = [],
-  fresh: List<Memo> = [],  // Each worker puts a round's finds in one of these.
+  fresh: List<Memo> = [],              // Each worker puts a round's finds in one of these.
+  batch: WideBatch = WideBatch.new(),  // This is for recalling replies.
 }
 
 pub spec fn Search.is_starting_on(self, position: Position) -> Bool {
@@ -160,7 +166,11 @@ pub fn Search.advance(edit self, max_words: Int) -> Progress {
 
     first = undecided else return :finished
     if words_left <= 0 { return :paused_at(first) }
-    words_left -= @run_round(min(words_left, words_per_round))
+    words_left -= if @refute_from_memo(first) {
+      @root.position.payable.size
+    } else {
+      @run_round(min(words_left, words_per_round))
+    }
   }
 }
 
@@ -172,6 +182,33 @@ pub fn Search.waiting_winner(self) -> Coin? {
   claim if result is none and @last_returned == 1 { not @root.knows_a_win() }
 
   @winners.min()
+}
+
+// Tries to decide the move without a line, and says whether it did.
+fn Search.refute_from_memo(edit self, move: Coin) -> Bool {
+  proved require @is_sound(), is_move(@root.position.payable, move)
+  claim @is_sound() and @is_about(old self)
+
+  if not @lines.is_empty() or @root.refutations.size < min_refutations_to_recall { return false }
+  if @root.position.payable.size > wide_batch.max_words { return false }
+
+  left = (copy @root.position).after(move)
+  spec words = left.payable
+  proof {
+    rules.next_position(words, @root.position.payable, move)
+    rules.follows_is_transitive(words, @root.position.payable, @memo.layout.start)
+  }
+
+  reply = recall.reply_to(move, left, @memo, edit @batch) else return false
+  proof {
+    endgame.same_set_has_same_verdict(:wins_by(reply), words, closure(@root.position.payable, move))
+    rules.same_set_has_same_closure(words, closure(@root.position.payable, move), reply)
+    rules.closure_is_position(@root.position.payable, move)
+    rules.winning_move_wins(closure(@root.position.payable, move), reply)
+  }
+
+  @root.refute(move, reply, left.after(reply))
+  true
 }
 
 // Returns the most words that any line went through.

@@ -240,7 +240,7 @@ proof fn narrow_position_is_refuted(position: Position, refutation: Refutation, 
   )
 }
 
-proof fn move_is_looked_up(
+pub proof fn move_is_looked_up(
   memos: Memos,
   origin: [u64],
   position: Position,
