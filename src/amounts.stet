@@ -42,6 +42,15 @@ pub inline fn has(words: [u64], amount: Int) -> Bool {
   (word_at(words, amount / word_bits) >> (amount % word_bits)) & 1 == 1
 }
 
+// Says whether the set has every amount that the other has.
+pub fn has_all(words: [u64], other: [u64]) -> Bool {
+  claim result == every amount in 0..words.size * word_bits {
+    if contains(other, amount) { contains(words, amount) }
+  }
+
+  every index, word in words { word_at(other, index) & ~word == 0 }
+}
+
 pub inline fn add(edit words: [u64], amount: Int) {
   require 0 <= amount < words.size * word_bits
   claim words.size == old words.size

@@ -66,7 +66,7 @@ pub fn Position.is_narrow(self) -> Bool { @payable.size <= narrow.word_count }
 pub fn Position.follows(self, earlier: Position) -> Bool {
   claim result == follows(@payable, earlier.payable)
 
-  every index, word in @payable { amounts.word_at(earlier.payable, index) & ~word == 0 }
+  amounts.has_all(@payable, earlier.payable)
 }
 
 pub inline fn Position.mint(edit self, coin: Coin) {

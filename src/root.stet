@@ -2,7 +2,7 @@
 // order.
 import ./amounts { Coin, closure, contains, word_bits }
 import ./position { Position }
-import ./rules { follows, is_move, is_same_set, is_winning_move, refutes }
+import ./rules { can_skip, follows, is_move, is_same_set, is_winning_move, refutes }
 
 // Two moves that each lose to the other, since together they leave a lost position, and neither
 // pays the other. That position is lost_words[start..end], of the root or else of a line.
@@ -64,6 +64,42 @@ pub fn Root.new(position: Position) -> Root {
   claim result.position == position and result.decided == position.payable
 
   Root { position, decided: position.payable }
+}
+
+// Starts on another position. If that follows this one, it keeps the refutations that still hold,
+// which in a long, thin game is nearly all of them.
+pub fn Root.start_over(edit self, later: Position) {
+  claim @position == later and not @knows_a_win()
+
+  spec words = @position.payable
+  var kept = List<Refutation>(), decided = copy later.payable
+  if later.follows(@position) {
+    for refutation in @refutations {
+      invariant can_skip(decided, later.payable)
+      invariant every earlier in kept {
+        @refutations.has(earlier) and earlier.holds_in(later.payable, decided)
+      }
+
+      Refutation { move, reply, start, end, .. } = refutation
+      if later.can_pay(move) or later.can_pay(reply) { continue }
+      if not amounts.has_all(@lost_words[start..end], later.payable) { continue }
+
+      proof {
+        rules.refuted_moves_lose(words, move, reply, refutation.lost)
+        rules.refutation_carries_over(later.payable, words, move, reply, refutation.lost)
+        rules.refuted_moves_lose(later.payable, move, reply, refutation.lost)
+      }
+
+      amounts.add(edit decided, move)
+      amounts.add(edit decided, reply)
+      kept.push(refutation)
+    }
+  }
+
+  @lost_words.truncate(kept.map(refutation => refutation.end).max() else 0)
+  @position = later
+  @refutations = kept
+  @decided = decided
 }
 
 pub fn Root.is_decided(self, move: Coin) -> Bool {

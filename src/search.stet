@@ -82,7 +82,7 @@ pub fn Search.start_over(edit self, later: Position) {
   proved require @is_sound(), follows(later.payable, @memo.layout.start)
   claim @is_sound() and @is_starting_on(later) and @memo.layout == old @memo.layout
 
-  @root = Root.new(later)
+  @root.start_over(later)
   @last_returned = proof_only(1)
   @last_started = 1
   @winners.clear()

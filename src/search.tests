@@ -187,3 +187,19 @@ test "a search that's given other starts, even in a pause, finds the plain searc
     expect search.winning_moves() == plain_search.winning_moves(start)
   }
 }
+
+type HighCoin = Int where 280 <= it <= 400
+
+test "a search that goes back and forth in a thin game finds the plain search's moves" (
+  steps: [HighCoin?; 4],
+) {
+  // These have enough refutations for replies to be recalled. A step that's none goes to the start.
+  start = Position.of(each([4, 6, 401], [4, 10, 401]))
+  var search = Search.new(start, 4), position = start
+  _ = search.winning_moves()
+  for step in steps {
+    position = if step is some(coin) { position.after(coin | 1) } else { start }
+    search.start_over(position)
+    expect search.winning_moves() == plain_search.winning_moves(position)
+  }
+}
