@@ -396,8 +396,7 @@ fn Line.refute(edit self, move: Coin, reply: Coin) {
 }
 
 // Gets ready to search a position that a coin led to, with the refutations that still hold there.
-// Which ones do is hard to predict, so choosing them takes no branch. The parent is the position
-// before the coin.
+// The parent is the position before the coin.
 fn Frame.start(
   edit self,
   minted: Coin,
@@ -423,26 +422,22 @@ fn Frame.start(
 
   @first_lost_word = line_words.size
 
-  @refutations.extend(earlier[min(@refutations.size, earlier.size)..])  // This only makes room.
-  edit kept = @refutations[..]
-  var kept_count = 0
-  for index, refutation in earlier {
-    words = if refutation.is_from_root { root_words } else { line_words }
-    at = refutation.start + minted / word_bits
-    word = words[min(at, refutation.end - 1)]
-    kept[kept_count] = earlier[index]
-    kept_count += Int((at >= refutation.end) | ((word >> (minted % word_bits)) & 1 == 1))
-  }
-
-  @refutations.truncate(kept_count)
+  @refutations.clear()
+  @refutations.reserve(earlier.size)
   @skipped.clear()
   @skipped.extend(@position.payable)
   edit skipped = @skipped[..]
-  proof inherited_refutations_hold(@refutations, @position.payable, parent, minted)
-  for index, refutation in @refutations {
+  for refutation in earlier {
     invariant can_skip(skipped, @position.payable)
-    invariant every done in 0..index { @refutations[done].holds_in(@position.payable, skipped) }
+    invariant every kept in @refutations {
+      earlier.has(kept) and kept.holds_in(@position.payable, skipped)
+    }
 
+    words = if refutation.is_from_root { root_words } else { line_words }
+    if not amounts.has(words[refutation.start..refutation.end], minted) { continue }
+
+    proof inherited_refutation_holds(refutation, @position.payable, parent, minted)
+    @refutations.push(refutation)
     skip(edit skipped, refutation)
   }
 }

@@ -198,25 +198,14 @@ spec fn can_inherit(refutation: Refutation, parent: [u64], minted: Int) -> Bool 
     and minted != refutation.reply
 }
 
-proof fn inherited_refutations_hold(
-  refutations: [Refutation],
-  words: [u64],
-  parent: [u64],
-  minted: Coin,
-) {
+proof fn inherited_refutation_holds(kept: Refutation, words: [u64], parent: [u64], minted: Coin) {
   require is_same_set(words, closure(parent, minted))
-  require every kept in refutations {
-    can_inherit(kept, parent, minted) and contains(kept.lost, minted)
-  }
+  require can_inherit(kept, parent, minted), contains(kept.lost, minted)
+  claim refutes(words, kept.move, kept.reply, kept.lost)
+  claim not is_winning_move(words, kept.move) and not is_winning_move(words, kept.reply)
 
-  claim every kept in refutations {
-    refutes(words, kept.move, kept.reply, kept.lost)
-      and not is_winning_move(words, kept.move)
-      and not is_winning_move(words, kept.reply)
-  } by {
-    rules.refutation_lasts(words, parent, minted, kept.move, kept.reply, kept.lost)
-    rules.refuted_moves_lose(words, kept.move, kept.reply, kept.lost)
-  }
+  rules.refutation_lasts(words, parent, minted, kept.move, kept.reply, kept.lost)
+  rules.refuted_moves_lose(words, kept.move, kept.reply, kept.lost)
 }
 
 proof fn narrow_position_is_refuted(position: Position, refutation: Refutation, lost: Narrow) {
