@@ -89,7 +89,7 @@ Enter huge coins after the small ones. Each coin is checked against those before
 | recall.stet | A look in the memo for the reply to such a move, which saves searching it in a long, thin game |
 | line.stet, wide_batch.stet, lookahead.stet | The search of one move of the opening. It skips a later move for as long as the same reply still refutes it, and looks up the others eight at a time |
 | endgame.stet, batch.stet, moves.stet, refutations.stet | The same search for narrow positions, where most of the time goes |
-| payment.stet, opening.stet | Exact payments, and the rejection of opening coins |
+| payment.stet, purse.stet, opening.stet | Exact payments, and the rejection of opening coins, from a bit vector of what the earlier ones pay |
 | game.stet, computer.stet, play.stet | The rules of a match, the computer's choices, and the turns at the terminal |
 | judgement.stet, thinking_time.stet | Whether a coin wins or what it loses to, and the time limit on a search |
 | review.stet | The remark on each coin of a game, and which are mistakes |

@@ -2,6 +2,7 @@
 import ./amounts { Coin }
 import ./payment { Payment }
 import ./position { Position, Refusal }
+import ./purse { Purse }
 import ./rules { is_paid_by, pays }
 
 pub type Opening {
@@ -25,21 +26,21 @@ pub fn Opening.new(coins: [Coin]) -> Opening {
   }
 
   // A rejected coin pays nothing new, so it makes no difference to the position.
-  var opening = Opening { position: Position.of(coins), accepted: [], rejected: [] }
+  position = Position.of(coins)
+  var purse = Purse.new(coins), rejected = List<Payment>()
   for index, coin in coins {
-    invariant opening.accepted == new_coins(coins[..index])
-      and are_rejections(opening.rejected, coins[..index])
+    invariant purse.coins == new_coins(coins[..index]) and are_rejections(rejected, coins[..index])
 
     proof new_coins_pay_the_same(coins[..index])
     prove coins[..index + 1][..index] == coins[..index]
-    match payment.find(coin, opening.accepted) {
-      some(paid) => opening.rejected.push(paid)
-      none => opening.accepted.push(coin)
+    match purse.payment_of(coin) {
+      some(paid) => rejected.push(paid)
+      none => purse.add(coin)
     }
   }
 
   proof new_coins_pay_the_same(coins)
-  opening
+  Opening { position, accepted: purse.coins, rejected }
 }
 
 // The coins that those before them can't pay.

@@ -115,7 +115,7 @@ pub proof fn more_coins_pay(more: [Int], coins: [Int], amount: Int) {
   }
 }
 
-proof fn pays_sum(coins: [Int], a: Int, b: Int) {
+pub proof fn pays_sum(coins: [Int], a: Int, b: Int) {
   require pays(coins, a), pays(coins, b)
   decreases max(b, 0)
   claim pays(coins, a + b)
