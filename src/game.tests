@@ -38,3 +38,12 @@ test "taking coins back leaves the game as it was before them" (offered: List<Sm
     expect undone == before
   }
 }
+
+test "the largest coin is rejected with its payment" {
+  var game = Game.new(Opening.new([5, 4]))
+  game.mint(Int.max_value()) catch paid {
+    expect "{paid}" == "9223372036854775807 = 2305843009213693948×4 + 3×5"
+  }
+
+  expect game.played() == []
+}

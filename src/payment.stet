@@ -105,6 +105,10 @@ pub fn find(amount: Coin, coins: [Coin]) -> Payment? {
   claim never panics
 
   smallest = try coins.min()
+
+  // Any two coins are too much for each of a run of huge ones, so those need no search.
+  if amount - smallest < smallest and not coins.has(amount) { return none }
+
   cheapest = cheapest_by_remainder(amount, coins, smallest)
   if not cheapest.has(amount % smallest) { return none }
 

@@ -126,9 +126,8 @@ fn Review.payment_of(self, coin: Coin) -> Payment? {
   claim (result is not none) == pays(@coins, coin)
   claim if result is some(paid) { paid.pays(coin, @coins) }
 
-  // It can take a long search to find that there's no payment.
-  if @position is some(position) and not position.can_pay(coin) { return none }
-  payment.find(coin, @coins)
+  position = @position else return payment.find(coin, @coins)
+  payment.read_off(coin, @coins, position.payable)
 }
 
 // As the computer does, this keeps a search for the next position only if it came to something.

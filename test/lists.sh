@@ -28,19 +28,23 @@ expect_payments() {
   awk -v coins="$*" '
     BEGIN { for (i = split(coins, list); i > 0; i--) first[list[i]] = i }
     / is rejected/ {
-      do at++; while (at in list && list[at] != $1)
       total = 0
       for (i = 11; i <= NF; i += 2) {
         n = split($i, term, "×")
-        if (!(term[n] in first) || first[term[n]] >= at) exit 1
+        if (!(term[n] in first)) exit 1
+        if (first[term[n]] > at) at = first[term[n]]
         total += term[n] * (n == 2 ? term[1] : 1)
       }
+      do at++; while (at in list && list[at] != $1)
       if (!(at in list) || total != $1) exit 1
     }' out || { echo "a wrong payment for $1 $2 ..."; exit 1; }
 }
 
+draw() {
+  awk "BEGIN { srand(1); for (i = 0; i < 5000; i++) print int($1 + rand() * $2) }" | sort -n
+}
+
 # Whatever its size, step and span, and whether its coins are rejected, a list is as quick.
-draw() { awk "BEGIN { srand(1); for (i = 0; i < 5000; i++) print int($1 + rand() * $2) }" | sort -n; }
 for first in 1001 5003 100001 1000001; do
   for coins in \
     "$(seq $first 2 $((first + 12000)))" \
