@@ -426,6 +426,48 @@ test "undo leaves the opening alone, and may have spaces around it" with scenari
   })
 }
 
+test "undo leaves a longer opening alone, in any order and with a rejected coin" with scenarios {
+  untouched = """
+    Unpayable (7 amounts): 1 2 3 4 5 10 11
+    Player 1, your coin: There's no coin to take back.
+    Player 1, your coin:
+    """
+  between_people = """
+    13 is rejected, since earlier coins pay it: 13 = 6 + 7
+    Unpayable (5 amounts): 1 2 3 4 5
+    Player 1, your coin: \nUnpayable (4 amounts): 1 2 3 4
+    Player 2, your coin: Taken back: 5
+
+    Unpayable (5 amounts): 1 2 3 4 5
+    Player 1, your coin: There's no coin to take back.
+    Player 1, your coin: \nReview:
+
+    """
+  with_computer = """
+    Unpayable (5 amounts): 1 2 3 4 5
+    Player, your coin: There's no coin to take back.
+    Player, your coin: \nUnpayable (4 amounts): 1 2 3 4
+    Computer mints 4.
+
+    Unpayable (3 amounts): 1 2 3
+    Player, your coin: Taken back: 5 4
+
+    Unpayable (5 amounts): 1 2 3 4 5
+    Player, your coin: There's no coin to take back.
+    Player, your coin:
+    """
+  with_tool(() => {
+    expect run_command("play 6 7 8 9 --computer neither", input: "undo\nquit\n")
+      == CommandResult { exit_code: 3, stdout: untouched + " ", stderr: unfinished }
+    expect run_command(
+      "play 6 7 13 8 9 10 11 --computer neither --review",
+      input: "5\nundo\nundo\nquit\n",
+    ) == CommandResult { exit_code: 3, stdout: between_people, stderr: unfinished }
+    expect run_command("play 11 10 9 8 7 6 --computer second", input: "undo\n5\nundo\nundo\nquit\n")
+      == CommandResult { exit_code: 3, stdout: with_computer + " ", stderr: unfinished }
+  })
+}
+
 test "undo leaves the computer's first coin alone" with scenarios {
   transcript = """
     Unpayable (6 amounts): 1 2 3 6 7 11
