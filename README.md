@@ -107,7 +107,7 @@ To judge these, read `pays` and `is_won` in src/rules.stet, and `closure` in src
 - **Refusal.** An opening is refused for a shared factor exactly if its coins have one above 1, and the factor that it's refused with is the greatest that they share. Any other is refused only if it's over the size limit in NOTES.md.
 - **The same verdict.** Coin lists that leave the same amounts make the very same position, and so get the same winning moves, or else they're both refused.
 - **Turns.** A rejected coin leaves the game and the turn as they were. An accepted coin passes the turn, and loses on the spot exactly if it's 1.
-- **Undo.** It takes back just the last coin that a person entered and the computer's answer, and gives the turn back to that person. If there's no such coin, it changes nothing. It never takes back a coin of the opening, or one that the computer minted before any person had moved. That a match counts the opening's coins correctly at the start is only tested.
+- **Undo.** It takes back just the last coin that a person entered and the computer's answer, and gives the turn back to that person. If there's no such coin, it changes nothing. It never takes back a coin of the opening, or one that the computer minted before any person had moved. A match starts with just the accepted coins as its opening, however many there are, and they stay in place through all of its turns.
 - **The computer's coin.** The coin that it chooses is never rejected, and is 1 only if nothing else is left. Unless it guesses, it chooses a winning coin if there is one. That's the smallest winner, unless it reports that its time ran out.
 - **The computer's guesses.** It guesses, or settles for a winner that may not be the smallest, only when its time is up. It never guesses if it found a win on this turn or the one before, not counting turns that were taken back. It never guesses a coin that it has refuted on this turn, and no coin smaller than its guess wins.
 - **Judgements.** However short the time, a coin that's said to win does, and so does a named reply. That reply is the smallest, unless it comes with "perhaps". Each judgement of `--why` is complete. A review says "undecided" or "perhaps" only if its time is up or the position is over the size limit. A shared factor that it names is the greatest.
@@ -115,7 +115,7 @@ To judge these, read `pays` and `is_won` in src/rules.stet, and `closure` in src
 - **A reply that was just named.** If a review's next coin is that reply, it's judged to win. If it's another, and is judged to lose, it's called a mistake. That the review remembers each reply that it names is only tested.
 - **The memo.** No two positions that follow an opening have the same key. A lookup finds just the positions that were put in, however the tables have grown or been merged. A memo that's kept after an `undo` still holds only lost positions.
 
-The proofs begin with the coins that were read. For the winning moves and `--why`, they reach as far as the values that are handed over for printing. In a match or a review, they cover each step by itself: minting a coin, choosing one, taking one back or judging one. The loop that runs those steps and prints their results is only tested.
+The proofs begin with the coins that were read. For the winning moves and `--why`, they reach as far as the values that are handed over for printing. In a match or a review, they cover each step by itself: minting a coin, choosing one, taking one back or judging one. The loop that runs those steps and prints their results is only tested, except that it leaves the opening alone.
 
 The proofs don't say that a search ends, or that it never panics. Only minting a coin in a match and finding a payment are proved not to panic, and even those can run out of memory. Work on several cores is taken to give a plain loop's result, which is Stet's own promise.
 

@@ -33,12 +33,19 @@ pub spec fn seat_of_turn(turn: Int) -> Seat {
 pub fn Game.new(opening: Opening) -> Game {
   require not opening.position.can_pay(1)
   claim result.coins == opening.accepted and result.to_move == :first and result.loser is none
+  claim result.opening() == opening.accepted and result.played() == []
 
   Game { position: opening.position, coins: opening.accepted, opening_size: opening.accepted.size }
 }
 
+pub spec fn Game.opening(self) -> [Coin] { @coins[..@opening_size] }
+
 // Returns the coins that have been minted since the opening.
-pub fn Game.played(self) -> [Coin] { @coins[@opening_size..] }
+pub fn Game.played(self) -> [Coin] {
+  claim @opening() + result == @coins
+
+  @coins[@opening_size..]
+}
 
 // Fails with a Payment if earlier coins can pay this one.
 pub fn Game.mint(edit self, coin: Coin) {

@@ -119,6 +119,11 @@ fn judge_each_coin(position: Position, edit search: Search) {
 }
 
 fn play_match(opening: Opening, options: Play) {
+  // All of the accepted coins count as the opening, which a match never changes.
+  claim before play.run(started, _, _) {
+    started.opening() == opening.accepted and started.played() == []
+  }
+
   if opening.position.can_pay(1) { return Console.print(wording.already_over) }
   var game = Game.new(opening)
   play.run(edit game, options.computer, options.think) catch Abandoned(_) {}

@@ -609,5 +609,23 @@ test "a match with undos, and its review, are the model's" (offered: List<SmallC
   })
 }
 
+type OpeningCoin = Int where 4 <= it <= 40
+
+test "undo takes back each coin that was played, and then none, whatever the opening's length" (
+  drawn: List<OpeningCoin>,
+) with scenarios {
+  // None of these falling coins is rejected, so the opening may have hundreds.
+  falling = List.filled_by(each(0, 1, 300), index => 400 - index)
+  coins = falling + drawn.map(coin => Int(coin)) + [7, 9]
+  arguments = coins.map(coin => "{coin}").join(" ")
+  nothing = "There's no coin to take back."
+  with_tool(() => {
+    output =
+      run_command("play {arguments} --computer neither", input: "undo\n3\nundo\nundo\n").stdout
+    expect output.lines().map(without_name).filter(reply => reply.contains(" back"))
+      == [nothing, "Taken back: 3", nothing]
+  })
+}
+
 // Leaves out the question or the name that a line begins with.
 fn without_name(line: Str) -> Text { line.cut_text(": ").1 else "" }

@@ -19,8 +19,13 @@ type Player { name: Text, computer: Computer? }
 type Answer = coin(Coin) | undo
 
 pub fn run(edit game: Game, computer_seats: ComputerSeats, thinking_time: Duration) {
+  // However the match goes or ends, each coin of the opening stays in its place.
+  claim game.opening() == (old game).opening()
+
   var players = Seat.all.map(seat => Player.new(seat, computer_seats, thinking_time))
   loop {
+    invariant game.opening() == (old game).opening()
+
     if game.loser is some(loser) {
       return Console.print(wording.winner(players[Int(loser.other())].name))
     }
@@ -75,6 +80,7 @@ fn Player.new(seat: Seat, computer_seats: ComputerSeats, thinking_time: Duration
 
 fn Player.take_turn(edit self, edit game: Game, edit opponent: Player) {
   proved require game.loser is none
+  claim game.opening() == (old game).opening()
 
   if game.position.largest_unpayable() == 1 {
     mint_unpayable(edit game, 1)
