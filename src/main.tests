@@ -38,6 +38,20 @@ test "a payable coin in the opening is rejected, and the rest is solved" with sc
   })
 }
 
+test "the payable coins of a long, rising list are rejected in order" with scenarios {
+  rising = List.filled_by(302, index => "{300 + index}").join(" ")
+  rejections = """
+    600 is rejected, since earlier coins pay it: 600 = 2×300
+    601 is rejected, since earlier coins pay it: 601 = 300 + 301
+    450 is rejected, since earlier coins pay it: 450 = 450
+
+    """
+  with_tool(() => {
+    expect run_command("solve {rising} 450 4 5")
+      == CommandResult { stdout: rejections + after_4_and_5 }
+  })
+}
+
 type SmallCoin = Int where 2 <= it <= 30
 
 test "order and extra payable coins don't change the verdict" (others: List<SmallCoin>)
