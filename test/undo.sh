@@ -12,7 +12,7 @@ play() {
 
 # If the computer had to think again after each undo, these would take many minutes.
 for _ in $(seq 1000); do printf '179\nundo\n172\nundo\n160\nundo\n'; done > answers
-play 18 19 --computer first < answers
+play 18 19 --computer first --think 1h < answers
 {
   echo 'Computer mints 83.'
   for _ in $(seq 1000); do
