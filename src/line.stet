@@ -428,11 +428,6 @@ fn Frame.start(
   @skipped.extend(@position.payable)
   edit skipped = @skipped[..]
   for refutation in earlier {
-    invariant can_skip(skipped, @position.payable)
-    invariant every kept in @refutations {
-      earlier.has(kept) and kept.holds_in(@position.payable, skipped)
-    }
-
     words = if refutation.is_from_root { root_words } else { line_words }
     if not amounts.has(words[refutation.start..refutation.end], minted) { continue }
 

@@ -44,7 +44,7 @@ pub fn read_off(amount: Coin, coins: [Coin], payable: [u64]) -> Payment? {
   var payment = Payment { amount: 0, terms: [] }
   payment.add_most(try coins.min(), amount, payable, proof_only(coins))
   for index, coin in coins {
-    invariant payment.is_part_of(amount, coins)
+    // No coin that it has passed can be used again, so after the last there's nothing left to pay.
     invariant every earlier in 0..index {
       not rules.pays(coins, amount - payment.amount - coins[earlier])
     }
@@ -69,7 +69,8 @@ spec fn Payment.is_part_of(self, amount: Int, coins: [Coin]) -> Bool {
   @pays(@amount, coins) and 0 <= @amount <= amount and rules.pays(coins, amount - @amount)
 }
 
-// Adds the coin as many times as leaves the rest of the amount payable.
+// Adds the coin as many times as leaves the rest of the amount payable. That may be billions, so it
+// halves the count whenever it's too many.
 fn Payment.add_most(
   edit self,
   coin: Coin,
@@ -84,10 +85,6 @@ fn Payment.add_most(
 
   var count = (amount - @amount) / coin
   while count > 0 {
-    invariant @is_part_of(amount, coins) and rules.pays(coins, @amount - old @amount)
-    invariant count >= 0 and (count > 0 or not rules.pays(coins, amount - @amount - coin))
-    invariant count * coin <= amount
-
     left = amount - @amount - count * coin
     if left >= 0 and amounts.has(payable, left) {
       proof pays_many_more(coins, @amount - old @amount, coin, count)

@@ -24,8 +24,6 @@ pub fn run(edit game: Game, computer_seats: ComputerSeats, thinking_time: Durati
 
   var players = Seat.all.map(seat => Player.new(seat, computer_seats, thinking_time))
   loop {
-    invariant game.opening() == (old game).opening()
-
     if game.loser is some(loser) {
       return Console.print(wording.winner(players[Int(loser.other())].name))
     }

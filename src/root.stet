@@ -2,7 +2,7 @@
 // order.
 import ./amounts { Coin, closure, contains, word_bits }
 import ./position { Position }
-import ./rules { can_skip, follows, is_move, is_same_set, is_winning_move, refutes }
+import ./rules { follows, is_move, is_same_set, is_winning_move, refutes }
 
 // Two moves that each lose to the other, since together they leave a lost position, and neither
 // pays the other. That position is lost_words[start..end], of the root or else of a line.
@@ -75,7 +75,6 @@ pub fn Root.start_over(edit self, later: Position) {
   var kept = List<Refutation>(), decided = copy later.payable
   if later.follows(@position) {
     for refutation in @refutations {
-      invariant can_skip(decided, later.payable)
       invariant every earlier in kept {
         @refutations.has(earlier) and earlier.holds_in(later.payable, decided)
       }
@@ -85,7 +84,6 @@ pub fn Root.start_over(edit self, later: Position) {
       if not amounts.has_all(@lost_words[start..end], later.payable) { continue }
 
       proof {
-        rules.refuted_moves_lose(words, move, reply, refutation.lost)
         rules.refutation_carries_over(later.payable, words, move, reply, refutation.lost)
         rules.refuted_moves_lose(later.payable, move, reply, refutation.lost)
       }

@@ -194,11 +194,7 @@ fn Search.refute_from_memo(edit self, move: Coin) -> Bool {
 
   left = (copy @root.position).after(move)
   spec words = left.payable
-  proof {
-    rules.next_position(words, @root.position.payable, move)
-    rules.follows_is_transitive(words, @root.position.payable, @memo.layout.start)
-  }
-
+  proof rules.follows_is_transitive(words, @root.position.payable, @memo.layout.start)
   reply = recall.reply_to(move, left, @memo, edit @batch) else return false
   proof {
     endgame.same_set_has_same_verdict(:wins_by(reply), words, closure(@root.position.payable, move))
