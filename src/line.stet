@@ -429,7 +429,8 @@ fn Frame.start(
   edit skipped = @skipped[..]
   for refutation in earlier {
     words = if refutation.is_from_root { root_words } else { line_words }
-    if not amounts.has(words[refutation.start..refutation.end], minted) { continue }
+    at = refutation.start + minted / word_bits
+    if at < refutation.end and (words[at] >> (minted % word_bits)) & 1 == 0 { continue }
 
     proof inherited_refutation_holds(refutation, @position.payable, parent, minted)
     @refutations.push(refutation)
