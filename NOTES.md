@@ -21,6 +21,7 @@ None.
 - An opening coin that earlier ones can pay, as the 9 in `4 5 9`, is rejected with its payment, and the rest is solved.
 - An opening is refused if its largest unpayable amount plus its smallest coin reaches 2^32, where one position takes 512 MB. A coin itself may be up to 2^63 − 1.
 - The search for a payment has no limit, and `--think` doesn't cover it.
+- A coin that can be paid in several ways may come with any of them.
 - "First" means first to move after the opening, however many coins the opening has.
 - An opening with a 1 in it is a finished game. `solve` and `play` say so, judge nothing, and exit with 0.
 - Up to 200 unpayable amounts are listed. Beyond that, the list has the first 199 and the largest. `--why` judges them all.

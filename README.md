@@ -38,9 +38,9 @@ Two players take turns minting a coin whose value no combination of earlier coin
 
     Player wins.
 
-Enter a coin, `undo` or `quit`. The computer moves second, unless you pass `--computer first`, `both` or `neither`. If ten seconds aren't enough to find a win or to rule one out, it guesses and says so. If they're enough to find a winning coin, but not to rule out the smaller ones, it says `Computer runs out of thinking time, and mints 5.` `--think 2m` gives it longer.
+Enter a coin, `undo` or `quit`. The computer moves second, unless you pass `--computer first`, `both` or `neither`. If ten seconds aren't enough to find a win or to rule one out, it guesses and says so. If they're enough to find a winning coin, but not to rule out the smaller ones, it says `Computer runs out of thinking time, and mints 5.` `--think 2m` gives it longer. Thinking has no limit on memory, so a long think on a huge opening can use it all up, and end a match or a review. `play 1000 1001 --computer first --think 1m` has been measured at 2.2 GB.
 
-`undo` takes back the last coin that a person entered, and the computer's answer to it, as in `Taken back: 6 7`. Each further one goes a step further back, as far as the first coin that a person entered. The computer keeps what it has worked out, so trying one coin after another is quick. If you change the very coin that its search began with, such as your first when it moves second, it keeps only the positions whose unpayable amounts are all below 128. That's most of the work in `play 18 19`, but little of it in `play 6 131`.
+`undo` takes back the last coin that a person entered, and the computer's answer to it, as in `Taken back: 6 7`. Each further one goes a step further back, as far as the first coin that a person entered. The computer keeps what it has worked out, so trying one coin after another is quick. But changing the very coin that its search began with may repeat the search. That's your first coin when it moves second, and also your first coin after it has guessed. It then keeps only the positions whose unpayable amounts are all below 128. That's most of the work in `play 18 19`, but little of it in `play 6 131`.
 
 ## Review a game
 
@@ -52,7 +52,7 @@ Enter a coin, `undo` or `quit`. The computer moves second, unless you pass `--co
     Player 1: 2 loses to 3.
     Player 2 is to move.
 
-Give it the coins from the very first. Each gets ten seconds of search, or what `--think` says. If that isn't enough, the line is `37 is undecided.`, or `37 loses to 9, and perhaps to less.` if smaller replies were still open.
+Give it the coins from the very first. Each gets ten seconds of search, or what `--think` says, with no limit on memory, as in a match. If that isn't enough, the line is `37 is undecided.`, or `37 loses to 9, and perhaps to less.` if smaller replies were still open.
 
 `play --review` ends a match with the same lines for its coins, even if it's quit. Coins that were taken back are left out.
 
@@ -76,7 +76,9 @@ Only lost positions are held, since a won one is known by its move to one of tho
 
 The work grows exponentially, and `solve` never guesses: on an opening such as `100 101`, it runs until you stop it or memory runs out.
 
-Enter huge coins after the small ones. Each coin is checked against those before it, in a review too, which can take time and memory in proportion to the smallest of them: `solve 100000000 100000001 9999999999999999 4 5` needs 16 s and 4 GB, and larger coins need more.
+A long, thin opening takes a while to win, but is then quick to play. `solve 4 6 100001` takes about 3 s and 160 MB, and both grow with the square of the large coin. Each reply in that match takes under 0.2 s, with or without `undo`.
+
+An opening may have thousands of coins, in any order: `solve $(seq 10000 19999) 4 5` takes under 0.1 s. But enter huge coins after the small ones. A coin from 2^24 (about 17 million) up needs a search for a payment from those before it. So does any coin in a review, while those before it would be refused as an opening. That can take time and memory in proportion to the smallest of them: `solve 100000000 100000001 9999999999999999 4 5` needs 16 s and 4 GB, and larger coins need more.
 
 ## How it works
 
@@ -101,7 +103,7 @@ Enter huge coins after the small ones. Each coin is checked against those before
 
 To judge these, read `pays` and `is_won` in src/rules.stet, and `closure` in src/amounts.stet.
 
-- **The winning moves.** Each move that `solve` calls winning really wins, and none is left out, at any width and on any number of cores. That covers each shortcut: the closure by shifts and ORs in all its forms, the memo, the skipping of refuted moves, and the giving up on a move that leaves an ender.
+- **The winning moves.** Each move that `solve` calls winning really wins, and none is left out, at any width and on any number of cores. That covers each shortcut: the closure by shifts and ORs in all its forms, the memo, the skipping of refuted moves, the keeping of those from one turn to the next, and the giving up on a move that leaves an ender.
 - **Payable amounts.** After an opening, and after each coin or `undo` of a match, the bit vector has just the amounts that the coins can pay.
 - **Rejection.** In an opening, a match or a review, a coin is rejected exactly if the coins before it can pay it. It comes with a payment that adds up to it exactly, from positive counts of those coins.
 - **Refusal.** An opening is refused for a shared factor exactly if its coins have one above 1, and the factor that it's refused with is the greatest that they share. Any other is refused only if it's over the size limit in NOTES.md.
@@ -129,7 +131,7 @@ These would end the program with a panic, and not with a wrong answer.
 
 ## What's only tested
 
-- That a search ends, and how fast. That includes whether the shortcuts are taken at all, such as that a batch finds every pair of moves that's in the memo.
+- That a search ends, and how fast. That includes whether the shortcuts are taken at all, such as that a batch finds every pair of moves that's in the memo. test/thin.sh and test/lists.sh time thin openings and long lists.
 - That millions of positions fit compactly, and the counts in `--stats`.
 - The command line and all that's printed. Printed payments, amounts, winning moves, judgements, reviews and undos are compared with a plain model of the game, in src/model.tests.
 - The loop of a match: who is asked for each coin, that the coin which was entered or chosen is the one minted, and that 1 is forced only when nothing else is left.
