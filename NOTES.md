@@ -5,17 +5,15 @@ None.
 
 ## Rules that must always hold
 1. A move that's called winning really wins, and no winning move is left out.
-2. My coin is rejected only if earlier coins can pay it, and always if they can.
-3. A rejected coin comes with a payment that uses only earlier coins, and adds up to it exactly.
-4. An opening whose coins share a factor above one is refused, and I'm told the factor.
-5. Coin lists that leave the same amounts unpayable get the same verdict.
-6. In a match we take turns, a rejected coin doesn't cost me mine, and whoever mints 1 loses.
-7. Millions of positions fit in little memory, and none is ever mistaken for another.
-8. Every judgement is true, however short the time. A coin that's said to win does, and so does a named reply, which is the smallest unless the line says "perhaps".
-9. My coin is called a mistake only if it loses, and the coin that's named would have won in its place.
-10. After a plain `Computer mints 5.`, no smaller coin wins.
-11. `undo` never takes back a coin of the opening, or one that the computer minted before any person had moved.
-12. A match without `undo` pays nothing for it: it goes the same way, and is no slower.
+2. My coin is rejected exactly if earlier coins can pay it. It then comes with a payment that uses only earlier coins, and adds up to it exactly.
+3. An opening whose coins share a factor above one is refused, and I'm told the factor.
+4. Coin lists that leave the same amounts unpayable get the same verdict.
+5. In a match we take turns, a rejected coin doesn't cost me mine, and whoever mints 1 loses.
+6. Millions of positions fit in little memory, and none is ever mistaken for another.
+7. Every judgement is true, however short the time. A coin that's said to win does, and so does a named reply, which is the smallest unless the line says "perhaps".
+8. My coin is called a mistake only if it loses, and the coin that's named would have won in its place.
+9. The computer mints its smallest winning coin, or the largest amount left if it has none, so after a plain `Computer mints 5.`, no smaller coin wins. If its time runs out, it says so, and mints the smallest winning coin that it has found, or else guesses the smallest that it hasn't found to lose.
+10. `undo` never takes back a coin of the opening, or one that the computer minted before any person had moved.
 
 ## Other rules
 - An opening coin that earlier ones can pay, as the 9 in `4 5 9`, is rejected with its payment, and the rest is solved.
@@ -28,7 +26,6 @@ None.
 - In `--stats`, a move counts as tried once it's looked up in a batch, unless it's refuted straight from the memo, and the bytes are those of the memo that the cores share. With `--why`, the counts include the work of judging.
 - When only 1 is left, it's minted without asking.
 - An answer that isn't a coin, `undo` or `quit` gets the question again. Spaces around an answer are ignored. The end of the input counts as quitting.
-- The computer mints its smallest winning coin. If it has none, it mints the largest amount left. If its time runs out, it says so, and mints the smallest winning coin that it has found, or else guesses the smallest that it hasn't refuted.
 - Once the computer has found a win, it takes the time that it needs to keep it, whatever `--think` says. That ends if the coin that it found is taken back.
 - `undo` is only an answer to the question, so a coin that ends the match, or leaves only 1, can't be taken back.
 - After an `undo`, the computer goes on from what it had worked out, so a coin that's tried again may get a better answer than a guess. As in any match, it starts afresh once play goes on from a guess.
