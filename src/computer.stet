@@ -104,7 +104,7 @@ fn Computer.take_search_for(edit self, game: Game) -> Search {
   // A coin that the search began with has been taken back, and another is in its place.
   if later_coins is none {
     @search_coins = game.coins
-    return search.with_start(game.position)
+    return search.restart_keeping_narrow(game.position)
   }
 
   prove every amount: Int {
@@ -113,7 +113,7 @@ fn Computer.take_search_for(edit self, game: Game) -> Search {
     rules.more_coins_pay(game.coins, @search_coins, amount)
   }
 
-  search.start_over(game.position)
+  search.restart_keeping_all(game.position)
   search
 }
 

@@ -25,7 +25,7 @@ test "one search judges every move of a wide position as the plain search does" 
   _ = search.winning_moves()
   while amounts.first_missing(start.payable, coin + 1) is some(next) {
     coin = next
-    search.start_over(start.after(coin))
+    search.restart_keeping_all(start.after(coin))
     reply = plain_search.winning_moves(start.after(coin)).first()
     expect judge(edit search, none) == (reply.map(move => Judgement.loses_to(move)) else :wins)
   }

@@ -110,7 +110,7 @@ fn judge_each_coin(position: Position, edit search: Search) {
     _ = Stdout.flush()  // Any one coin may take a long time.
     left = (copy position).after(coin)
     spec words = left.payable
-    search.start_over(left)
+    search.restart_keeping_all(left)
     judged = judge(edit search, none)
     proof judgement.is_true_of_the_coin(judged, position.payable, coin, words)
     Console.print(wording.judgement(coin, judged))

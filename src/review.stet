@@ -6,7 +6,7 @@ import ./judgement { Judgement, judge }
 import ./opening { Opening }
 import ./payment { Payment }
 import ./position { Position, Refusal, is_greatest_factor }
-import ./rules { is_paid_by, is_winning_move, pays }
+import ./rules { follows, is_paid_by, is_winning_move, pays }
 import ./search { Search }
 import ./thinking_time { has_passed }
 import ./wording
@@ -26,7 +26,15 @@ pub type Review {
 }
   claim if @position is some(position) { is_paid_by(position.payable, @coins) }
   claim if @known_win is some(coin) { @wins_by(coin) }
-  claim if @search is some(search) { search.is_sound() }
+  claim if @position is some(position) { can_reuse(@search, position) } else { @search is none }
+
+spec fn can_reuse(kept: Search?, position: Position) -> Bool {
+  if kept is some(search) {
+    search.is_sound() and follows(position.payable, search.memo.layout.start)
+  } else {
+    true
+  }
+}
 
 spec fn Review.wins_by(self, coin: Coin) -> Bool {
   @position is some(position) and is_winning_move(position.payable, coin)
@@ -40,7 +48,7 @@ pub fn Review.after(opening: Opening, time_limit: Duration) -> Review {
   claim result.coins == opening.accepted and result.to_move == :first
 
   var search: Search? = none
-  known_win = think(edit search, opening.position, time_limit).reply()
+  known_win = judge_reusing(edit search, opening.position, time_limit).reply()
   Review { time_limit, coins: opening.accepted, position: opening.position, known_win, search }
 }
 
@@ -107,7 +115,17 @@ fn Review.mint(edit self, coin: Coin) -> Remark {
     }
   }
 
-  judged = if known_win == coin { Judgement.wins } else { think(edit @search, left, @time_limit) }
+  proof if old @position is some(before) and @search is some(search) {
+    rules.next_position(left.payable, before.payable, coin)
+    rules.follows_is_transitive(left.payable, before.payable, search.memo.layout.start)
+  }
+
+  judged = if known_win == coin {
+    Judgement.wins
+  } else {
+    judge_reusing(edit @search, left, @time_limit)
+  }
+
   proof if old @position is some(before) {
     rules.closure_is_paid_by(left.payable, before.payable, old @coins, coin)
     if known_win == coin {
@@ -130,15 +148,15 @@ fn Review.payment_of(self, coin: Coin) -> Payment? {
   payment.read_off(coin, @coins, position.payable)
 }
 
-// As the computer does, this keeps a search for the next position only if it came to something.
-fn think(edit kept: Search?, left: Position, time_limit: Duration) -> Judgement {
-  proved require if kept is some(search) { search.is_sound() }
-  claim if kept is some(search) { search.is_sound() }
-  claim result.is_true(left.payable)
+// Judges the coin that leaves this position. As the computer does, it goes on with the last search
+// only if that came to something, since a new one packs positions into fewer bytes.
+fn judge_reusing(edit kept: Search?, left: Position, time_limit: Duration) -> Judgement {
+  proved require can_reuse(kept, left)
+  claim can_reuse(kept, left) and result.is_true(left.payable)
   claim result.is_complete() or last has_passed(limit: time_limit) returned true
 
+  if edit kept is some(search) { search.restart_keeping_all(left) }
   var search = kept.take() else Search.new(left, cores.count())
-  search.move_to(left)  // allow(slow-guard): it reads the position once for each coin.
   judged = judge(edit search, time_limit)
   if judged is not :undecided { kept = search }
   judged

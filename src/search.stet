@@ -68,17 +68,9 @@ pub fn Search.tried_count(self) -> Int {
   @started_count + @workers.sum(worker => worker.workspace.tried_count)
 }
 
-// Goes on to a position that follows the current one.
-pub fn Search.move_to(edit self, later: Position) {
-  require later.follows(@root.position)
-  proved require @is_sound()
-  claim @is_sound() and @is_starting_on(later)
-
-  @start_over(later)
-}
-
-// Starts again from any position that follows the very first, and keeps the verdicts that it knows.
-pub fn Search.start_over(edit self, later: Position) {
+// Starts on another position, and keeps the whole memo. The memo has keys only for positions that
+// follow the one that it was made for, so this has to be one of them.
+pub fn Search.restart_keeping_all(edit self, later: Position) {
   proved require @is_sound(), follows(later.payable, @memo.layout.start)
   claim @is_sound() and @is_starting_on(later) and @memo.layout == old @memo.layout
 
@@ -89,8 +81,9 @@ pub fn Search.start_over(edit self, later: Position) {
   @lines.clear()
 }
 
-// Returns a search of any other position, which keeps the verdicts of the narrow ones.
-pub fn Search.with_start(take self, start: Position) -> Search {
+// Starts on any position at all, and keeps just the memo's narrow positions, whose keys are the
+// same after every start.
+pub fn Search.restart_keeping_narrow(take self, start: Position) -> Search {
   proved require @is_sound()
   claim result.is_sound() and result.is_starting_on(start)
   claim result.memo.layout.start == start.payable

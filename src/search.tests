@@ -117,7 +117,7 @@ test "a search that moves on, even from a pause, finds the model's winning moves
   var search = Search.new(Position.of([7, 9]), 4)
   _ = search.advance(each(5, 40, 10_000))
   coin = each(5, 10, 11, 19, 24, 47)
-  search.move_to(Position.of([7, 9, coin]))
+  search.restart_keeping_all(Position.of([7, 9, coin]))
   expect search.winning_moves().map(move => Int(move)) == model.winning_moves([7, 9, coin])
 }
 
@@ -136,7 +136,7 @@ test "a winner that's waiting its turn is forgotten when the search moves on" {
   // Both 62 and 66 win here, but 66 no longer does after 62 and 125.
   var search = Search.new(Position.of([14, 15]), 4)
   search.winners.push(66)
-  search.move_to(Position.of([14, 15, 62, 125]))
+  search.restart_keeping_all(Position.of([14, 15, 62, 125]))
   expect first_winner(edit search, Int.max_value()) == 78
 }
 
@@ -148,7 +148,7 @@ test "one search finds the smallest winner at each turn of a match" (
   // Such short rounds leave lines paused, and larger winners found, whenever a move is made.
   var position = Position.of([8, 13, third]), search = Search.new(position, each(1, 4, 16))
   for pick in picks {
-    search.move_to(position)
+    search.restart_keeping_all(position)
     winner = first_winner(edit search, 1 + Int(words))
     expect winner == plain_search.winning_moves(position).first()
 
@@ -183,7 +183,7 @@ test "a search that's given other starts, even in a pause, finds the plain searc
   _ = search.advance(5000)
   for third in thirds {
     start = Position.of([6, 37, 2 * third])
-    search = search.with_start(start)
+    search = search.restart_keeping_narrow(start)
     expect search.winning_moves() == plain_search.winning_moves(start)
   }
 }
@@ -199,7 +199,7 @@ test "a search that goes back and forth in a thin game finds the plain search's 
   _ = search.winning_moves()
   for step in steps {
     position = if step is some(coin) { position.after(coin | 1) } else { start }
-    search.start_over(position)
+    search.restart_keeping_all(position)
     expect search.winning_moves() == plain_search.winning_moves(position)
   }
 }
