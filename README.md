@@ -93,7 +93,7 @@ An opening may have thousands of coins, in any order: `solve $(seq 10000 19999) 
 | endgame.stet, batch.stet, moves.stet, refutations.stet | The same search for narrow positions, where most of the time goes |
 | payment.stet, purse.stet, opening.stet | Exact payments, and the rejection of opening coins, from a bit vector of what the earlier ones pay |
 | game.stet, computer.stet, play.stet | The rules of a match, the computer's choices, and the turns at the terminal |
-| judgement.stet, thinking_time.stet | Whether a coin wins or what it loses to, and the time limit on a search |
+| thinking.stet, judgement.stet | A search against the clock, and what its outcome says of a coin |
 | review.stet | The remark on each coin of a game, and which are mistakes |
 | main.stet, wording.stet | The command line, and what's printed |
 | rules.stet | The game as the claims define it: which amounts are payable, and which positions are won |

@@ -3,34 +3,22 @@ import cores
 import ./amounts { Coin, contains }
 import ./game { Game }
 import ./position { Position }
-import ./rules { is_paid_by, is_winning_move, is_won, pays }
+import ./rules { is_paid_by, pays }
 import ./search { Search }
-import ./thinking_time { has_passed, words_between_clock_checks }
-
-// What the computer knows about the coin that it chose.
-pub type Outlook =
-  | winning
-  | winning_in_haste  // Its time ran out before it could tell whether a smaller coin wins too.
-  | losing
-  | unknown
+import ./thinking { Outlook, has_no_winner_below, has_passed, think }
 
 pub data Choice { coin: Coin, outlook: Outlook }
 
-// The coin can be minted, and is 1 only if nothing else can. It wins if the outlook says so, and no
-// coin does if the outlook is losing. No smaller coin wins, unless it was chosen in haste.
+// The coin can be minted, and is 1 only if nothing else can. The outlook is true, and if it names a
+// move, that's the coin.
 pub spec fn Choice.is_right(self, words: [u64]) -> Bool {
   not contains(words, @coin)
     and (@coin > 1 or every coin: Coin { coin == 1 or contains(words, coin) })
+    and @outlook.is_true(words)
     and match @outlook {
-      :winning => is_winning_move(words, @coin) and @skips_no_winner(words)
-      :winning_in_haste => is_winning_move(words, @coin)
-      :losing => not is_won(words)
-      :unknown => @skips_no_winner(words)
+      :winning(move) | :winning_in_haste(move) | :unknown(move) => @coin == move
+      :losing => true
     }
-}
-
-pub spec fn Choice.skips_no_winner(self, words: [u64]) -> Bool {
-  every smaller in 0..@coin { not is_winning_move(words, smaller) }
 }
 
 // Says whether a search of the position has found no win, and hasn't decided the coin.
@@ -42,8 +30,7 @@ spec fn is_open_guess(search: Search, position: Position, coin: Coin) -> Bool {
 
 pub type Computer {
   thinking_time: Duration,
-  outlook: Outlook = :unknown,           // This is from its last turn that hasn't been taken back.
-  earlier_outlooks: List<Outlook> = [],  // It had one of these before each such turn.
+  outlooks: List<Outlook> = [],  // It had one at each of its turns that hasn't been taken back.
   search: Search? = none,
   search_coins: List<Coin> = [],  // The search's memo is for the positions that follow these.
 }
@@ -55,36 +42,44 @@ pub fn Computer.new(thinking_time: Duration) -> Computer { Computer { thinking_t
 
 pub fn Computer.choose(edit self, game: Game) -> Choice {
   spec position = game.position
-  claim result.is_right(position.payable) and @outlook == result.outlook
-  claim @earlier_outlooks == old @earlier_outlooks + [old @outlook]
-  claim if old @outlook is :winning | :winning_in_haste { result.outlook is not :unknown }
+  claim result.is_right(position.payable) and @outlooks == old @outlooks + [result.outlook]
+  claim if (old @outlooks).last() is some(:winning(_) | :winning_in_haste(_)) {
+    result.outlook is not :unknown(_)
+  }
 
   // Until its time is up, it settles for neither a guess nor a larger winner.
-  claim (result.outlook is :winning | :losing and result.skips_no_winner(position.payable))
+  claim (result.outlook.is_complete() and has_no_winner_below(position.payable, result.coin))
     or last has_passed(limit: old @thinking_time) returned true
 
   // It never guesses when its search has found a win, and never guesses a coin that it has refuted.
-  claim if result.outlook is :unknown {
+  claim if result.outlook is :unknown(_) {
     @search is some(kept) and is_open_guess(kept, position, result.coin)
   }
 
   var search = @take_search_for(game)
 
   // A guess could throw away the win that it found on its last turn.
-  may_guess = @outlook is :losing | :unknown
-  choice = think(edit search, game.position, @thinking_time, may_guess)
-  @earlier_outlooks.push(@outlook)
-  @outlook = choice.outlook
+  may_guess = @outlooks.last()?.winning_move() is none
+  outlook = think(edit search, @thinking_time, may_give_up: may_guess)
+  @outlooks.push(outlook)
   @search = search
-  choice
+
+  coin = match outlook {
+    :winning(move) | :winning_in_haste(move) | :unknown(move) => move
+
+    // The largest amount pays no other, so it leaves the opponent the most room to go wrong.
+    :losing => game.position.largest_unpayable() else panic("the game is over")
+  }
+
+  Choice { coin, outlook }
 }
 
 // Forgets how its last turn came out, but not what it worked out. A win that's been taken back is
 // no reason to go on thinking once its time is up.
 pub fn Computer.take_back(edit self) {
-  claim @earlier_outlooks + [@outlook] == old @earlier_outlooks
+  claim (old @outlooks).last() is some(forgotten) and @outlooks + [forgotten] == old @outlooks
 
-  @outlook = @earlier_outlooks.pop() else panic("the computer has had no turn")
+  _ = @outlooks.pop() else panic("the computer has had no turn")
 }
 
 fn Computer.take_search_for(edit self, game: Game) -> Search {
@@ -95,7 +90,8 @@ fn Computer.take_search_for(edit self, game: Game) -> Search {
   // A search that reached a verdict has most of the answers for the rest of the match. When play
   // goes on from a guess, a new one is better, since it packs positions into fewer bytes.
   later_coins = game.coins.strip_prefix(@search_coins)
-  if @outlook is :unknown and later_coins is some([_, ..]) { @search = none }
+  has_verdict = @outlooks.last() is some(last_outlook) and last_outlook is not :unknown(_)
+  if not has_verdict and later_coins is some([_, ..]) { @search = none }
   var search = @search.take() else {
     @search_coins = game.coins
     return Search.new(game.position, cores.count())
@@ -115,34 +111,4 @@ fn Computer.take_search_for(edit self, game: Game) -> Search {
 
   search.restart_keeping_all(game.position)
   search
-}
-
-fn think(edit search: Search, position: Position, time_limit: Duration, may_guess: Bool) -> Choice {
-  proved require search.is_sound(), search.is_starting_on(position)
-  claim search.is_sound() and result.is_right(position.payable)
-  claim (result.outlook is :winning | :losing and result.skips_no_winner(position.payable))
-    or last has_passed(limit: time_limit) returned true
-  claim if result.outlook is :unknown { may_guess and is_open_guess(search, position, result.coin) }
-
-  largest = position.largest_unpayable() else panic("the game is over")
-  started = Clock.monotonic()
-  loop {
-    invariant search.is_sound() and search.is_starting_on(position)
-
-    match search.advance(words_between_clock_checks) {
-      :winning_move(coin) => return Choice { coin, outlook: :winning }
-
-      // The largest amount pays no other, so it leaves the opponent the most room to go wrong.
-      :finished => return Choice { coin: largest, outlook: :losing }
-
-      :paused_at(coin) => if has_passed(time_limit, started) {
-        // Waiting for the smaller moves could take hours, and any winner will do.
-        if search.waiting_winner() is some(winner) {
-          return Choice { coin: winner, outlook: :winning_in_haste }
-        }
-
-        if may_guess { return Choice { coin, outlook: :unknown } }
-      }
-    }
-  }
 }

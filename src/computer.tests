@@ -2,6 +2,9 @@ import ./model
 import ./opening { Opening }
 import ./wording
 
+// This stands for a win at the computer's last turn. Which coin it was makes no difference.
+const earlier_win = Outlook.winning(99)
+
 fn game_after(coins: [Coin]) -> Game { Game.new(Opening.new(coins)) }
 
 test "from a winning position, it beats any opponent" (picks: [u8; 24]) {
@@ -9,7 +12,7 @@ test "from a winning position, it beats any opponent" (picks: [u8; 24]) {
   var computer = Computer.new(1h), game = game_after(coins), left = model.unpayable(coins)
   for pick in picks {
     choice = computer.choose(game)
-    expect choice.outlook == :winning and choice.coin != 1 and left.has(choice.coin)
+    expect choice.outlook == :winning(choice.coin) and choice.coin != 1 and left.has(choice.coin)
     game.mint(choice.coin)
     left = model.after(left, choice.coin)
     if left == [1] { break }
@@ -31,35 +34,35 @@ test "when it's losing it stalls, and mints 1 only if nothing else is left" {
 test "when its time is up, it guesses a coin that it hasn't refuted" {
   var computer = Computer.new(0s)
   choice = computer.choose(game_after([100, 101]))
-  expect choice.outlook == :unknown and 3 < choice.coin < 100
+  expect choice.outlook is :unknown(_) and 3 < choice.coin < 100
 }
 
 test "once it has found a win, it doesn't guess" {
   slow = game_after([13, 14])
-  outlook = each(Outlook.winning, Outlook.winning_in_haste)
-  var unsure = Computer.new(0s), sure = Computer { thinking_time: 0s, outlook }
-  expect unsure.choose(slow).outlook == :unknown
-  expect sure.choose(slow) == Choice { coin: 155, outlook: :winning }
+  outlook = each(earlier_win, Outlook.winning_in_haste(99))
+  var unsure = Computer.new(0s), sure = Computer { thinking_time: 0s, outlooks: [outlook] }
+  expect unsure.choose(slow).outlook is :unknown(_)
+  expect sure.choose(slow) == Choice { coin: 155, outlook: :winning(155) }
 
-  expect unsure.choose(game_after([13, 14, 4, 5])).outlook == :winning
-  expect unsure.outlook == :winning
+  expect unsure.choose(game_after([13, 14, 4, 5])).outlook == :winning(11)
+  expect unsure.outlooks.last() == :winning(11)
 }
 
 // Its time is up at its first look at the clock. It's given a search, so that the number of cores
 // doesn't depend on the machine.
 fn hurried(game: Game, outlook: Outlook, core_count: Int) -> Computer {
   search = Search.new(game.position, core_count)
-  Computer { thinking_time: 0s, outlook, search, search_coins: game.coins }
+  Computer { thinking_time: 0s, outlooks: [outlook], search, search_coins: game.coins }
 }
 
 test "when its time is up, it mints a winner that another core has found" {
   // 5 wins at once. It takes far longer to find that 4 loses.
   game = game_after([14, 18, 10_001])
-  var computer = hurried(game, each(Outlook.losing, Outlook.winning), 4)
+  var computer = hurried(game, each(Outlook.losing, earlier_win), 4)
   choice = computer.choose(game)
   expect computer.search?.root.is_decided(5) == true
   expect computer.search?.root.is_decided(4) == false
-  expect choice == Choice { coin: 5, outlook: :winning_in_haste }
+  expect choice == Choice { coin: 5, outlook: :winning_in_haste(5) }
   expect wording.computer_move("Computer", choice)
     == "Computer runs out of thinking time, and mints 5."
 }
@@ -69,8 +72,8 @@ test "while it has time, it waits for a smaller winner" {
   game = game_after([14, 18, 2001, 2007])
   var patient = Computer { ..hurried(game, :losing, 4), thinking_time: 1h }
   var hasty = hurried(game, :losing, 4)
-  expect patient.choose(game) == Choice { coin: 4, outlook: :winning }
-  expect hasty.choose(game) == Choice { coin: 5, outlook: :winning_in_haste }
+  expect patient.choose(game) == Choice { coin: 4, outlook: :winning(4) }
+  expect hasty.choose(game) == Choice { coin: 5, outlook: :winning_in_haste(5) }
 }
 
 test "it keeps its verdicts from one turn to the next" {
@@ -98,7 +101,7 @@ test "after a turn is taken back, it still has the verdicts from before that" {
 test "it goes on with its search if its first turn is taken back, and comes again" {
   game = game_after([13, 14])
   var patient = Computer.new(1h), hasty = Computer.new(0s), guess_count = 0
-  while hasty.choose(game).outlook == :unknown {
+  while hasty.choose(game).outlook is :unknown(_) {
     hasty.take_back()
     guess_count += 1
     expect guess_count < 100
@@ -123,23 +126,23 @@ test "it still has most of its verdicts when the coin before its first turn is c
 
 test "it starts afresh when play goes on from a guess" {
   var computer = Computer.new(0s)
-  expect computer.choose(game_after([100, 101])).outlook == :unknown
+  expect computer.choose(game_after([100, 101])).outlook is :unknown(_)
   _ = computer.choose(game_after([100, 101, 4, 5]))
   expect computer.search_coins == [100, 101, 4, 5] and computer.tried_count() < 100
 }
 
 test "a win that's taken back doesn't keep it from guessing" {
   var computer = Computer.new(0s)
-  expect computer.choose(game_after([100, 101, 3])) == Choice { coin: 2, outlook: :winning }
+  expect computer.choose(game_after([100, 101, 3])) == Choice { coin: 2, outlook: :winning(2) }
   computer.take_back()
-  expect computer.choose(game_after([100, 101, 99])).outlook == :unknown
+  expect computer.choose(game_after([100, 101, 99])).outlook is :unknown(_)
 }
 
 test "a win that still stands does keep it from guessing" {
-  var computer = Computer { thinking_time: 0s, outlook: :winning }
+  var computer = Computer { thinking_time: 0s, outlooks: [earlier_win] }
   _ = computer.choose(game_after([2, 3]))
   computer.take_back()
-  expect computer.choose(game_after([13, 14])) == Choice { coin: 155, outlook: :winning }
+  expect computer.choose(game_after([13, 14])) == Choice { coin: 155, outlook: :winning(155) }
 }
 
 type Distance = Int where 0 <= it <= 400
@@ -149,7 +152,7 @@ test "once it has won a long, thin opening, no reply works through the chain of 
 ) {
   // Each of these has some 500 pairs of odd coins that refute each other.
   coins: List<Coin> = each([4, 6, 2001], [4, 10, 2001], [4, 14, 2001], [6, 8, 2001, 2003])
-  var game = game_after(coins), computer = hurried(game, :winning, 4)
+  var game = game_after(coins), computer = hurried(game, earlier_win, 4)
   computer.thinking_time = 1h
   game.mint(computer.choose(game).coin)
   for answer in answers {
@@ -164,7 +167,7 @@ test "once it has won a long, thin opening, no reply works through the chain of 
     game.mint(amounts.first_missing(game.position.payable, max(largest - distance, 2)) else break)
     before = computer.tried_count()
     choice = computer.choose(game)
-    expect choice.outlook == :winning and computer.tried_count() - before < 250
+    expect choice.outlook == :winning(choice.coin) and computer.tried_count() - before < 250
     game.mint(choice.coin)
   }
 }

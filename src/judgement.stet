@@ -2,37 +2,34 @@
 part proofs/judgement
 
 import ./amounts { Coin, closure, contains }
-import ./rules { is_position, is_same_set, is_winning_move, is_won }
+import ./rules { is_position, is_same_set, is_winning_move }
 import ./search { Search }
-import ./thinking_time { has_passed, words_between_clock_checks }
+import ./thinking { Outlook, has_passed, think }
 
 pub type Judgement =
-  | wins
   | loses_at_once
-  | loses_to(Coin)          // This is the opponent's smallest winning move.
-  | loses_to_or_less(Coin)  // Time ran out with some smaller moves still open.
-  | undecided
+  | leaves(Outlook)  // This is the opponent's outlook, so the coin wins if it's losing.
 
 // Says whether it's true of a coin that leaves these amounts payable.
 pub spec fn Judgement.is_true(self, left: [u64]) -> Bool {
   match self {
-    :wins => not contains(left, 1) and not is_won(left)
     :loses_at_once => contains(left, 1)
-    :loses_to(reply) => is_winning_move(left, reply)
-      and every smaller in 0..reply { not is_winning_move(left, smaller) }
-    :loses_to_or_less(reply) => is_winning_move(left, reply)
-    :undecided => true
+    :leaves(outlook) => not contains(left, 1) and outlook.is_true(left)
   }
 }
 
 // Says whether more time would have made no difference.
-pub spec fn Judgement.is_complete(self) -> Bool { self is :wins | :loses_at_once | :loses_to(_) }
-
-pub fn Judgement.reply(self) -> Coin? {
+pub spec fn Judgement.is_complete(self) -> Bool {
   match self {
-    :loses_to(reply) | :loses_to_or_less(reply) => reply
-    :wins | :loses_at_once | :undecided => none
+    :loses_at_once => true
+    :leaves(outlook) => outlook.is_complete()
   }
+}
+
+// Returns the move that the coin loses to.
+pub fn Judgement.reply(self) -> Coin? {
+  :leaves(outlook) = self else return none
+  outlook.winning_move()
 }
 
 // The search has to be starting on the position that the coin leaves.
@@ -44,20 +41,8 @@ pub fn judge(edit search: Search, time_limit: Duration?) -> Judgement {
   // It settles for less only when its time is up, and never keeps quiet about a reply that it
   // found.
   claim result.is_complete() or time_limit is some(limit) and last has_passed(limit) returned true
-  claim if result is :undecided { not search.root.knows_a_win() }
+  claim if result is :leaves(:unknown(_)) { not search.root.knows_a_win() }
 
   if search.root.position.can_pay(1) { return :loses_at_once }
-  started = Clock.monotonic()
-  loop {
-    invariant search.is_sound() and search.is_starting_on(old search.root.position)
-
-    match search.advance(words_between_clock_checks) {
-      :winning_move(reply) => return :loses_to(reply)
-      :finished => return :wins
-      :paused_at(_) => if time_limit is some(limit) and has_passed(limit, started) {
-        reply = search.waiting_winner() else return :undecided
-        return :loses_to_or_less(reply)
-      }
-    }
-  }
+  :leaves(think(edit search, time_limit, may_give_up: true))
 }

@@ -8,14 +8,14 @@ fn judged(coins: [Coin], core_count: Int, time_limit: Duration?) -> Judgement {
 
 test "while it has time, it waits for the smallest reply" {
   // Both 4 and 5 win, and 5 is found first.
-  expect judged([14, 18, 2001, 2007], 4, none) == :loses_to(4)
-  expect judged([14, 18, 2001, 2007], 4, 1h) == :loses_to(4)
+  expect judged([14, 18, 2001, 2007], 4, none) == :leaves(:winning(4))
+  expect judged([14, 18, 2001, 2007], 4, 1h) == :leaves(:winning(4))
 }
 
 test "when its time is up, it names a reply only if it has found one" {
-  expect judged([14, 18, 2001, 2007], 4, 0s) == :loses_to_or_less(5)
-  expect judged([14, 18, 2001, 2007], 1, 0s) == :undecided
-  expect judged([100, 101], 4, 0s) == :undecided
+  expect judged([14, 18, 2001, 2007], 4, 0s) == :leaves(:winning_in_haste(5))
+  expect judged([14, 18, 2001, 2007], 1, 0s) is :leaves(:unknown(_))
+  expect judged([100, 101], 4, 0s) is :leaves(:unknown(_))
   expect judged([100, 101, 1], 4, 0s) == :loses_at_once
 }
 
@@ -27,6 +27,7 @@ test "one search judges every move of a wide position as the plain search does" 
     coin = next
     search.restart_keeping_all(start.after(coin))
     reply = plain_search.winning_moves(start.after(coin)).first()
-    expect judge(edit search, none) == (reply.map(move => Judgement.loses_to(move)) else :wins)
+    expect judge(edit search, none)
+      == :leaves(reply.map(move => Outlook.winning(move)) else :losing)
   }
 }

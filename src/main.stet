@@ -100,7 +100,7 @@ fn judge_each_coin(position: Position, edit search: Search) {
   claim before wording.judgement(coin, judged) {
     judged.is_true(closure(position.payable, coin))
       and judged.is_complete()
-      and (judged is :wins) == is_winning_move(position.payable, coin)
+      and (judged is :leaves(:losing)) == is_winning_move(position.payable, coin)
   }
 
   var next = 1

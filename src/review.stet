@@ -8,12 +8,12 @@ import ./payment { Payment }
 import ./position { Position, Refusal, is_greatest_factor }
 import ./rules { follows, is_paid_by, is_winning_move, pays }
 import ./search { Search }
-import ./thinking_time { has_passed }
+import ./thinking { has_passed }
 import ./wording
 
 // What a review says of a coin that's accepted.
 pub type Remark =
-  | shared_factor(Int)
+  | not_judged(Refusal)                   // The coins so far would be refused as an opening.
   | judged(Judgement, missed_win: Coin?)  // A coin with a missed win is a mistake.
 
 pub type Review {
@@ -74,26 +74,29 @@ fn Review.mint(edit self, coin: Coin) -> Remark {
   claim if succeeds { @coins == old @coins + [coin] and @to_move != old @to_move }
 
   // A factor that's named is the greatest that the coins share.
-  claim if succeeds and result is :shared_factor(factor) {
+  claim if succeeds and result is :not_judged(:shared_factor(factor)) {
     factor > 1 and is_greatest_factor(factor, @coins)
+  }
+
+  // Any other coin is judged, unless the position is over the size limit.
+  claim if succeeds and result is :not_judged(:too_large) {
+    Position.of(@coins) fails Refusal.too_large and @known_win is none
   }
 
   // Every judgement is true, and a reply that was just named is known to win.
   claim if succeeds and result is :judged(judged, _) {
-    @known_win == judged.reply()
-      and (judged is :undecided or @position is some(left) and judged.is_true(left.payable))
+    @known_win == judged.reply() and @position is some(left) and judged.is_true(left.payable)
   }
 
   claim if succeeds and result is :judged(judged, _) and not judged.is_complete() {
-    Position.of(@coins) fails Refusal.too_large
-      or last has_passed(limit: old @time_limit) returned true
+    last has_passed(limit: old @time_limit) returned true
   }
 
-  claim if old @known_win == coin { succeeds and result == :judged(:wins, none) }
+  claim if old @known_win == coin { succeeds and result == :judged(:leaves(:losing), none) }
 
   // A coin is a mistake exactly if it's judged to lose where a win was known.
   claim if succeeds and result is :judged(judged, missed_win) {
-    missed_win == if judged is :wins | :undecided { none } else { old @known_win }
+    missed_win == if judged is :leaves(:losing | :unknown(_)) { none } else { old @known_win }
   }
 
   // Nobody is blamed for a coin that wins, or told of a win that they didn't have.
@@ -107,12 +110,7 @@ fn Review.mint(edit self, coin: Coin) -> Remark {
   known_win = @known_win.take()
   left = match @position.take() {
     some(before) => before.after(coin)
-    none => Position.of(@coins) catch refusal {
-      return match refusal {
-        :shared_factor(factor) => :shared_factor(factor)
-        :too_large => :judged(:undecided, none)
-      }
-    }
+    none => Position.of(@coins) catch refusal { return :not_judged(refusal) }
   }
 
   proof if old @position is some(before) and @search is some(search) {
@@ -121,7 +119,7 @@ fn Review.mint(edit self, coin: Coin) -> Remark {
   }
 
   judged = if known_win == coin {
-    Judgement.wins
+    Judgement.leaves(:losing)
   } else {
     judge_reusing(edit @search, left, @time_limit)
   }
@@ -137,7 +135,7 @@ fn Review.mint(edit self, coin: Coin) -> Remark {
 
   @position = left
   @known_win = judged.reply()
-  :judged(judged, if judged is :wins | :undecided { none } else { known_win })
+  :judged(judged, if judged is :leaves(:losing | :unknown(_)) { none } else { known_win })
 }
 
 fn Review.payment_of(self, coin: Coin) -> Payment? {
@@ -158,6 +156,6 @@ fn judge_reusing(edit kept: Search?, left: Position, time_limit: Duration) -> Ju
   if edit kept is some(search) { search.restart_keeping_all(left) }
   var search = kept.take() else Search.new(left, cores.count())
   judged = judge(edit search, time_limit)
-  if judged is not :undecided { kept = search }
+  if judged is not :leaves(:unknown(_)) { kept = search }
   judged
 }

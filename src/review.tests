@@ -13,8 +13,8 @@ test "a reply that may not be the smallest counts like any other" {
     == "Player 2: 2007 loses to 5, and perhaps to less."
 
   (coin, expected) = each(
-    (5, Remark.judged(:wins, none)),
-    (2, Remark.judged(:loses_to(3), 5)),
+    (5, Remark.judged(:leaves(:losing), none)),
+    (2, Remark.judged(:leaves(:winning(3)), 5)),
     (1, Remark.judged(:loses_at_once, 5)),
   )
   expect review.mint(coin) == expected
@@ -22,18 +22,18 @@ test "a reply that may not be the smallest counts like any other" {
 
 test "a coin that perhaps loses to less is still a mistake" {
   var review = Review { ..hurried([14, 18, 2001]), known_win: 5 }
-  expect review.mint(2007) == :judged(:loses_to_or_less(5), 5)
+  expect review.mint(2007) == :judged(:leaves(:winning_in_haste(5)), 5)
 }
 
 test "the reply that was just named wins, though there's no time to search it" {
   var unaware = hurried([16, 19]), told = Review { ..hurried([16, 19]), known_win: 53 }
-  expect unaware.mint(53) == :judged(:undecided, none)
+  expect unaware.mint(53) is :judged(:leaves(:unknown(_)), none)
   expect told.mint(19) fails Payment(_)
-  expect told.mint(53) == :judged(:wins, none)
+  expect told.mint(53) == :judged(:leaves(:losing), none)
 }
 
 test "an undecided coin is no mistake, and nor is the coin after it" {
   var review = Review { ..hurried([16, 19]), known_win: 53 }
-  expect review.mint(269) == :judged(:undecided, none)
-  expect review.mint(2) == :judged(:loses_to(3), none)
+  expect review.mint(269) is :judged(:leaves(:unknown(_)), none)
+  expect review.mint(2) == :judged(:leaves(:winning(3)), none)
 }

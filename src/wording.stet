@@ -46,19 +46,23 @@ pub fn verdict(winning_moves: [Coin]) -> Text {
 
 pub fn judgement(coin: Coin, judged: Judgement) -> Text {
   match judged {
-    :wins => "{coin} wins."
+    :leaves(:losing) => "{coin} wins."
     :loses_at_once => "{coin} loses at once."
-    :loses_to(reply) => "{coin} loses to {reply}."
-    :loses_to_or_less(reply) => "{coin} loses to {reply}, and perhaps to less."
-    :undecided => "{coin} is undecided."
+    :leaves(:winning(reply)) => "{coin} loses to {reply}."
+    :leaves(:winning_in_haste(reply)) => "{coin} loses to {reply}, and perhaps to less."
+    :leaves(:unknown(_)) => undecided(coin)
   }
 }
+
+fn undecided(coin: Coin) -> Text { "{coin} is undecided." }
 
 pub const review_heading = "\nReview:"
 
 pub fn remark(name: Str, coin: Coin, said: Remark) -> Text {
   match said {
-    :shared_factor(factor) => "{name}: {coin} isn't judged: the coins share the factor {factor}."
+    :not_judged(:shared_factor(factor)) =>
+      "{name}: {coin} isn't judged: the coins share the factor {factor}."
+    :not_judged(:too_large) => "{name}: {undecided(coin)}"
     :judged(judged, none) => "{name}: {judgement(coin, judged)}"
     :judged(judged, some(missed)) => "{name}: {judgement(coin, judged)} Mistake: {missed} wins."
   }
@@ -82,9 +86,9 @@ pub const nothing_to_take_back = "There's no coin to take back."
 
 pub fn computer_move(name: Str, choice: Choice) -> Text {
   match choice.outlook {
-    :winning | :losing => "{name} mints {choice.coin}."
-    :winning_in_haste => "{name} runs out of thinking time, and mints {choice.coin}."
-    :unknown => "{name} runs out of thinking time, and mints {choice.coin} as a guess."
+    :winning(_) | :losing => "{name} mints {choice.coin}."
+    :winning_in_haste(_) => "{name} runs out of thinking time, and mints {choice.coin}."
+    :unknown(_) => "{name} runs out of thinking time, and mints {choice.coin} as a guess."
   }
 }
 

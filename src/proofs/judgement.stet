@@ -5,7 +5,8 @@ pub proof fn is_true_of_the_coin(judged: Judgement, words: [u64], coin: Coin, le
   require is_position(words), not contains(words, coin), is_same_set(left, closure(words, coin))
   require judged.is_true(left)
   claim judged.is_true(closure(words, coin))
-  claim judged is :undecided or (judged is :wins) == is_winning_move(words, coin)
+  claim judged is :leaves(:unknown(_))
+    or (judged is :leaves(:losing)) == is_winning_move(words, coin)
 
   // Only minting 1 makes 1 payable.
   if contains(words, 1) { rules.one_pays_everything(words, coin) }
@@ -21,7 +22,7 @@ pub proof fn is_true_of_the_coin(judged: Judgement, words: [u64], coin: Coin, le
 
 pub proof fn winning_coin_is_judged_to_win(words: [u64], coin: Coin, left: [u64]) {
   require is_position(words), is_winning_move(words, coin), is_same_set(left, closure(words, coin))
-  claim Judgement.wins.is_true(left)
+  claim Judgement.leaves(:losing).is_true(left)
 
   rules.next_position(left, words, coin)
   if contains(words, 1) { rules.one_pays_everything(words, coin) }
