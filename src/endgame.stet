@@ -13,7 +13,7 @@ import ./fingerprint
 import ./memo { Memo, Memos }
 import ./moves { Moves, lane_count }
 import ./narrow { Amount, Narrow }
-import ./refutations { Entry, Refutations }
+import ./refutation_stack { Entry, RefutationStack }
 import ./rules { can_skip, follows, is_position, is_winning_move, is_won, refutes }
 
 // How a position ends for the player to move.
@@ -34,7 +34,7 @@ pub type Endgame {
   pub readonly tried_count: Int = 0,
   pub readonly unfinished: List<u64> = [],  // These are the fingerprints of the line it paused on.
   words_left: Int = 0,
-  refutations: Refutations = Refutations.new(),
+  refutations: RefutationStack = RefutationStack.new(),
   moves: Moves = Moves.new(),
   batch: Box<Batch> = Batch.new(),
 }

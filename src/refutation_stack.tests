@@ -1,5 +1,5 @@
 test "a refutation counts while it's on the stack and its position pays what's minted" {
-  var stack = Refutations.new()
+  var stack = RefutationStack.new()
   for move in 0..20 {
     stack.push(Narrow.pair(move, 64 + move), Narrow.only(55 + move).complement())
   }

@@ -1,4 +1,4 @@
-part of refutations
+part of refutation_stack
 
 spec fn entry_in(blocks: [Block], index: Int) -> Entry {
   block = if 0 <= index < blocks.size * lane_count { blocks[index / lane_count] } else { Block {} }
@@ -21,7 +21,7 @@ proof fn unpaid_bits_are_amounts(lost: Narrow, position: Narrow) {
 }
 
 // What one lane has gathered from the first `count` blocks.
-spec fn Refutations.refuted_by_lane(self, position: Narrow, lane: Int, count: Int) -> Narrow {
+spec fn RefutationStack.refuted_by_lane(self, position: Narrow, lane: Int, count: Int) -> Narrow {
   decreases max(count, 0)
 
   if count <= 0 { return Narrow { low: 0, high: 0 } }
@@ -35,7 +35,7 @@ spec fn Refutations.refuted_by_lane(self, position: Narrow, lane: Int, count: In
   }
 }
 
-spec fn Refutations.is_refuted_by(self, position: Narrow, index: Int, amount: Int) -> Bool {
+spec fn RefutationStack.is_refuted_by(self, position: Narrow, index: Int, amount: Int) -> Bool {
   opaque
 
   0 <= index < @size
@@ -44,7 +44,7 @@ spec fn Refutations.is_refuted_by(self, position: Narrow, index: Int, amount: In
 }
 
 proof fn lane_has_its_entries(
-  stack: Refutations,
+  stack: RefutationStack,
   position: Narrow,
   lane: Int,
   count: Int,
@@ -75,7 +75,7 @@ spec fn joined(lanes: [u64; lane_count], count: Int) -> u64 {
 }
 
 proof fn lanes_are_joined(
-  stack: Refutations,
+  stack: RefutationStack,
   position: Narrow,
   lows: [u64; lane_count],
   highs: [u64; lane_count],

@@ -1,7 +1,8 @@
-// A stack of the refutations that were found along a line of narrow positions. Each is two moves
-// that lose to each other, and it holds for as long as the lost position that they leave can pay
-// every coin minted. Eight are tested at once, which is quicker than weeding out those that fail.
-part proofs/refutations
+// The endgame's refutations, along its line of narrow positions. Each is two moves that lose to
+// each other, as in refutation.stet, and it holds for as long as the lost position that they leave
+// can pay every coin minted. Eight are tested at once, which is quicker than weeding out those that
+// fail.
+part proofs/refutation_stack
 
 import ./amounts { contains }
 import ./moves { lane_count }
@@ -15,7 +16,7 @@ type Block {
   lost_highs: [u64; lane_count] = [0; lane_count],
 }
 
-pub type Refutations { blocks: List<Block> = [Block {}], pub readonly size: Size = 0 }
+pub type RefutationStack { blocks: List<Block> = [Block {}], pub readonly size: Size = 0 }
 
 pub spec data Entry { pair: Narrow, lost: Narrow }
 
@@ -24,19 +25,19 @@ pub spec fn Entry.holds_in(self, position: Narrow) -> Bool {
   follows(@lost.words(), position.words())
 }
 
-pub spec fn Refutations.entries(self) -> [Entry] {
+pub spec fn RefutationStack.entries(self) -> [Entry] {
   claim result.size == @size and every index, entry in result { entry == entry_in(@blocks, index) }
 
   range_list(0, @size).map(index => entry_in(@blocks, index))
 }
 
-pub fn Refutations.new() -> Refutations {
+pub fn RefutationStack.new() -> RefutationStack {
   claim result.size == 0
 
-  Refutations {}
+  RefutationStack {}
 }
 
-pub inline fn Refutations.push(edit self, pair: Narrow, lost: Narrow) {
+pub inline fn RefutationStack.push(edit self, pair: Narrow, lost: Narrow) {
   claim @entries() == (old self).entries() + [Entry { pair, lost }]
 
   edit block = @blocks[@size / lane_count]
@@ -47,7 +48,7 @@ pub inline fn Refutations.push(edit self, pair: Narrow, lost: Narrow) {
   if @size == @blocks.size * lane_count { @blocks.push(Block {}) }
 }
 
-pub inline fn Refutations.truncate(edit self, size: Size) {
+pub inline fn RefutationStack.truncate(edit self, size: Size) {
   require size <= @size
   claim @entries() == (old self).entries()[..size]
 
@@ -55,7 +56,7 @@ pub inline fn Refutations.truncate(edit self, size: Size) {
 }
 
 // Returns the moves that are refuted in a position that follows all those on the line.
-pub inline fn Refutations.refuted_in(self, position: Narrow) -> Narrow {
+pub inline fn RefutationStack.refuted_in(self, position: Narrow) -> Narrow {
   claim every amount in 0..narrow.width {
     contains(result.words(), amount) == any entry in @entries() {
       entry.holds_in(position) and contains(entry.pair.words(), amount)
