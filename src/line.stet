@@ -16,13 +16,14 @@ part proofs/line
 
 import cpu/simd
 import cpu/simd512
-import ./amounts { Coin, closure, contains, word_bits }
+import ./amounts { Coin, closure, contains }
 import ./endgame { Endgame, Verdict }
 import ./fingerprint
 import ./memo { Memo, Memos }
 import ./narrow { Narrow }
 import ./position { Position }
-import ./root { Refutation, Root }
+import ./refutation { Refutation }
+import ./root { Root }
 import ./rules { can_skip, follows, is_move, is_same_set, is_winning_move, is_won, refutes }
 import ./wide_batch { Suspect, WideBatch }
 
@@ -247,8 +248,7 @@ fn Line.solve_endgame(
   for refutation in frame.refutations {
     invariant work.endgame.suits(position)
 
-    words = if refutation.is_from_root { root.lost_words[..] } else { @lost_words[..] }
-    lost = Narrow.of(words[refutation.start..refutation.end])
+    lost = Narrow.of(refutation.lost_payable(root.lost_words, @lost_words))
     proof narrow_position_is_refuted(frame.position, refutation, lost)
     work.endgame.give(refutation.move, refutation.reply, lost)
   }
@@ -377,18 +377,7 @@ fn Line.refute(edit self, move: Coin, reply: Coin) {
     rules.refuted_moves_lose(@current(), move, reply, lost)
   }
 
-  start = @lost_words.size
-  @lost_words.extend(@frames[@depth + 1].position.payable)
-  end = @lost_words.size
-  refutation = Refutation {
-    move: u32(move),
-    reply: u32(reply),
-    start,
-    end,
-    is_from_root: false,
-    lost: proof_only(lost),
-  }
-
+  refutation = Refutation.store(move, reply, @frames[@depth + 1].position, :line, edit @lost_words)
   edit frame = @frames[@depth]
   frame.refutations.push(refutation)
   skip(edit frame.skipped, refutation)
@@ -407,7 +396,7 @@ fn Frame.start(
 ) {
   proved require is_same_set(@position.payable, closure(parent, minted))
   proved require every refutation in earlier {
-    can_inherit(refutation, parent, minted) and is_stored(refutation, root_words, line_words)
+    can_inherit(refutation, parent, minted) and refutation.is_stored(root_words, line_words)
   }
 
   claim @position == old @position and @move == 1 and @first_lost_word == line_words.size
@@ -428,9 +417,7 @@ fn Frame.start(
   @skipped.extend(@position.payable)
   edit skipped = @skipped[..]
   for refutation in earlier {
-    words = if refutation.is_from_root { root_words } else { line_words }
-    at = refutation.start + minted / word_bits
-    if at < refutation.end and (words[at] >> (minted % word_bits)) & 1 == 0 { continue }
+    if not refutation.lost_can_pay(minted, root_words, line_words) { continue }
 
     proof inherited_refutation_holds(refutation, @position.payable, parent, minted)
     @refutations.push(refutation)

@@ -2,27 +2,8 @@
 // order.
 import ./amounts { Coin, closure, contains, word_bits }
 import ./position { Position }
-import ./rules { follows, is_move, is_same_set, is_winning_move, refutes }
-
-// Two moves that each lose to the other, since together they leave a lost position, and neither
-// pays the other. That position is lost_words[start..end], of the root or else of a line.
-pub data Refutation {
-  move: u32,
-  reply: u32,
-  start: Size,
-  end: Size,
-  is_from_root: Bool,
-  lost: ProofOnly<List<u64>>,  // This is a copy of those words.
-}
-
-// Says whether it's true of the position, and both of its moves are skipped.
-pub spec fn Refutation.holds_in(self, words: [u64], skipped: [u64]) -> Bool {
-  refutes(words, @move, @reply, @lost) and contains(skipped, @move) and contains(skipped, @reply)
-}
-
-pub spec fn Refutation.is_stored_in(self, words: [u64]) -> Bool {
-  @start <= @end <= words.size and words[@start..@end] == @lost
-}
+import ./refutation { Refutation }
+import ./rules { follows, is_move, is_same_set, is_winning_move }
 
 pub type Root {
   pub readonly position: Position,
@@ -32,9 +13,9 @@ pub type Root {
 }
   claim @decided.size == @position.payable.size and follows(@decided, @position.payable)
   claim every refutation in @refutations {
-    refutation.is_from_root
+    refutation.keeper is :root
       and refutation.holds_in(@position.payable, @decided)
-      and refutation.is_stored_in(@lost_words)
+      and refutation.is_stored(@lost_words, [])
   }
 
 pub spec fn Root.has_decided(self, move: Int) -> Bool { contains(@decided, move) }
@@ -79,9 +60,9 @@ pub fn Root.start_over(edit self, later: Position) {
         @refutations.has(earlier) and earlier.holds_in(later.payable, decided)
       }
 
-      Refutation { move, reply, start, end, .. } = refutation
+      (move, reply) = (refutation.move, refutation.reply)
       if later.can_pay(move) or later.can_pay(reply) { continue }
-      if not amounts.has_all(@lost_words[start..end], later.payable) { continue }
+      if not amounts.has_all(refutation.lost_payable(@lost_words, []), later.payable) { continue }
 
       proof {
         rules.refutation_carries_over(later.payable, words, move, reply, refutation.lost)
@@ -94,7 +75,7 @@ pub fn Root.start_over(edit self, later: Position) {
     }
   }
 
-  @lost_words.truncate(kept.map(refutation => refutation.end).max() else 0)
+  @lost_words.truncate(kept.map(refutation => refutation.words_needed()).max() else 0)
   @position = later
   @refutations = kept
   @decided = decided
@@ -163,14 +144,5 @@ pub fn Root.refute(edit self, move: Coin, reply: Coin, lost: Position) {
   }
 
   @record_loss(reply)
-  start = @lost_words.size
-  @lost_words.extend(lost.payable)
-  @refutations.push(Refutation {
-    move: u32(move),
-    reply: u32(reply),
-    start,
-    end: @lost_words.size,
-    is_from_root: true,
-    lost: proof_only(lost.payable),
-  })
+  @refutations.push(Refutation.store(move, reply, lost, :root, edit @lost_words))
 }

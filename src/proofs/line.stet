@@ -14,27 +14,21 @@ spec fn Frame.leads_to(self, next: Frame) -> Bool {
     and is_same_set(next.position.payable, closure(@position.payable, @move))
 }
 
-spec fn is_stored(refutation: Refutation, root_words: [u64], line_words: [u64]) -> Bool {
-  if refutation.is_from_root {
-    refutation.is_stored_in(root_words)
-  } else {
-    refutation.is_stored_in(line_words)
-  }
-}
-
 spec fn Frame.fits(self, origin: [u64], root_words: [u64], line_words: [u64]) -> Bool {
   opaque
 
   @is_sound()
     and follows(@position.payable, origin)
-    and every refutation in @refutations { is_stored(refutation, root_words, line_words) }
+    and every refutation in @refutations { refutation.is_stored(root_words, line_words) }
 }
 
 // Going back from the deeper frame drops none of this one's lost words.
 spec fn Frame.is_below(self, first_lost_word: Int) -> Bool {
   opaque
 
-  every refutation in @refutations { refutation.is_from_root or refutation.end <= first_lost_word }
+  every refutation in @refutations {
+    refutation.keeper is :root or refutation.words_needed() <= first_lost_word
+  }
 }
 
 spec fn is_path(frames: [Frame], origin: [u64], root_words: [u64], line_words: [u64]) -> Bool {
@@ -84,7 +78,7 @@ proof fn current_frame_is_sound(line: Line) {
   spec frame = line.frames[line.depth]
   claim frame.is_sound() and follows(frame.position.payable, line.origin)
   claim every refutation in frame.refutations {
-    is_stored(refutation, line.root_words, line.lost_words)
+    refutation.is_stored(line.root_words, line.lost_words)
   }
 }
 
@@ -116,9 +110,7 @@ proof fn current_frame_is_replaced(line: Line, before: Line) {
   require frame.position == before.frames[depth].position,
     frame.first_lost_word == before.frames[depth].first_lost_word
   require frame.is_sound(),
-    every refutation in frame.refutations {
-      is_stored(refutation, line.root_words, line.lost_words)
-    }
+    every refutation in frame.refutations { refutation.is_stored(line.root_words, line.lost_words) }
 
   claim line.is_sound()
 
