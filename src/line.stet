@@ -31,13 +31,19 @@ import ./wide_batch { Suspect, WideBatch }
 const words_per_scouting = 60
 const words_per_paired_move = 20
 
+// How far batches have gone through a position's moves. First all are scouted for one that's known
+// to win. Then they're looked up in pairs, each just before it would be tried.
+type Stage =
+  | scouting(Coin)  // This is the last move that's been scouted.
+  | pairing(Coin)   // This is the last move that's been paired.
+  | unbatched       // The position is too wide for a batch, so its moves are just tried in turn.
+
 // A position on the line of play that's being searched.
 type Frame {
   position: Position,
   skipped: List<u64> = [],  // These amounts are payable or refuted.
-  move: Coin = 1,  // This is the last one tried. Minting 1 loses, so it needs no trying.
-  scouted: Coin? = none,  // This is the last move that's been scouted, until they all have.
-  paired: Coin? = none,  // This is the last that's been in a batch, unless it's too wide for one.
+  move: Coin = 1,           // This is the last one tried. Minting 1 loses, so it needs no trying.
+  stage: Stage = :unbatched,
   refutations: List<Refutation> = [],
   first_lost_word: Size = 0,  // This is where the frame's part of the line's lost words begins.
 }
@@ -179,7 +185,9 @@ inline fn Line.step(
   proof current_frame_is_sound(self)
   work.words_left -= frame.skipped.size
   if frame.position.is_narrow() { return @solve_endgame(root, settled, edit fresh, edit work) }
-  if frame.scouted is some(scouted) { return @scout(scouted, Memos { settled, fresh }, edit work) }
+  if frame.stage is :scouting(scouted) {
+    return @scout(scouted, Memos { settled, fresh }, edit work)
+  }
 
   move = amounts.first_missing(frame.skipped, frame.move + 1) else {
     proof {
@@ -191,11 +199,11 @@ inline fn Line.step(
     return :loses
   }
 
-  if frame.paired is some(paired) and move > paired {
+  if frame.stage is :pairing(paired) and move > paired {
     return @refute_pairs(move, Memos { settled, fresh }, edit work)
   }
 
-  if frame.paired is none { work.tried_count += 1 }
+  if frame.stage is :unbatched { work.tried_count += 1 }
   @frames[@depth].move = move
   proof current_frame_is_replaced(self, old self)
   if @is_known_to_win(move, Memos { settled, fresh }) { return :wins_by(move) }
@@ -283,7 +291,8 @@ simd fn Line.scout(edit self, scouted: Coin, memos: Memos, edit work: Workspace)
   edit frame = @frames[@depth]
   work.words_left -= words_per_scouting + 4 * frame.skipped.size
   if winner is some(move) { return :wins_by(move) }
-  frame.scouted = if amounts.first_missing(frame.skipped, last + 1) is none { none } else { last }
+  is_finished = amounts.first_missing(frame.skipped, last + 1) is none
+  frame.stage = if is_finished { :pairing(1) } else { :scouting(last) }
   proof current_frame_is_replaced(self, old self)
   :undecided
 }
@@ -299,7 +308,7 @@ simd fn Line.refute_pairs(edit self, first: Coin, memos: Memos, edit work: Works
   proof current_frame_is_sound(self)
   edit frame = @frames[@depth]
   work.batch.list_pairs(frame.position, frame.skipped, first - 1, memos)
-  frame.paired = work.batch.moves[work.batch.moves.size - 1]
+  frame.stage = :pairing(work.batch.moves[work.batch.moves.size - 1])
   work.tried_count += work.batch.moves.size
   work.words_left -= work.batch.moves.size * (words_per_paired_move + frame.skipped.size)
   proof current_frame_is_replaced(self, old self)
@@ -403,12 +412,7 @@ fn Frame.start(
   claim @is_sound() and every refutation in @refutations { earlier.has(refutation) }
 
   @move = 1
-  (@scouted, @paired) = if @position.payable.size <= wide_batch.max_words {
-    (1, 1)
-  } else {
-    (none, none)
-  }
-
+  @stage = if wide_batch.can_hold(@position) { :scouting(1) } else { :unbatched }
   @first_lost_word = line_words.size
 
   @refutations.clear()

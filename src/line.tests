@@ -7,10 +7,7 @@ fn Line.finish(edit self, root: Root, edit memo: Memo, is_batched: Bool) -> Verd
   settled = memo.empty_copy()
   max_words = if is_batched { Int.max_value() } else { 1 }
   loop {
-    if not is_batched {
-      (@frames[@depth].scouted, @frames[@depth].paired) = (none, none)
-    }
-
+    if not is_batched { @frames[@depth].stage = :unbatched }
     verdict = @advance(root, settled, edit memo, edit work, max_words)
     if verdict is not :undecided { return verdict }
   }
@@ -38,7 +35,7 @@ test "a line finds the smallest winning reply in a position that's too wide for 
   wide = coins.map(coin => Coin(coin)) + [600_001]
   root = Root.new(Position.of(wide))
   var line = Line.new(root, root.position.largest_unpayable() else panic("the game is over"))
-  expect line.frames[0].paired is none
+  expect line.frames[0].stage is :unbatched
 
   var memo = Memo.new(root.position)
   expect line.finish(root, edit memo, true) == :wins_by(winner)

@@ -183,7 +183,7 @@ fn Search.refute_from_memo(edit self, move: Coin) -> Bool {
   claim @is_sound() and @is_about(old self)
 
   if not @lines.is_empty() or @root.refutations.size < min_refutations_to_recall { return false }
-  if @root.position.payable.size > wide_batch.max_words { return false }
+  if not wide_batch.can_hold(@root.position) { return false }
 
   left = (copy @root.position).after(move)
   spec words = left.payable
@@ -263,9 +263,10 @@ fn Search.assign_lines(edit self) -> Size {
 }
 
 // A line gains from the refutations of those before it, so more cores join only as the first proves
-// to be long. The widest positions get just one, since each line has its own copies of them.
+// to be long. A position that's too wide for a batch gets just one, since each line has its own
+// copies of it.
 fn Search.wanted_cores(self) -> Int {
-  if @root.position.payable.size > wide_batch.max_words { return 1 }
+  if not wide_batch.can_hold(@root.position) { return 1 }
   min(@core_count, 1 + (@lines.first()?.pause_count else 0))
 }
 

@@ -13,7 +13,10 @@ const max_moves = 32
 const stride = max_moves + lane_count
 
 // A batch takes some 50 times a position's memory, so it's not for those with more words than this.
-pub const max_words = 16_384
+const max_position_words = 16_384
+
+// `find_move` stops after about this many words, so that no call takes long.
+const words_per_call = 16_384
 
 // Up to eight moves from one word, and their places in it.
 type Group { word_index: Size, shifts: Lanes, size: Size }
@@ -36,11 +39,13 @@ pub type WideBatch {
   lookahead: Lookahead = Lookahead.new(),
 }
 
+pub inline fn can_hold(position: Position) -> Bool { position.payable.size <= max_position_words }
+
 pub fn WideBatch.new() -> WideBatch { WideBatch {} }
 
 // Goes through the moves after `last` that aren't skipped, and returns the first suspect that's
-// accepted, given its fingerprint. It stops after about `max_words`, so that no call takes long,
-// and leaves `last` at the last move that it tried.
+// accepted, given its fingerprint. It may stop early, and leaves `last` at the last move that it
+// tried.
 pub inline fn WideBatch.find_move(
   edit self,
   position: Position,
@@ -50,7 +55,7 @@ pub inline fn WideBatch.find_move(
   accepts: fn(Coin, u64) -> Bool,
 ) -> Coin? {
   @lookahead.start(position)
-  for _ in 0..=max_words / position.payable.size {
+  for _ in 0..=words_per_call / position.payable.size {
     invariant @lookahead.is_at(position.payable)
 
     group = try Group.after(skipped, last)
