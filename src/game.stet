@@ -66,7 +66,7 @@ pub fn Game.mint(edit self, coin: Coin) {
     if coin == 1 { @loser == old @to_move } else { @loser is none }
   }
 
-  if payment.read_off(coin, @coins, @position.payable) is some(paid) { fail paid }
+  if payment.find(coin, @coins, @position.payable) is some(paid) { fail paid }
   @position.mint(coin)
   @coins.push(coin)
   proof rules.closure_is_paid_by(@position.payable, old @position.payable, old @coins, coin)

@@ -46,10 +46,17 @@ pub fn Purse.payment_of(self, amount: Coin) -> Payment? {
   claim (result is not none) == pays(@coins, amount)
   claim if result is some(paid) { paid.pays(amount, @coins) }
 
-  if amount >= @payable.size * word_bits { return payment.find(amount, @coins) }
+  payment.find(amount, @coins, @payable_as_far_as(amount))
+}
+
+// Returns none if the bit vector stops short of the amount.
+fn Purse.payable_as_far_as(self, amount: Coin) -> [u64]? {
+  claim if result is some(words) { payment.is_exact_up_to(amount, words, @coins) }
+
+  if amount >= @payable.size * word_bits { return none }
   prove every total in 0..=amount { contains(@payable, total) == pays(@coins, total) } by {
     if pays(@coins, total) { rules.has_what_coins_pay(@payable, @coins, total) }
   }
 
-  payment.read_off(amount, @coins, @payable)
+  @payable[..]
 }

@@ -8,7 +8,7 @@ test "it gives the payments that a search does, inside its bit vector and beyond
   for coin in coins { purse.add(coin) }
   for amount in 1..=200 {
     expect purse.payment_of(amount).map(paid => "{paid}")
-      == payment.find(amount, coins).map(paid => "{paid}")
+      == payment.find(amount, coins, none).map(paid => "{paid}")
   }
 }
 

@@ -104,7 +104,7 @@ fn Review.mint(edit self, coin: Coin) -> Remark {
     (old self).wins_by(missed_win) and not (old self).wins_by(coin)
   }
 
-  if @payment_of(coin) is some(paid) { fail paid }
+  if payment.find(coin, @coins, @position?.payable) is some(paid) { fail paid }
   @coins.push(coin)
   @to_move = @to_move.other()
   known_win = @known_win.take()
@@ -136,14 +136,6 @@ fn Review.mint(edit self, coin: Coin) -> Remark {
   @position = left
   @known_win = judged.reply()
   :judged(judged, if judged is :leaves(:losing | :unknown(_)) { none } else { known_win })
-}
-
-fn Review.payment_of(self, coin: Coin) -> Payment? {
-  claim (result is not none) == pays(@coins, coin)
-  claim if result is some(paid) { paid.pays(coin, @coins) }
-
-  position = @position else return payment.find(coin, @coins)
-  payment.read_off(coin, @coins, position.payable)
 }
 
 // Judges the coin that leaves this position. As the computer does, it goes on with the last search
