@@ -46,40 +46,13 @@ fn find_by_search(amount: Coin, coins: [Coin]) -> Payment? {
 // is, it holds no more remainders than that coin's value. It tries no total above the amount, and
 // stops at the amount's own remainder.
 fn cheapest_by_remainder(amount: Coin, coins: [Coin], smallest: Coin) -> Map<Int, Cheapest> {
-  claim every remainder, step in result {
-    is_step(result, step, amount, coins, smallest) and step.total % smallest == remainder
-  }
-
+  claim are_steps(result, amount, coins, smallest)
   claim if rules.pays(coins, amount) { result.has(amount % smallest) }
 
   var cheapest = Map<Int, Cheapest>(), totals = Heap.of([(0, 0)], (a, b) => a < b)
   while totals.pop((a, b) => a < b) is some((total, last_coin)) {
-    invariant is_heap(totals.items(), (a, b) => a < b)
-    invariant every remainder, step in cheapest {
-      is_step(cheapest, step, amount, coins, smallest) and step.total % smallest == remainder
-    }
-
-    invariant every waiting in totals.items() {
-      is_step(
-        cheapest,
-        Cheapest { total: waiting.0, last_coin: waiting.1 },
-        amount,
-        coins,
-        smallest,
-      )
-    }
-
-    invariant every _, step in cheapest {
-      every waiting in totals.items() { step.total <= waiting.0 }
-    }
-
-    invariant is_covered(cheapest, totals.items(), 0, smallest)
-    invariant every _, step in cheapest {
-      every coin in coins {
-        step.total + coin > amount
-          or is_covered(cheapest, totals.items(), step.total + coin, smallest)
-      }
-    }
+    invariant is_in_order(cheapest, totals.items(), amount, coins, smallest)
+    invariant misses_nothing(cheapest, totals.items(), amount, coins, smallest)
 
     remainder = total % smallest
     if cheapest.has(remainder) { continue }
@@ -88,23 +61,9 @@ fn cheapest_by_remainder(amount: Coin, coins: [Coin], smallest: Coin) -> Map<Int
 
     spec before = totals.items()
     for index, coin in coins {
-      invariant is_heap(totals.items(), (a, b) => a < b)
-      invariant every waiting in before { totals.items().has(waiting) }
-      invariant every waiting in totals.items() {
-        waiting.0 >= total
-          and is_step(
-            cheapest,
-            Cheapest { total: waiting.0, last_coin: waiting.1 },
-            amount,
-            coins,
-            smallest,
-          )
-      }
-
-      invariant every earlier in 0..index {
-        total + coins[earlier] > amount
-          or is_covered(cheapest, totals.items(), total + coins[earlier], smallest)
-      }
+      invariant is_in_order(cheapest, totals.items(), amount, coins, smallest)
+      invariant every item in before { totals.items().has(item) }
+      invariant covers_next(cheapest, totals.items(), total, amount, coins[..index], smallest)
 
       if coin <= amount - total and not cheapest.has((total + coin) % smallest) {
         totals.push((total + coin, index), (a, b) => a < b)
