@@ -33,6 +33,17 @@ pub spec fn closure(words: [u64], coin: Int) -> [u64] {
   range_list(0, words.size).map(index => reached_bits(words, coin, index, word_bits))
 }
 
+// Returns what can be paid without any coin, as far as these words reach.
+pub fn only_zero(word_count: Size) -> List<u64> {
+  require word_count >= 1
+  claim result.size == word_count
+  claim every amount in 0..word_count * word_bits { contains(result, amount) == (amount == 0) }
+
+  var words = List.filled(word_count, u64(0))
+  words[0] = 1
+  words
+}
+
 pub inline fn word_at(words: [u64], index: Int) -> u64 { words.get(index) else full_word }
 
 pub inline fn has(words: [u64], amount: Int) -> Bool {

@@ -8,7 +8,8 @@ import ./rules {
   follows, gap_count, is_won, is_paid_below, is_paid_by, is_position, is_same_set, pays,
 }
 
-// This keeps every move within 32 bits. One position of this size takes 512 MB.
+// This is the size limit on an opening, which keeps every move within 32 bits. One position of this
+// size takes 512 MB.
 pub const max_amounts = 1 << 32
 
 // The clear bits are the amounts that remain. The last word always has one, so equal sets have
@@ -191,8 +192,7 @@ fn close_opening(sorted_coins: [Coin], max_words: Int) -> Position? {
     invariant word_count == 1
       or word_count <= 2 * max_words and not fits(sorted_coins, word_count / 2 * word_bits)
 
-    var position = Position { payable: List.filled(word_count, u64(0)) }
-    position.payable[0] = 1  // Without a coin, only 0 can be paid.
+    var position = Position { payable: amounts.only_zero(word_count) }
     spec limit = word_count * word_bits
     for index, coin in sorted_coins {
       invariant is_paid_below(position.payable, sorted_coins, limit)

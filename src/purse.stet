@@ -5,7 +5,7 @@ import ./payment { Payment }
 import ./rules { is_paid_below, is_position, pays }
 
 // The bit vector takes at most 2 MB. A payment for a larger coin is searched for.
-const max_amounts = 1 << 24
+const max_tracked_amounts = 1 << 24
 
 pub type Purse { pub readonly coins: List<Coin> = [], payable: List<u64> }
   claim is_position(@payable) and is_paid_below(@payable, @coins, @payable.size * word_bits)
@@ -15,10 +15,8 @@ pub type Purse { pub readonly coins: List<Coin> = [], payable: List<u64> }
 pub fn Purse.new(offered: [Coin]) -> Purse {
   claim result.coins == []
 
-  largest = offered.filter(coin => coin < max_amounts).max() else 0
-  var payable = List.filled(largest / word_bits + 1, u64(0))
-  payable[0] = 1  // Without a coin, only 0 can be paid.
-  Purse { payable }
+  largest = offered.filter(coin => coin < max_tracked_amounts).max() else 0
+  Purse { payable: amounts.only_zero(largest / word_bits + 1) }
 }
 
 pub fn Purse.add(edit self, coin: Coin) {

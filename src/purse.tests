@@ -13,10 +13,15 @@ test "it gives the payments that a search does, inside its bit vector and beyond
 }
 
 test "coins on either side of its limit are checked alike" {
-  offered: List<Coin> = [max_amounts - 1, max_amounts, max_amounts + 1, Int.max_value()]
+  offered: List<Coin> = [
+    max_tracked_amounts - 1,
+    max_tracked_amounts,
+    max_tracked_amounts + 1,
+    Int.max_value(),
+  ]
   var purse = Purse.new(offered)
   purse.add(2)
   expect offered.map(coin => purse.payment_of(coin) is not none) == [false, true, false, false]
-  purse.add(max_amounts - 1)
+  purse.add(max_tracked_amounts - 1)
   expect offered.all(coin => purse.payment_of(coin) is not none)
 }
