@@ -6,7 +6,7 @@ import cores
 import io
 import system
 import ./amounts { Coin, closure }
-import ./game { Game }
+import ./game { Game, Seat }
 import ./judgement { judge }
 import ./opening { Opening }
 import ./play { Abandoned, ComputerSeats }
@@ -136,7 +136,7 @@ fn play_match(opening: Opening, options: Play) {
 
 fn review_game(coins: Coins, options: ReviewOptions) {
   _ = Position.of(coins)  // This refuses what `solve` would, before any line is printed.
-  names = play.names(:neither)
+  names = Seat.all.map(seat => wording.numbered(wording.person_name, seat))
   var review = Review.new(options.think)
   review.print_lines(coins, names)
 

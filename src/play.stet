@@ -60,13 +60,13 @@ table is_computer(seats: ComputerSeats, seat: Seat) -> Bool {
   _                | _       => false
 }
 
-pub fn names(computer_seats: ComputerSeats) -> List<Text> {
+fn names(computer_seats: ComputerSeats) -> List<Text> {
   Seat.all.map(seat => name_of(seat, computer_seats))
 }
 
 fn name_of(seat: Seat, computer_seats: ComputerSeats) -> Text {
-  number = if computer_seats is :both | :neither { " {Int(seat) + 1}" } else { "" }
-  if is_computer(computer_seats, seat) { "Computer{number}" } else { "Player{number}" }
+  name = if is_computer(computer_seats, seat) { wording.computer_name } else { wording.person_name }
+  if computer_seats is :both | :neither { wording.numbered(name, seat) } else { name }
 }
 
 fn Player.new(seat: Seat, computer_seats: ComputerSeats, thinking_time: Duration) -> Player {
@@ -81,24 +81,43 @@ fn Player.take_turn(edit self, edit game: Game, edit opponent: Player) {
   claim game.opening() == (old game).opening()
 
   if game.position.largest_unpayable() == 1 {
-    mint_unpayable(edit game, 1)
-    Console.print(wording.forced_move(@name))
+    take_forced_turn(@name, edit game)
   } else if edit @computer is some(computer) {
-    _ = Stdout.flush()  // It may think for a long time.
-    choice = computer.choose(game)
-    mint_unpayable(edit game, choice.coin)
-    Console.print(wording.computer_move(@name, choice))
+    take_computers_turn(@name, edit game, edit computer)
   } else {
-    loop {
-      match ask(@name) {
-        :coin(coin) => return game.mint(coin) catch payment {
-          Console.print(wording.rejection(payment))
-          continue
-        }
-        :undo => match undo(edit game, edit opponent.computer) {
-          some(coins) => return Console.print(wording.taken_back(coins))
-          none => Console.print(wording.nothing_to_take_back)
-        }
+    take_persons_turn(@name, edit game, edit opponent.computer)
+  }
+}
+
+// Only 1 is left, so there's nothing to ask or to think about.
+fn take_forced_turn(name: Str, edit game: Game) {
+  proved require not pays(game.coins, 1)
+
+  mint_unpayable(edit game, 1)
+  Console.print(wording.forced_move(name))
+}
+
+fn take_computers_turn(name: Str, edit game: Game, edit computer: Computer) {
+  _ = Stdout.flush()  // It may think for a long time.
+  choice = computer.choose(game)
+  mint_unpayable(edit game, choice.coin)
+  Console.print(wording.computer_move(name, choice))
+}
+
+// Asks until a coin has been minted or taken back.
+fn take_persons_turn(name: Str, edit game: Game, edit opponent: Computer?) {
+  proved require game.loser is none
+  claim game.opening() == (old game).opening()
+
+  loop {
+    match ask(name) {
+      :coin(coin) => return game.mint(coin) catch payment {
+        Console.print(wording.rejection(payment))
+        continue
+      }
+      :undo => match undo(edit game, edit opponent) {
+        some(coins) => return Console.print(wording.taken_back(coins))
+        none => Console.print(wording.nothing_to_take_back)
       }
     }
   }

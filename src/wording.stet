@@ -1,6 +1,7 @@
 // The sentences that the command prints.
 import ./amounts { Coin }
 import ./computer { Choice }
+import ./game { Seat }
 import ./judgement { Judgement }
 import ./payment { Payment }
 import ./position { Position, Refusal, max_amounts }
@@ -73,6 +74,12 @@ pub fn statistics(search: Search) -> Text {
     + "Positions held: {search.memo.position_count.with_commas()}\n"
     + "Bytes that hold them: {search.memo.byte_count().with_commas()}"
 }
+
+pub const person_name = "Player"
+pub const computer_name = "Computer"
+
+// The number tells apart two players who have the same name.
+pub fn numbered(name: Str, seat: Seat) -> Text { "{name} {Int(seat) + 1}" }
 
 pub fn prompt(name: Str) -> Text { "{name}, your coin: " }
 
