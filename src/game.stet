@@ -15,7 +15,7 @@ pub fn Seat.other(self) -> Seat {
 pub type Game {
   pub readonly position: Position,
   pub readonly coins: List<Coin>,
-  pub readonly opening_size: Size,  // This many of the coins are the opening's.
+  opening_size: Size,  // This many of the coins are the opening's.
   pub readonly to_move: Seat = :first,
   pub readonly loser: Seat? = none,
 }
@@ -32,8 +32,8 @@ pub spec fn seat_of_turn(turn: Int) -> Seat {
 
 pub fn Game.new(opening: Opening) -> Game {
   require not opening.position.can_pay(1)
-  claim result.coins == opening.accepted and result.to_move == :first and result.loser is none
   claim result.opening() == opening.accepted and result.played() == []
+  claim result.to_move == :first and result.loser is none
 
   Game { position: opening.position, coins: opening.accepted, opening_size: opening.accepted.size }
 }
@@ -61,7 +61,7 @@ pub fn Game.mint(edit self, coin: Coin) {
 
   // Any other passes the turn, and loses the game exactly if it's 1.
   claim if succeeds { @coins == old @coins + [coin] and @to_move != old @to_move }
-  claim @opening_size == old @opening_size
+  claim @opening() == (old self).opening()
   claim if succeeds {
     if coin == 1 { @loser == old @to_move } else { @loser is none }
   }
@@ -78,7 +78,7 @@ pub fn Game.mint(edit self, coin: Coin) {
 pub fn Game.take_back(edit self, count: Size) -> List<Coin> {
   proved require @loser is none, count <= @played().size
   claim @coins + result == old @coins and result.size == count
-  claim @opening_size == old @opening_size and @loser is none
+  claim @opening() == (old self).opening() and @loser is none
 
   // A position can take 512 MB, so it's built again rather than saved at each turn.
   taken = @coins.split_off(@coins.size - count)

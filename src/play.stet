@@ -130,7 +130,7 @@ fn undo(edit game: Game, edit opponent: Computer?) -> List<Coin>? {
   spec turn_count = (old game).played().size
 
   // The opening stays, and so do the computer's coins before any person's.
-  claim game.opening_size == old game.opening_size and game.loser is none
+  claim game.opening() == (old game).opening() and game.loser is none
   claim (result is none) == every earlier in 0..turn_count {
     not is_persons_turn(earlier, old game.to_move, old opponent)
   }
