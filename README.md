@@ -90,7 +90,7 @@ An opening may have thousands of coins, in any order: `solve $(seq 10000 19999) 
 | search.stet, root.stet | The opening's moves, shared out among the cores in rounds |
 | recall.stet | A look in the memo for the reply to such a move, which saves searching it in a long, thin game |
 | line.stet, refutation.stet, wide_batch.stet, lookahead.stet | The search of one move of the opening. It skips a later move for as long as the same reply still refutes it, and looks up the others eight at a time |
-| endgame.stet, batch.stet, moves.stet, refutation_stack.stet | The same search for narrow positions, where most of the time goes |
+| endgame.stet, batch.stet, moves.stet, lanes.stet, refutation_stack.stet | The same search for narrow positions, where most of the time goes |
 | payment.stet and its two parts, purse.stet, opening.stet | Exact payments, and the rejection of opening coins, from a bit vector of what the earlier ones pay |
 | game.stet, computer.stet, play.stet | The rules of a match, the computer's choices, and the turns at the terminal |
 | thinking.stet, judgement.stet | A search against the clock, and what its outcome says of a coin |

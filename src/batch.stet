@@ -4,8 +4,9 @@ part proofs/batch
 
 import ./amounts { closure, contains, full_word, is_partly_closed, word_bits }
 import ./fingerprint
+import ./lanes { lane_count }
 import ./memo { Memos }
-import ./moves { MoveCount, Moves, lane_count }
+import ./moves { MoveCount, Moves }
 import ./narrow { Narrow }
 import ./rules { is_position }
 

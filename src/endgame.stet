@@ -10,8 +10,9 @@ import cpu/simd512
 import ./amounts { Coin, closure, contains }
 import ./batch { Batch }
 import ./fingerprint
+import ./lanes { lane_count }
 import ./memo { Memo, Memos }
-import ./moves { Moves, lane_count }
+import ./moves { Moves }
 import ./narrow { Amount, Narrow }
 import ./refutation_stack { Entry, RefutationStack }
 import ./rules { can_skip, follows, is_position, is_winning_move, is_won, refutes }

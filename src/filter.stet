@@ -1,5 +1,6 @@
 // A Bloom filter of fingerprints. It rules out nearly all that it wasn't given, and is small enough
 // to stay in the processor's cache. Each fingerprint sets up to four bits, all in one word.
+import ./lanes { Lanes, lane_count }
 
 // With this many, about one stranger in 50 gets through.
 const max_fingerprints_per_word = 6
@@ -46,12 +47,12 @@ pub inline fn Filter.may_have(self, fingerprint: u64) -> Bool {
 }
 
 // Returns a bit for each fingerprint. In vector code, this is one gather.
-pub inline fn Filter.may_have_each(self, fingerprints: [u64; 8]) -> u8 {
-  claim every lane in 0..8 { has_bit(result, lane) == @passes(fingerprints[lane]) }
+pub inline fn Filter.may_have_each(self, fingerprints: Lanes) -> u8 {
+  claim every lane in 0..lane_count { has_bit(result, lane) == @passes(fingerprints[lane]) }
 
-  var words = [u64(0); 8], passed: u8 = 0
-  for lane in 0..8 { words[lane] = @words[@index_of(fingerprints[lane])] }
-  for lane in 0..8 {
+  var words = [u64(0); lane_count], passed: u8 = 0
+  for lane in 0..lane_count { words[lane] = @words[@index_of(fingerprints[lane])] }
+  for lane in 0..lane_count {
     passed |= if pattern_of(fingerprints[lane]) & ~words[lane] == 0 { u8(1) << lane } else { 0 }
   }
 

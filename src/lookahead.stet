@@ -7,10 +7,8 @@ part proofs/lookahead
 
 import ./amounts { closure, is_closed_up_to, is_partly_closed, word_bits, word_or_zero }
 import ./fingerprint
-import ./moves { lane_count }
+import ./lanes { Lanes, lane_count }
 import ./position { Position }
-
-pub type Lanes = [u64; lane_count]
 
 pub type Lookahead {
   pub readonly closed: List<Lanes> = [],

@@ -12,6 +12,7 @@ part proofs/memo
 import ./amounts { contains }
 import ./filter { Filter }
 import ./fingerprint
+import ./lanes { Lanes, lane_count }
 import ./narrow { Narrow }
 import ./packing { Layout }
 import ./position { Position }
@@ -64,6 +65,10 @@ pub spec fn Memo.is_empty(self) -> Bool {
 // What one worker knows: the memo that all share, and what it has found since that was last added
 // to.
 pub data Memos { settled: read Memo, fresh: read Memo }
+
+// This is for a lookup outside any round, when there's only one memo. It stands in both places,
+// since asking it twice gives the same answers, and an empty memo would have to be built.
+pub inline fn Memos.of(memo: Memo) -> Memos { Memos { settled: memo, fresh: memo } }
 
 pub fn Memo.new(start: Position) -> Memo {
   claim result.is_empty() and result.is_sound() and result.layout.start == start.payable
@@ -243,8 +248,8 @@ pub inline fn Memos.may_have(self, hash: u64) -> Bool {
 }
 
 // Returns a bit for each hash.
-pub inline fn Memos.may_have_each(self, hashes: [u64; 8]) -> u8 {
-  claim every lane in 0..8 { has_bit(result, lane) == @may_have(hashes[lane]) }
+pub inline fn Memos.may_have_each(self, hashes: Lanes) -> u8 {
+  claim every lane in 0..lane_count { has_bit(result, lane) == @may_have(hashes[lane]) }
 
   @settled.filter.may_have_each(hashes) | @fresh.filter.may_have_each(hashes)
 }

@@ -2,7 +2,7 @@ import random
 import ./amounts { Coin }
 
 fn Memo.has(self, position: Position) -> Bool {
-  memos = Memos { settled: self, fresh: self }
+  memos = Memos.of(self)
   hash = fingerprint.of(position.payable)
   memos.may_have(hash) and memos.has(position, hash)
 }

@@ -3,9 +3,8 @@
 part proofs/moves
 
 import ./amounts { closure, contains, is_partly_closed, word_bits }
+import ./lanes { lane_count }
 import ./narrow { Amount, Narrow }
-
-pub const lane_count = 8
 
 // The last vector may reach past the last move.
 const room = narrow.width + lane_count

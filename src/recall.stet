@@ -21,7 +21,7 @@ pub simd fn reply_to(move: Coin, left: Position, memo: Memo, edit batch: WideBat
 
   simd512.enable()
   simd.enable_gathers()
-  memos = Memos { settled: memo, fresh: memo }
+  memos = Memos.of(memo)
   var last: Coin = max(move - max_distance_below, 1)
   batch.find_move(left, left.payable, edit last, memos, (reply, hash) => {
     next = (copy left).after(reply)

@@ -5,7 +5,7 @@
 part proofs/refutation_stack
 
 import ./amounts { contains }
-import ./moves { lane_count }
+import ./lanes { lane_count }
 import ./narrow { Narrow }
 import ./rules { follows }
 

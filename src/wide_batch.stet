@@ -4,9 +4,9 @@ part proofs/wide_batch
 
 import ./amounts { Coin, closure, contains, full_word, word_bits }
 import ./fingerprint
-import ./lookahead { Lanes, Lookahead, in_lane }
+import ./lanes { Lanes, lane_count }
+import ./lookahead { Lookahead, in_lane }
 import ./memo { Memos }
-import ./moves { lane_count }
 import ./position { Position }
 
 const max_moves = 32

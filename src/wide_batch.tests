@@ -8,7 +8,7 @@ test "it finds just the pairs of moves that leave a position which passes the fi
   for coins in openings {
     start = Position.of(coins)
     var memo = Memo.new(start), pairs = List<(Coin, Coin)>()
-    batch.list_pairs(start, start.payable, first - 1, Memos { settled: memo, fresh: memo })
+    batch.list_pairs(start, start.payable, first - 1, Memos.of(memo))
     for index, move in batch.moves {
       for reply in batch.moves[index + 1..] {
         pairs.push((move, reply))
@@ -16,7 +16,7 @@ test "it finds just the pairs of moves that leave a position which passes the fi
       }
     }
 
-    memos = Memos { settled: memo, fresh: memo }
+    memos = Memos.of(memo)
     batch.list_pairs(start, start.payable, first - 1, memos)
     found = batch.suspects.map(suspect => (suspect.move, suspect.reply))
     expect found == pairs.filter(((move, reply)) => {
@@ -30,7 +30,7 @@ test "it finds a suspect move, even in a position that takes several calls to go
   wanted = each(2, 62, 64, 19_997, 39_997)
   var batch = WideBatch.new(), memo = Memo.new(start), last: Coin = max(wanted - 1000, 1)
   memo.add(start.after(wanted))
-  memos = Memos { settled: memo, fresh: memo }
+  memos = Memos.of(memo)
   while batch.find_move(start, start.payable, edit last, memos, (move, _) => move == wanted)
       is none {
     expect last < wanted

@@ -136,7 +136,10 @@ proof fn position_key(layout: Layout, position: Position) {
   unfold key_of(layout, words)
   if position.is_narrow() {
     fingerprint.same_set_has_same_hash(Narrow.of(words).words(), words)
-  } else if position.largest_unpayable() is some(largest) {}
+  } else {
+    // A position's last word is never full, so a wide one lacks an amount past a narrow one's end.
+    prove position.largest_unpayable() is some(largest) and largest >= narrow.width
+  }
 }
 
 // Two positions have the same key exactly if they have the same amounts.
