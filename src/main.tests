@@ -2,7 +2,15 @@
 import server/scenarios { CommandResult, run_command }
 import ./model
 
-fn with_tool(scene: fn()) { scenarios.run(main, autostart: false, scene) }
+pub fn with_tool(scene: fn()) { scenarios.run(main, autostart: false, scene) }
+
+// Together with 7 and 9, these make openings and games that the model can solve.
+pub type SmallCoin = Int where 2 <= it <= 30
+
+pub const unfinished = "last-new-coin: the match was left unfinished\n"
+
+// Writes numbers as a command line takes them, and as the program lists them.
+pub fn spaced(numbers: [Int]) -> Text { numbers.map(number => "{number}").join(" ") }
 
 const after_4_and_5 = """
   Unpayable (6 amounts): 1 2 3 6 7 11
@@ -39,7 +47,7 @@ test "a payable coin in the opening is rejected, and the rest is solved" with sc
 }
 
 test "the payable coins of a long, rising list are rejected in order" with scenarios {
-  rising = List.filled_by(302, index => "{300 + index}").join(" ")
+  rising = spaced(List.filled_by(302, index => 300 + index))
   rejections = """
     600 is rejected, since earlier coins pay it: 600 = 2×300
     601 is rejected, since earlier coins pay it: 601 = 300 + 301
@@ -52,16 +60,14 @@ test "the payable coins of a long, rising list are rejected in order" with scena
   })
 }
 
-type SmallCoin = Int where 2 <= it <= 30
-
 test "order and extra payable coins don't change the verdict" (others: List<SmallCoin>)
     with scenarios {
   coins = others.map(coin => Int(coin)) + [7, 9]
   padded = coins.map(coin => coin + 7) + coins.reversed() + coins
-  moves = model.winning_moves(coins).map(coin => "{coin}")
+  moves = model.winning_moves(coins)
   with_tool(() => {
     ending = last_lines_of_solve(coins)
-    expect ending[2] == "Winning moves: {if moves.is_empty() { "none" } else { moves.join(" ") }}"
+    expect ending[2] == "Winning moves: {if moves.is_empty() { "none" } else { spaced(moves) }}"
     expect last_lines_of_solve(padded) == ending
   })
 }
@@ -70,7 +76,7 @@ test "the payments and amounts that it prints are the model's" (others: List<Sma
     with scenarios {
   coins = others.map(coin => Int(coin)) + [7, 9]
   with_tool(() => {
-    output = run_command("solve {coins.map(coin => "{coin}").join(" ")}").stdout
+    output = run_command("solve {spaced(coins)}").stdout
     lines = output.lines()
     var line_count = 0
     for index, coin in coins {
@@ -82,7 +88,7 @@ test "the payments and amounts that it prints are the model's" (others: List<Sma
       line_count += 1
     }
 
-    left = model.unpayable(coins).map(amount => "{amount}").join(" ")
+    left = spaced(model.unpayable(coins))
     expect lines[line_count].starts_with("Unpayable") and lines[line_count].ends_with("): {left}")
   })
 }
@@ -101,7 +107,7 @@ fn total_of(payment: Str, coins: [Int]) -> Int {
 }
 
 fn last_lines_of_solve(coins: [Int]) -> List<Text> {
-  output = run_command("solve {coins.map(coin => "{coin}").join(" ")}").stdout
+  output = run_command("solve {spaced(coins)}").stdout
   output.lines().last_items(3).map(line => "{line}")
 }
 
@@ -154,10 +160,10 @@ test "--why goes beyond the amounts that are listed, and --stats stays last" wit
 test "the judgements of --why are the model's" (others: List<SmallCoin>) with scenarios {
   coins = others.map(coin => Int(coin)) + [7, 9]
   judgements = model.unpayable(coins).map(coin => model.judgement(coins + [coin]) + "\n").join("")
-  arguments = coins.map(coin => "{coin}").join(" ")
   with_tool(() => {
-    solved = run_command("solve {arguments}").stdout
-    expect run_command("solve {arguments} --why") == CommandResult { stdout: solved + judgements }
+    solved = run_command("solve {spaced(coins)}").stdout
+    expect run_command("solve {spaced(coins)} --why")
+      == CommandResult { stdout: solved + judgements }
   })
 }
 
@@ -234,8 +240,6 @@ test "the computer says when it's guessing" with scenarios {
   })
 }
 
-const unfinished = "last-new-coin: the match was left unfinished\n"
-
 test "a match that's left has no winner" with scenarios {
   with_tool(() => {
     for input in ["", "6\n", "quit\n6\n3\n"] {
@@ -275,11 +279,10 @@ type FirstCoin = Int where 1 <= it <= 9
 test "a review is the model's" (first: FirstCoin, second: FirstCoin, later: List<AnyCoin>)
     with scenarios {
   coins: List<Int> = [first, second] + later.map(coin => Int(coin))
-  arguments = coins.map(coin => "{coin}").join(" ")
   with_tool(() => {
-    outcome = run_command("review {arguments}")
+    outcome = run_command("review {spaced(coins)}")
     if model.shared_factor(coins) > 1 {
-      expect outcome.exit_code == 1 and outcome == run_command("solve {arguments}")
+      expect outcome.exit_code == 1 and outcome == run_command("solve {spaced(coins)}")
     } else {
       lines = model.review(coins)
       next = lines.count(line => line.starts_with("Player")) % 2 + 1
@@ -631,11 +634,10 @@ test "undo takes back each coin that was played, and then none, whatever the ope
   // None of these falling coins is rejected, so the opening may have hundreds.
   falling = List.filled_by(each(0, 1, 300), index => 400 - index)
   coins = falling + drawn.map(coin => Int(coin)) + [7, 9]
-  arguments = coins.map(coin => "{coin}").join(" ")
   nothing = "There's no coin to take back."
   with_tool(() => {
     output =
-      run_command("play {arguments} --computer neither", input: "undo\n3\nundo\nundo\n").stdout
+      run_command("play {spaced(coins)} --computer neither", input: "undo\n3\nundo\nundo\n").stdout
     expect output.lines().map(without_name).filter(reply => reply.contains(" back"))
       == [nothing, "Taken back: 3", nothing]
   })
