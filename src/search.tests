@@ -6,6 +6,22 @@ fn solved(coins: [Coin]) -> List<Int> {
   search.winning_moves().map(coin => Int(coin))
 }
 
+fn expect_plain_moves(coins: [Coin]) {
+  var search = Search.new(Position.of(coins), 4)
+  expect search.winning_moves() == plain_search.winning_moves(Position.of(coins))
+}
+
+// Returns none if there are no more. `on_pause` gets the move that each pause leaves undecided.
+fn next_winner(edit search: Search, words_per_call: Int, on_pause: fn(Coin)) -> Coin? {
+  loop {
+    match search.advance(words_per_call) {
+      :winning_move(coin) => return coin
+      :paused_at(move) => on_pause(move)
+      :finished => return none
+    }
+  }
+}
+
 test "it agrees with results that are well known in Sylver Coinage" {
   expect solved([2, 3]) == []
   expect solved([4, 5]) == [11]
@@ -59,11 +75,6 @@ test "it finds the model's winning moves in positions of several words" {
   expect solved(coins) == model.winning_moves(coins)
 }
 
-fn expect_plain_moves(coins: [Coin]) {
-  var search = Search.new(Position.of(coins), 4)
-  expect search.winning_moves() == plain_search.winning_moves(Position.of(coins))
-}
-
 test "it finds the plain search's moves in each kind of opening that a club plays" {
   coins: List<Coin> = each([11, 13], [12, 17, 19], [5, 51], [6, 37], [8, 10, 22, 301])
   expect_plain_moves(coins)
@@ -86,31 +97,15 @@ test "lines that run side by side find the plain search's moves, in order" (
   // Such short rounds have moves decided out of order, and before the winners that pay them.
   start = Position.of([6, 41, second, third])
   var search = Search.new(start, each(1, 3, 16)), found = List<Coin>()
-  loop {
-    match search.advance(1 + Int(words)) {
-      :winning_move(coin) => found.push(coin)
-      :paused_at(_) => {}
-      :finished => break
-    }
-  }
-
+  while next_winner(edit search, 1 + Int(words), _ => {}) is some(coin) { found.push(coin) }
   expect found == plain_search.winning_moves(start)
 }
 
 test "pausing after every move changes nothing" {
-  var search = Search.new(Position.of([6, 7]), 4), found = List<Int>(), undecided = 2
-  loop {
-    match search.advance(1) {
-      :winning_move(coin) => found.push(coin)
-      :paused_at(coin) => {
-        expect coin >= undecided and model.unpayable([6, 7]).has(coin)
-        undecided = coin
-      }
-      :finished => break
-    }
-  }
-
+  var search = Search.new(Position.of([6, 7]), 4), found = List<Int>(), pauses = List<Int>()
+  while next_winner(edit search, 1, move => pauses.push(move)) is some(coin) { found.push(coin) }
   expect found == model.winning_moves([6, 7])
+  expect pauses.is_sorted() and pauses.all(move => move >= 2 and model.unpayable([6, 7]).has(move))
 }
 
 test "a search that moves on, even from a pause, finds the model's winning moves" {
@@ -121,23 +116,12 @@ test "a search that moves on, even from a pause, finds the model's winning moves
   expect search.winning_moves().map(move => Int(move)) == model.winning_moves([7, 9, coin])
 }
 
-// Returns none if the player to move loses.
-fn first_winner(edit search: Search, words_per_call: Int) -> Coin? {
-  loop {
-    match search.advance(words_per_call) {
-      :winning_move(coin) => return coin
-      :paused_at(_) => {}
-      :finished => return none
-    }
-  }
-}
-
 test "a winner that's waiting its turn is forgotten when the search moves on" {
   // Both 62 and 66 win here, but 66 no longer does after 62 and 125.
   var search = Search.new(Position.of([14, 15]), 4)
   search.winners.push(66)
   search.restart_keeping_all(Position.of([14, 15, 62, 125]))
-  expect first_winner(edit search, Int.max_value()) == 78
+  expect next_winner(edit search, Int.max_value(), _ => {}) == 78
 }
 
 test "one search finds the smallest winner at each turn of a match" (
@@ -149,7 +133,7 @@ test "one search finds the smallest winner at each turn of a match" (
   var position = Position.of([8, 13, third]), search = Search.new(position, each(1, 4, 16))
   for pick in picks {
     search.restart_keeping_all(position)
-    winner = first_winner(edit search, 1 + Int(words))
+    winner = next_winner(edit search, 1 + Int(words), _ => {})
     expect winner == plain_search.winning_moves(position).first()
 
     largest = position.largest_unpayable() else break
