@@ -1,9 +1,9 @@
 import ./plain_search
 import ./position { Position }
 
-type LaterCoin = Int where 10 <= it <= 100
+type ThirdCoin = Int where 10 <= it <= 100
 
-test "it agrees with the plain search, however often it pauses" (third: LaterCoin) {
+test "it agrees with the plain search, however often it pauses" (third: ThirdCoin) {
   start = Position.of([9, 14, third])
   words = each(1, Int.max_value())
   var endgame = Endgame.new(), memo = Memo.new(start), verdict = Verdict.undecided

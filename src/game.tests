@@ -1,6 +1,7 @@
 import ./model
 
-type SmallCoin = Int where 1 <= it <= 250
+// These go past 207, which is the largest amount that 14 and 17 leave.
+type OfferedCoin = Int where 1 <= it <= 250
 
 test "whoever mints 1 loses" {
   var game = Game.new(Opening.new([2, 5]))
@@ -10,7 +11,7 @@ test "whoever mints 1 loses" {
   expect game.loser == :second
 }
 
-test "a coin is rejected exactly if the model can pay it" (offered: List<SmallCoin>) {
+test "a coin is rejected exactly if the model can pay it" (offered: List<OfferedCoin>) {
   var game = Game.new(Opening.new([14, 17])), minted: List<Int> = [14, 17]
   for coin in offered {
     if model.payable_up_to(coin, minted)[coin] {
@@ -24,7 +25,7 @@ test "a coin is rejected exactly if the model can pay it" (offered: List<SmallCo
   }
 }
 
-test "taking coins back leaves the game as it was before them" (offered: List<SmallCoin>) {
+test "taking coins back leaves the game as it was before them" (offered: List<OfferedCoin>) {
   var game = Game.new(Opening.new([14, 28, 17])), earlier = List<Game>()
   for coin in offered {
     if coin == 1 or game.position.can_pay(coin) { continue }

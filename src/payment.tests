@@ -49,10 +49,11 @@ test "the largest amounts and coins don't overflow" {
   expect find_by_search(top, [top - 1, top - 2]) is none
 }
 
-type SmallCoin = Int where 1 <= it <= 60
+// Most of the amounts that are tried need several of these.
+type PayingCoin = Int where 1 <= it <= 60
 
 test "either way, there's a payment for just the amounts that the model can pay" (
-  drawn: List<SmallCoin>,
+  drawn: List<PayingCoin>,
 ) {
   coins = drawn.map(coin => Coin(coin))
   payable = model.payable_up_to(150, coins)

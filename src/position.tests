@@ -1,7 +1,7 @@
 import ./model
 
 // These reach past three words, so that shifts of none, part of a word and whole words all come up.
-type SmallCoin = Int where 1 <= it <= 200
+type CoinAcrossWords = Int where 1 <= it <= 200
 
 fn expect_leaves(position: Position, unpayable: [Int]) {
   expect position.unpayable_count() == unpayable.size
@@ -15,8 +15,8 @@ test "5 and 7 leave twelve amounts, and 1 leaves none" {
 }
 
 test "an opening leaves what the model says, or is refused" (
-  first: SmallCoin,
-  others: List<SmallCoin>,
+  first: CoinAcrossWords,
+  others: List<CoinAcrossWords>,
 ) {
   var coins: List<Coin> = [first]
   for coin in others { coins.push(coin) }

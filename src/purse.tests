@@ -1,7 +1,8 @@
-type SmallCoin = Int where 1 <= it <= 150
+// These give a purse one to three words, so the amounts up to 200 always go past its end.
+type PurseCoin = Int where 1 <= it <= 150
 
 test "it gives the payments that a search does, inside its bit vector and beyond" (
-  drawn: List<SmallCoin>,
+  drawn: List<PurseCoin>,
 ) {
   coins = drawn.map(coin => Coin(coin))
   var purse = Purse.new(coins)

@@ -59,11 +59,12 @@ test "it finds the model's winning moves wherever up to ten amounts remain" {
   expect position_count == 477  // This is the number of numerical semigroups of genus 1 to 10.
 }
 
-type SmallCoin = Int where 6 <= it <= 9
+// An opening with one of these is short enough for the model.
+type LeadingCoin = Int where 6 <= it <= 9
 type LaterCoin = Int where 10 <= it <= 70
 
 test "it finds the model's winning moves in longer games" (
-  first: SmallCoin,
+  first: LeadingCoin,
   second: LaterCoin,
   third: LaterCoin,
 ) {
@@ -83,7 +84,7 @@ test "it finds the plain search's moves in each kind of opening that a club play
 type LargeCoin = Int where 91 <= it <= 201
 
 test "it finds the plain search's moves in generated positions of two to four words" (
-  half: SmallCoin,
+  half: LeadingCoin,
   large: LargeCoin,
 ) {
   expect_plain_moves([8, 4 * half - 14, 2 * half + 4, large | 1])
