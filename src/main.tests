@@ -30,5 +30,7 @@ test "anything but whole numbers from 1 up is a wrong command line" with scenari
       expect run_command("solve {coins}") is CommandResult { exit_code: 2, stdout: "", .. }
       expect run_command("review {coins}") is CommandResult { exit_code: 2, stdout: "", .. }
     }
+
+    expect run_command("solve 4 0").stderr.contains("has to be a whole number from 1 up")
   })
 }

@@ -34,6 +34,21 @@ test "review judges each coin, and points out the mistakes" with scenarios {
   })
 }
 
+test "review rejects a coin both before and after the coins make a position" with scenarios {
+  lines = """
+    Player 1: 16777216 isn't judged: the coins share the factor 16777216.
+    33554432 is rejected, since earlier coins pay it: 33554432 = 2×16777216
+    Player 2: 3 loses to 2.
+    6 is rejected, since earlier coins pay it: 6 = 2×3
+    Player 1: 2 wins.
+    Player 2 is to move.
+
+    """
+  with_tool(() => {
+    expect run_command("review 16777216 33554432 3 6 2") == CommandResult { stdout: lines }
+  })
+}
+
 test "a review is the model's" (first: FirstCoin, second: FirstCoin, later: List<AnyCoin>)
     with scenarios {
   coins: List<Int> = [first, second] + later.map(coin => Int(coin))
@@ -79,6 +94,49 @@ test "--review ends a match with the coins that were accepted" with scenarios {
     expect run_command("play 4 5 --review", input: "6\n8\n2\n")
       == CommandResult { stdout: transcript }
     expect run_command("play 4 1 --review") == run_command("play 4 1")
+    expect run_command("play 4 1 --review")
+      == CommandResult { stdout: "The game is over: whoever minted 1 has lost.\n" }
+  })
+}
+
+test "a match between computers is reviewed under their names" with scenarios {
+  transcript = """
+    Unpayable (7 amounts): 1 2 3 4 6 9 11
+    Computer 1 mints 11.
+
+    Unpayable (6 amounts): 1 2 3 4 6 9
+    Computer 2 mints 9.
+
+    Unpayable (5 amounts): 1 2 3 4 6
+    Computer 1 mints 6.
+
+    Unpayable (4 amounts): 1 2 3 4
+    Computer 2 mints 4.
+
+    Unpayable (3 amounts): 1 2 3
+    Computer 1 mints 3.
+
+    Unpayable (2 amounts): 1 2
+    Computer 2 mints 2.
+
+    Unpayable (1 amount): 1
+    Computer 1 has to mint 1.
+
+    Computer 2 wins.
+
+    Review:
+    Computer 1: 11 loses to 9.
+    Computer 2: 9 wins.
+    Computer 1: 6 loses to 4.
+    Computer 2: 4 wins.
+    Computer 1: 3 loses to 2.
+    Computer 2: 2 wins.
+    Computer 1: 1 loses at once.
+
+    """
+  with_tool(() => {
+    expect run_command("play 5 7 8 --computer both --review")
+      == CommandResult { stdout: transcript }
   })
 }
 

@@ -39,6 +39,18 @@ test "solve prints what's left, the verdict and the winning moves" with scenario
   })
 }
 
+test "solve takes three coins, even if each two of them share a factor" with scenarios {
+  with_tool(() => {
+    several = "Unpayable (18 amounts): 1 2 3 4 5 6 7 8 11 13 14 15 16 17 23 25 26 35\n"
+      + "The player to move wins.\nWinning moves: 11 13 14 17\n"
+    expect run_command("solve 9 10 12") == CommandResult { stdout: several }
+
+    one = "Unpayable (15 amounts): 1 2 3 4 5 7 8 9 11 13 14 17 19 23 29\n"
+      + "The player to move wins.\nWinning moves: 17\n"
+    expect run_command("solve 6 10 15") == CommandResult { stdout: one }
+  })
+}
+
 test "a long list of amounts is cut short, but keeps its last" with scenarios {
   with_tool(() => {
     expect run_command("solve 2 401").stdout.contains(" 395 397 399\n")
@@ -52,6 +64,15 @@ test "a payable coin in the opening is rejected, and the rest is solved" with sc
     expect run_command("solve 4 5 13") == CommandResult { stdout: rejection + after_4_and_5 }
     expect run_command("solve 13 5 4") == CommandResult { stdout: after_4_and_5 }
     expect run_command("solve 9223372036854775807 5 4") == CommandResult { stdout: after_4_and_5 }
+  })
+}
+
+test "the largest coin is rejected, even before the coins make a position" with scenarios {
+  output = "9223372036854775807 is rejected, since earlier coins pay it: "
+    + "9223372036854775807 = 1317624576693539401×7\n"
+    + "Unpayable (3 amounts): 1 3 5\nThe player to move wins.\nWinning moves: 3\n"
+  with_tool(() => {
+    expect run_command("solve 7 9223372036854775807 2") == CommandResult { stdout: output }
   })
 }
 
