@@ -1,6 +1,7 @@
 #!/bin/sh
 # Judges coins with the built program, at sizes and on a clock that the other tests don't have.
 set -eu
+. "$(dirname "$0")/helpers.sh"
 
 expect_output() {
   cat > expected
@@ -46,9 +47,7 @@ Player 2 wins.
 END
 
 # It's refused only if the whole list is over the limit.
-code=0
-"$PROGRAM" review 2 4294967297 > out 2> errors || code=$?
-[ "$code" = 1 ]
+run 1 review 2 4294967297
 [ ! -s out ]
 grep -q 'too large to hold' errors
 

@@ -2,24 +2,16 @@
 # Gives the built program long lists of coins. Each takes well under a second, and minutes if every
 # coin needs a search through all those before it.
 set -eu
+. "$(dirname "$0")/helpers.sh"
+time_limit=5
 
-# Runs until the answers end, and expects that exit code.
-run() {
-  expected=$1
-  shift
-  code=0
-  timeout 5 "$PROGRAM" "$@" < answers > out 2> errors || code=$?
-  [ "$code" = "$expected" ] || { echo "$1 $2 $3 ... exited with $code: $(cat errors)"; exit 1; }
-}
-
-: > answers
 "$PROGRAM" solve 4 5 > solved
 for first in 5000 10000; do
   run 0 solve $(seq $first $((2 * first - 1))) 4 5
   diff solved out
 done
 
-run 3 play $(seq 1000 5000)
+run 3 play $(seq 1000 5000) < /dev/null
 sed -n 's/ is rejected.*//p' out > rejected
 seq 2000 5000 | diff - rejected
 
@@ -63,5 +55,5 @@ diff solved out
 
 # A match is as quick to reject a coin after a long opening.
 seq 14000 14999 > answers
-run 3 play $(seq 5000 9999)
+run 3 play $(seq 5000 9999) < answers
 [ "$(grep -c ' is rejected' out)" = 1000 ]

@@ -2,18 +2,10 @@
 # Plays long, thin openings in the built program. Each time limit is many times what's needed, and
 # far too short for a computer that works through a won game again at every turn.
 set -eu
-
-# Plays until the answers end, and keeps just the computer's coins and those that were taken back.
-play() {
-  code=0
-  timeout 100 "$PROGRAM" play "$@" --computer first --think 1h < answers > match 2> errors ||
-    code=$?
-  [ "$code" = 3 ] || { echo "play $* exited with $code: $(cat errors)"; exit 1; }
-  sed -n 's/.*\(Taken back: .*\)/\1/p; /^Computer /p' match > out
-}
+. "$(dirname "$0")/helpers.sh"
 
 printf '%s\n' 19999 undo 19999 19995 undo 19993 7 quit > answers
-play 4 6 20001
+play 4 6 20001 --computer first --think 1h < answers
 diff - out <<END
 Computer mints 20003.
 Computer mints 19997.
@@ -30,7 +22,7 @@ END
   printf '99999\n99995\n99991\nundo\nundo\nundo\n'
   for _ in $(seq 25); do printf '%s\nundo\n' 99999 99999 7 99997; done
 } > answers
-play 4 6 100001
+play 4 6 100001 --computer first --think 1h < answers
 grep '^Computer' out > minted
 {
   printf 'Computer mints %s.\n' 100003 99997 99993 99989

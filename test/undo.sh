@@ -1,14 +1,7 @@
 #!/bin/sh
 # Takes coins back in the built program, at sizes and on a clock that the other tests don't have.
 set -eu
-
-# Plays until the input ends, and keeps just the computer's coins and those that were taken back.
-play() {
-  code=0
-  timeout 100 "$PROGRAM" play "$@" > match 2> errors || code=$?
-  [ "$code" = 3 ] || { echo "play $* exited with $code: $(cat errors)"; exit 1; }
-  sed -n 's/.*\(Taken back: .*\)/\1/p; /^Computer /p' match > out
-}
+. "$(dirname "$0")/helpers.sh"
 
 # If the computer had to think again after each undo, these would take many minutes.
 for _ in $(seq 1000); do printf '179\nundo\n172\nundo\n160\nundo\n'; done > answers
