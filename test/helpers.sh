@@ -21,3 +21,8 @@ play() {
   mv out match
   sed -n 's/.*\(Taken back: .*\)/\1/p; /^Computer /p' match > out
 }
+
+# Expects the file `out` to have this text.
+expect_text() {
+  grep -qF -- "$1" out || { echo "expected '$1', but got: $(cat out)"; exit 1; }
+}
