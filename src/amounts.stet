@@ -53,8 +53,9 @@ pub inline fn has(words: [u64], amount: Int) -> Bool {
   (word_at(words, amount / word_bits) >> (amount % word_bits)) & 1 == 1
 }
 
-// Says whether the set has every amount that the other has.
-pub fn has_all(words: [u64], other: [u64]) -> Bool {
+// Says whether the set has every amount that the other has. A long, thin match spends most of its
+// time here, which is why it's `simd`.
+pub simd fn has_all(words: [u64], other: [u64]) -> Bool {
   claim result == every amount in 0..words.size * word_bits {
     if contains(other, amount) { contains(words, amount) }
   }
