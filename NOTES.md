@@ -16,9 +16,6 @@ None.
 10. `undo` never takes back a coin of the opening, or one that the computer minted before any person had moved.
 
 ## Other rules
-- An opening coin that earlier ones can pay, as the 9 in `4 5 9`, is rejected with its payment, and the rest is solved.
-- An opening is refused if its largest unpayable amount plus its smallest coin reaches 2^32, where one position takes 512 MB. A coin itself may be up to 2^63 − 1.
-- The search for a payment has no limit, and `--think` doesn't cover it.
 - A coin that can be paid in several ways may come with any of them.
 - "First" means first to move after the opening, however many coins the opening has.
 - An opening with a 1 in it is a finished game. `solve` and `play` say so, judge nothing, and exit with 0.
@@ -26,9 +23,8 @@ None.
 - In `--stats`, a move counts as tried once it's looked up in a batch, unless it's refuted straight from the memo, and the bytes are those of the memo that the cores share. With `--why`, the counts include the work of judging.
 - When only 1 is left, it's minted without asking.
 - An answer that isn't a coin, `undo` or `quit` gets the question again. Spaces around an answer are ignored. The end of the input counts as quitting.
-- Once the computer has found a win, it takes the time that it needs to keep it, whatever `--think` says. That ends if the coin that it found is taken back.
 - `undo` is only an answer to the question, so a coin that ends the match, or leaves only 1, can't be taken back.
-- After an `undo`, the computer goes on from what it had worked out, so a coin that's tried again may get a better answer than a guess. As in any match, it starts afresh once play goes on from a guess.
+- After an `undo`, a coin that's tried again may get a better answer than the computer's earlier guess. In any match, its search starts afresh once play goes on from a guess.
 - A review calls a losing coin a mistake if the accepted coin before it was judged to lose to a reply, even with "perhaps". A coin that's that very reply is never undecided.
 - `review` refuses a whole list that `solve` would, and prints no line for it. A position on the way that's over the size limit is just undecided.
 - `play --review` searches the opening for one more `--think`, to tell whether the first coin was a mistake. A match that's quit before any coin gets just the heading, and one that's ended by an error of input or output gets no review.
