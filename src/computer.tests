@@ -37,6 +37,12 @@ test "when its time is up, it guesses a coin that it hasn't refuted" {
   expect choice.outlook is :unknown(_) and 3 < choice.coin < 100
 }
 
+test "a last turn with no win doesn't keep it from guessing" {
+  outlook = each(Outlook.losing, Outlook.unknown(99))
+  var computer = Computer { thinking_time: 0s, outlooks: [outlook] }
+  expect computer.choose(game_after([13, 14])).outlook is :unknown(_)
+}
+
 test "once it has found a win, it doesn't guess" {
   slow = game_after([13, 14])
   outlook = each(earlier_win, Outlook.winning_in_haste(99))
